@@ -1,0 +1,47 @@
+// Reads a log from a file, a record at a time.
+import io
+import ./log_format { Chain, Record, frame_header_size, signature }
+import ./readings { Micros }
+
+pub table Flaw | message: LogLine {
+  not_a_log    | "it isn't a log of this program's"
+  unfinished   | "the log stops early: the build is still running, or its recording was cut off"
+  damaged      | "the log is damaged, and nothing after the damage is shown"
+}
+
+// Passes on each record in turn. A flaw is reported once the records before it have been passed on.
+pub fn each_record<E>(path: Path, handle: fn(Record) fails E) {
+  var input = io.reader(path), chain = Chain {}
+  _ = input.fill(signature.size)
+  if not input.buffered().starts_with(signature) { fail Flaw.not_a_log }
+  input.skip(signature.size)
+
+  first = next_record(edit input, edit chain)
+  if first is not :start(_) { fail Flaw.damaged }
+  handle(first)
+
+  var now: Micros = 0
+  loop {
+    record = next_record(edit input, edit chain)
+    match record {
+      :start(_) => fail Flaw.damaged
+      :readings(readings) => for reading in readings {
+        if reading.at < now { fail Flaw.damaged }
+        now = reading.at
+      }
+      :end(_) => if input.fill(1) > 0 { fail Flaw.damaged }
+    }
+
+    handle(record)
+    if record is :end(_) { return }
+  }
+}
+
+fn next_record(edit input: io.Reader, edit chain: Chain) -> Record {
+  _ = input.fill(frame_header_size)
+  size = log_format.frame_size(input.buffered()) else fail Flaw.unfinished
+  if input.fill(size) < size { fail Flaw.unfinished }
+  record = chain.decode(input.buffered()[..size]) else fail Flaw.damaged
+  input.skip(size)
+  record
+}

@@ -1,0 +1,62 @@
+// The log's bytes: a signature, and then a frame for each record.
+//
+// A frame is the record's size and a checksum, each as four little-endian bytes, and then the
+// record. The checksum covers every record so far, so a frame that's dropped or moved is noticed.
+import bytes { Bytes }
+import crc
+import ./readings { Micros, Reading }
+
+pub const signature = "apart log 1\n"
+pub const frame_header_size = 8
+
+// A whole log is one `start`, any number of `readings`, and one `end`.
+pub type Record = start(Start) | readings(List<Reading>) | end(End)
+
+pub Record is Bytes { is_saved = true }
+
+pub data Start { command: List<Text>, time: Moment }
+
+// `was_still_open` means that a process that the build left behind still had a stream open.
+pub data End { outcome: Outcome, at: Micros, was_still_open: Bool = false }
+
+pub type Outcome = exited(u8) | killed(Signal) | not_found | not_runnable
+pub type Signal = u8 where 1 <= it <= 127
+
+// The checksum of the records that have been written, or read, so far.
+pub data Chain { checksum: u32 = 0 }
+
+pub fn Chain.encode(edit self, record: Record) -> List<u8> {
+  payload = bytes.encode(record)
+  @checksum = crc.crc32(@checksum, payload)
+
+  var frame = List<u8>()
+  frame.put_le32(u32(payload.size))
+  frame.put_le32(@checksum)
+  frame.extend(payload)
+  frame
+}
+
+// Returns the size of the frame that `input` begins with, or none if that's too short to tell.
+pub fn frame_size(input: [u8]) -> Int? { frame_header_size + Int(try input.le32(0)) }
+
+// Returns none if the frame is damaged, or isn't the next one of this log.
+pub fn Chain.decode(edit self, frame: [u8]) -> Record? {
+  if frame_size(frame) != frame.size { return none }
+  payload = frame[frame_header_size..]
+  @checksum = crc.crc32(@checksum, payload)
+  if frame.le32(4) != @checksum { return none }
+  bytes.try_decode<Record>(payload)
+}
+
+test "a record reads back as it was written" (record: Record, chain: Chain) {
+  var writer = copy chain, reader = copy chain
+  expect reader.decode(writer.encode(record)) == record
+  expect reader == writer
+}
+
+test "a frame with a changed byte is refused" (record: Record, position: u16, change: u8) {
+  var writer = Chain {}, reader = Chain {}
+  var frame = writer.encode(record)
+  frame[Int(position) % frame.size] ^= change
+  expect (reader.decode(frame) is none) == (change != 0)
+}

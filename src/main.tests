@@ -1,0 +1,63 @@
+// These tests run the real main on a simulated machine, with logs that they write themselves.
+import server/scenarios { CommandResult, run_command, write_file }
+import ./samples { err, out }
+
+fn with_log(log: [u8], scene: fn()) {
+  scenarios.run(main, autostart: false, () => {
+    write_file("log", log)
+    scene()
+  })
+}
+
+fn flawed(stdout: Str, flaw: Flaw, exit_code: u8 = 1) -> CommandResult {
+  CommandResult { exit_code, stdout, stderr: "apart: log: {flaw.message}\n" }
+}
+
+test "raw prints one stream and nothing else" with scenarios {
+  with_log(samples.log_of([out(1, "a\r"), err(2, "\x1b[31mb"), out(3), out(4, "\nc")]), () => {
+    expect run_command("raw log out") == CommandResult { stdout: "a\r\nc" }
+    expect run_command("raw log err") == CommandResult { stdout: "\x1b[31mb" }
+  })
+}
+
+test "a log that's cut off anywhere is never taken for a whole one" with scenarios {
+  whole = samples.log_of([out(1, "a"), out(2, "b")])
+  with_log(
+    whole,
+    () => for size in 0..whole.size {
+      write_file("log", whole[..size])
+      result = run_command("raw log out")
+      expect "ab".starts_with(result.stdout)
+      if size < "apart log 1\n".size {
+        expect result == flawed("", :not_a_log, 2)
+      } else {
+        expect result == flawed(result.stdout, :unfinished)
+      }
+    },
+  )
+}
+
+test "what comes before the damage is still printed" with scenarios {
+  var log = samples.log_of([out(1, "good"), out(2, "spoiled"), out(3, "later")])
+  log[log.find_bytes("spoiled") else panic("the log has the bytes as they are")] = 'S'
+  with_log(log, () => {
+    expect run_command("raw log out") == flawed("good", :damaged)
+  })
+}
+
+test "records that the runner would never write count as damage" with scenarios {
+  log = each(
+    samples.encode([samples.end()]),
+    samples.encode([samples.start(), samples.start(), samples.end()]),
+    samples.encode([samples.start(), samples.end(), samples.end()]),
+    samples.log_of([out(2), out(1)]),
+  )
+  with_log(log, () => { expect run_command("raw log out") == flawed("", :damaged) })
+}
+
+test "a missing log is reported" with scenarios {
+  with_log([], () => {
+    expect run_command("raw other out")
+      == CommandResult { exit_code: 2, stderr: "apart: \"other\": no such file or folder\n" }
+  })
+}

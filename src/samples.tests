@@ -1,0 +1,24 @@
+// Short ways to write readings and logs in tests.
+import ./log_format { Chain, End, Outcome, Record, Start }
+import ./readings { Micros, Reading }
+
+pub fn out(at: Micros, bytes: [u8] = []) -> Reading { Reading { stream: :out, at, bytes } }
+
+pub fn err(at: Micros, bytes: [u8] = []) -> Reading { Reading { stream: :err, at, bytes } }
+
+pub fn encode(records: [Record]) -> List<u8> {
+  var chain = Chain {}, log = copy log_format.signature.bytes
+  for record in records { log.extend(chain.encode(record)) }
+  log
+}
+
+pub fn start() -> Record {
+  :start(Start { command: ["make", "-k"], time: Moment.epoch() })
+}
+
+pub fn end(outcome: Outcome = :exited(0)) -> Record { :end(End { outcome, at: 2_500_000 }) }
+
+// A whole log, with a record for each reading.
+pub fn log_of(all: [Reading]) -> List<u8> {
+  encode([start()] + all.map(reading => Record.readings([reading])) + [end()])
+}
