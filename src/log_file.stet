@@ -1,4 +1,4 @@
-// Reads a log from a file, a record at a time.
+// Writes a log to a file and reads it back, a record at a time.
 import io
 import ./log_format { Chain, Record, frame_header_size, signature }
 import ./readings { Micros }
@@ -7,6 +7,27 @@ pub table Flaw | message: LogLine {
   not_a_log    | "it isn't a log of this program's"
   unfinished   | "the log stops early: the build is still running, or its recording was cut off"
   damaged      | "the log is damaged, and nothing after the damage is shown"
+}
+
+pub type Writer { file: io.File, chain: Chain = Chain {} }
+
+// Replaces an earlier log, but no other kind of file, and not a log that's still being written.
+pub fn Writer.create(path: Path) -> Writer {
+  file = io.open_to_write(path)
+  file.lock(0s)
+  if file.size() > 0 and file.read_exact(0, signature.size) != copy signature.bytes {
+    fail Flaw.not_a_log
+  }
+
+  file.resize(0)
+  file.add(signature)
+  Writer { file }
+}
+
+// The record is written at once, so it outlives this program if that's killed.
+pub fn Writer.add(edit self, record: Record) {
+  @file.add(@chain.encode(record))
+  if record is :end(_) { @file.sync() }
 }
 
 // Passes on each record in turn. A flaw is reported once the records before it have been passed on.

@@ -2,9 +2,34 @@
 
 pub type Stream = out | err
 
+pub fn Stream.other(self) -> Stream {
+  if self is :out { :err } else { :out }
+}
+
 // The time since the build was started.
 pub type Micros = Int where 0 <= it <= 1 << 53
 
 // The result of one read of a stream's terminal. If `bytes` is empty, the read found nothing, which
 // shows that all that the stream had written by then was in earlier readings.
 pub data Reading { stream: Stream, at: Micros, bytes: List<u8> }
+
+// A sweep of a build that never pauses ends after this many reads, so that they can be saved. That
+// takes far more from each terminal than one can hold.
+const max_sweep_reads = 256
+
+// Reads the two streams in turn until both have been found empty, one right after the other.
+// Taking turns is what makes order observable: a piece of one stream is known to have come before a
+// piece of the other only if that other stream was found empty in between.
+pub fn sweep<E>(read: fn(Stream) -> Reading fails E) -> List<Reading> {
+  var all = List<Reading>(), stream: Stream = :out
+  while all.size < max_sweep_reads and not is_drained(all) {
+    all.push(read(stream))
+    stream = stream.other()
+  }
+
+  all
+}
+
+fn is_drained(all: [Reading]) -> Bool {
+  all.size >= 2 and all.last_items(2).all(reading => reading.bytes.is_empty())
+}
