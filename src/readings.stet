@@ -6,6 +6,12 @@ pub fn Stream.other(self) -> Stream {
   if self is :out { :err } else { :out }
 }
 
+pub data PerStream<T> { out: T, err: T }
+
+pub fn PerStream.of(self, stream: Stream) -> edit T {
+  if stream is :out { @out } else { @err }
+}
+
 // The time since the build was started.
 pub type Micros = Int where 0 <= it <= 1 << 53
 
