@@ -1,0 +1,144 @@
+// Rebuilds one stream's lines from its pieces, which may end anywhere, even inside an escape
+// sequence or a character. Each stream has an Assembler of its own, and so a color state of its
+// own.
+import ./order { Stamp }
+import ./style { Span, Style, escape }
+
+// A `redrawn` line was erased or written over, as a progress bar is.
+pub type Ending = finished | redrawn
+
+// `began` is the stamp of the piece that had the line's first character.
+pub data Line { began: Stamp, spans: List<Span>, ending: Ending = :finished }
+
+pub fn Line.text(self) -> Text {
+  var text = ""
+  for span in @spans { text.add(span.text) }
+  text
+}
+
+pub type Assembler {
+  style: Style = Style {},
+  mode: Mode = :text,
+  parameters: List<u8> = [],  // Those of the control sequence that's being read.
+  draft: Draft? = none,
+  is_at_left_edge: Bool = false,  // The cursor went back, so more text would replace the draft.
+}
+
+// Which part of an escape sequence comes next. A `string` is a title or a link's address.
+type Mode = text | escape | intermediate | control_sequence | string
+
+type Draft { began: Stamp, runs: List<Run> = [] }
+type Run { style: Style, bytes: List<u8> }
+
+const bell: u8 = 0x07
+const backspace: u8 = 0x08
+const controls = ascii_set_where(c => (c < ' ' and c != '\t') or c == 0x7f)
+
+pub fn Assembler.new() -> Assembler { Assembler {} }
+
+// When the line that's still being written began, if there is one.
+pub fn Assembler.open_since(self) -> Stamp? { @draft?.began }
+
+// Returns the lines that this piece ends.
+pub fn Assembler.add(edit self, piece: [u8], stamp: Stamp) -> List<Line> {
+  var ended = List<Line>(), at = 0
+  while at < piece.size {
+    if @mode is not :text and @continue_sequence(piece[at], edit ended) {
+      at += 1
+      continue
+    }
+
+    @mode = :text
+    size = piece[at..].find_in(controls) else (piece.size - at)
+    if size > 0 {
+      @write(piece[at..at + size], stamp, edit ended)
+    } else {
+      @obey(piece[at], stamp, edit ended)
+    }
+
+    at += max(size, 1)
+  }
+
+  ended
+}
+
+// Returns the stream's last line, if that had no line feed.
+pub fn Assembler.finish(edit self) -> Line? { (try @draft.take()).line(:finished) }
+
+fn Draft.line(self, ending: Ending) -> Line {
+  Line { began: @began, spans: @runs.map(run => Span(run.style, run.bytes)), ending }
+}
+
+fn Assembler.write(edit self, text: [u8], stamp: Stamp, edit ended: List<Line>) {
+  if @is_at_left_edge { @erase(edit ended) }
+  @is_at_left_edge = false
+  if @draft is none { @draft = Draft { began: stamp } }
+  edit draft = @draft else panic("it was just made")
+  if edit draft.runs.last() is some(run) and run.style == @style {
+    run.bytes.extend(text)
+  } else {
+    draft.runs.push(Run { style: @style, bytes: text })
+  }
+}
+
+fn Assembler.erase(edit self, edit ended: List<Line>) {
+  if @draft.take() is some(draft) { ended.push(draft.line(:redrawn)) }
+}
+
+fn Assembler.obey(edit self, control: u8, stamp: Stamp, edit ended: List<Line>) {
+  if control == '\n' {
+    ended.push(@finish() else Line { began: stamp, spans: [] })
+  } else if control == '\r' {
+    @is_at_left_edge = true
+  } else if control == escape {
+    @mode = :escape
+  } else if control == backspace and not @is_at_left_edge {
+    if edit @draft is some(draft) { draft.drop_last_character() }
+  }
+}
+
+fn Draft.drop_last_character(edit self) {
+  edit run = @runs.last() else return
+  while run.bytes.pop() is some(0x80..=0xbf) {}  // These bytes continue a UTF-8 character.
+  if run.bytes.is_empty() { _ = @runs.pop() }
+}
+
+// Returns false if the byte can't be part of the sequence, which is then dropped. A line feed never
+// is, so a sequence that's cut short can't hide the lines after it.
+fn Assembler.continue_sequence(edit self, byte: u8, edit ended: List<Line>) -> Bool {
+  match (@mode, byte) {
+    (:string, _) => return byte != bell and byte != escape and byte != '\n'
+    (:escape, '[') => {
+      @parameters.clear()
+      @mode = :control_sequence
+    }
+    (:escape, ']' | 'P' | 'X' | '^' | '_') => @mode = :string
+    (:escape, 'c') => {
+      @style = Style {}
+      @mode = :text
+    }
+    (:escape | :intermediate, ' '..='/') => @mode = :intermediate
+    (:escape | :intermediate, '0'..='~') => @mode = :text
+    (:control_sequence, ' '..='?') => @parameters.push(byte)
+    (:control_sequence, '@'..='~') => {
+      @run_control_sequence(byte, edit ended)
+      @mode = :text
+    }
+    else => return false
+  }
+
+  true
+}
+
+// Sequences that reach beyond the line, such as those that move the cursor up, are dropped.
+fn Assembler.run_control_sequence(edit self, command: u8, edit ended: List<Line>) {
+  if not @parameters.all(byte => byte is '0'..=';') { return }
+  number = if @parameters.is_empty() { 0 } else { @parameters.parse_digits(10) }
+  match (command, number) {
+    ('m', _) => @style.apply(@parameters)
+    ('G', some(0 | 1)) => @is_at_left_edge = true
+    ('K', some(0)) if @is_at_left_edge => @erase(edit ended)
+    ('K', some(2)) => @erase(edit ended)
+    else => {}
+  }
+}
