@@ -1,15 +1,19 @@
 // The command line, and the exit codes.
 import cli
 import io
+import terminal
 import ./build
+import ./layout { Layout }
 import ./log_file { Flaw }
 import ./log_format { Outcome }
+import ./merged_view { MergedView }
 import ./readings { Stream }
 import ./recorder
 
 // Runs a build with its output and its errors on separate terminals, and logs both.
 type Apart =
   | run(Run)                            // run a build, and log it
+  | show(log: cli.File, Show)           // print the merged log
   | raw(log: cli.File, stream: Stream)  // print the exact bytes of one stream, out or err
 
 data Run {
@@ -18,7 +22,16 @@ data Run {
   arguments: cli.Rest,
 }
 
+data Show {
+  only: Stream?,  // leave out the other stream
+  color: When = :auto,
+  times: Bool,  // show when each line began, in seconds from the start
+}
+
+type When = auto | on | off
+
 Apart is cli.Cli
+Show is cli.Cli { only as "--only", color as "--color" }
 
 Run is cli.Cli {
   log as "-o --log LOG", program as "PROGRAM", arguments as "ARGUMENT"
@@ -57,6 +70,25 @@ fn run_build(options: Run) -> u8 {
   }
 }
 
+fn uses_color(when: When) -> Bool {
+  match when {
+    :auto => terminal.palette(:output) is not :plain | :no_color
+    :on => true
+    :off => false
+  }
+}
+
+fn print_merged(log: Path, options: Show) {
+  layout = Layout { uses_color: uses_color(options.color), shows_times: options.times }
+  var view = MergedView(layout, options.only)
+  io.with_stdout(print => {
+    log_file.each_record(log, record => print(view.add(record))) catch Flaw(flaw) {
+      print(view.finish())
+      fail flaw
+    }
+  })
+}
+
 fn print_raw(log: Path, stream: Stream) {
   io.with_stdout(print => log_file.each_record(log, record => {
     if record is :readings(batch) {
@@ -84,6 +116,7 @@ fn main() -> u8 {
   command = cli.read<Apart>("apart") catch e { return cli.report(e) }
   match command {
     :run(options) => run_build(options)
+    :show(log, options) => read_log(log, () => print_merged(log.path(), options))
     :raw(log, stream) => read_log(log, () => print_raw(log.path(), stream))
   }
 }

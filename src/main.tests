@@ -61,3 +61,26 @@ test "a missing log is reported" with scenarios {
       == CommandResult { exit_code: 2, stderr: "apart: \"other\": no such file or folder\n" }
   })
 }
+
+test "show prints the command, the lines and the outcome, in color only if it's asked"
+    with scenarios {
+  with_log(samples.log_of([out(1, "\x1b[32mok\n")]), () => {
+    stdout = """
+      ---         1970-01-01T00:00:00.000Z: make -k
+      out       | ok
+      ---         exited with 0 after 2.500s
+
+      """
+    expect run_command("show log") == CommandResult { stdout }
+    expect run_command("show log --color on").stdout.contains("\x1b[0;32mok\x1b[0m\n")
+    expect not run_command("show log --only err").stdout.contains("ok")
+  })
+}
+
+test "show prints the last words of a build whose recording was cut off" with scenarios {
+  with_log(samples.encode([samples.start(), :readings([err(1, "out of mem")])]), () => {
+    result = run_command("show log")
+    expect result == flawed(result.stdout, :unfinished)
+    expect result.stdout.ends_with("out of mem\n")
+  })
+}

@@ -1,5 +1,3 @@
-import codec
-
 // Applies each sequence's parameters in turn, and returns the parameters of the resulting style.
 fn after(sequences: [Str]) -> Text {
   var style = Style {}

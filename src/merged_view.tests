@@ -1,0 +1,106 @@
+import ./log_format { End }
+import ./readings { PerStream, Reading }
+import ./samples { err, out }
+
+fn show(all: [Reading], layout: Layout = Layout {}, only: Stream? = none) -> Text {
+  var view = MergedView(layout, only)
+  view.add(:readings(all)) + view.finish()
+}
+
+fn mixed() -> List<Reading> {
+  [out(1, "che"), err(1), err(2, "oops\n"), out(2), out(3, "ck\na\n"), err(1_500_000, "b")]
+}
+
+test "each line says where it came from, and whether its place is certain" {
+  expect show(mixed()) == """
+    out       | check
+    err       | oops
+    out ?     | a
+    err ?     | b
+    ---         ? marks a line whose order with the other stream wasn't observed
+
+    """
+}
+
+test "one stream can be shown alone, with times" {
+  expect show(mixed(), Layout { shows_times: true }, :err) == """
+    err     0.000002     | oops
+    err ?   1.500000     | b
+    ---                    ? marks a line whose order with the other stream wasn't observed
+
+    """
+}
+
+fn ending(end: End) -> Text {
+  var view = MergedView(Layout {})
+  view.add(:end(end)).replace("---         ", "")
+}
+
+test "the last line says how the build ended" {
+  expect ending(End { outcome: :exited(2), at: 61_250_000 }) == "exited with 2 after 61.250s\n"
+  expect ending(End { outcome: :killed(11), at: 0 }) == "killed by SIGSEGV after 0.000s\n"
+  expect ending(End { outcome: :not_found, at: 0 }) == "the program wasn't found\n"
+  expect ending(End { outcome: :exited(0), at: 0, was_still_open: true }).contains("left running")
+}
+
+// Each stream writes a letter that nothing else prints, and has colors of its own.
+type Act = letter | line_feed | color(u8) | reset
+
+// Returns each character that a terminal would show, with the parameters of the last SGR sequence.
+fn on_screen(output: Str) -> List<(u8, Text)> {
+  var cells = List<(u8, Text)>()
+  for index, part in output.split('\x1b').list() {
+    (parameters, text) = if index == 0 { ("[0", some(part)) } else { part.cut('m') }
+    for byte in (text else panic("not an SGR sequence")).bytes { cells.push((byte, parameters)) }
+  }
+
+  cells
+}
+
+test "a stream's color is on its own text, and on nothing else" (
+  acts: List<(Stream, Act)>,
+  turns: List<Stream>,
+) {
+  letters = PerStream<u8> { out: 'O', err: 'E' }
+  codes = PerStream<Int> { out: 38, err: 48 }
+  var unread = PerStream<List<u8>> { out: [], err: [] }
+  var colors = PerStream<Text> { out: "[0", err: "[0" }
+  var expected = PerStream<List<(u8, Text)>> { out: [], err: [] }
+  for (stream, act) in acts {
+    edit bytes = unread.of(stream)
+    match act {
+      :letter => {
+        bytes.push(letters.of(stream))
+        expected.of(stream).push((letters.of(stream), colors.of(stream)))
+      }
+      :line_feed => bytes.push('\n')
+      :color(index) => {
+        bytes.extend("\x1b[{codes.of(stream)};5;{index}m")
+        colors.of(stream) = "[0;{codes.of(stream)};5;{index}"
+      }
+      :reset => {
+        bytes.extend("\x1b[m")
+        colors.of(stream) = "[0"
+      }
+    }
+  }
+
+  // Reads of three bytes cut the sequences apart, and put the other stream's in between.
+  var all = List<Reading>()
+  for stream in turns {
+    bytes = copy unread.of(stream).first_items(3)
+    unread.of(stream).remove_range(0, bytes.size)
+    all.push(Reading { stream, at: 0, bytes })
+  }
+
+  cells =
+    on_screen(show(all + [out(0, unread.out), err(0, unread.err)], Layout { uses_color: true }))
+  for stream in Stream.all {
+    expect cells.filter(cell => cell.0 == letters.of(stream)) == expected.of(stream)
+  }
+
+  for (byte, color) in cells {
+    if byte != 'O' and byte != 'E' { expect not color.contains(";5;") }
+    if byte == '\n' { expect color == "[0" }
+  }
+}
