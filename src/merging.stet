@@ -1,12 +1,15 @@
 // Merges the two streams' lines, in the order that they were seen to begin.
+import ./announcements { announces_step }
 import ./lines { Assembler, Line }
 import ./order { Observer, Stamp }
 import ./readings { PerStream, Reading, Stream }
+import ./steps { Margin, is_clearly_before }
 
 // `is_uncertain` means that the other stream has a line whose order with this one wasn't observed.
-pub data Merged { line: Line, is_uncertain: Bool }
+pub data Merged { line: Line, is_step: Bool, is_uncertain: Bool = false }
 
 pub type Merger {
+  step_patterns: List<Text>,
   observer: Observer = Observer.new(),
   sides: PerStream<Side> = PerStream { out: Side {}, err: Side {} },
   is_finished: Bool = false,
@@ -14,25 +17,30 @@ pub type Merger {
 
 type Side {
   assembler: Assembler = Assembler.new(),
-  waiting: Deque<Line> = Deque(),
+  waiting: Deque<Merged> = Deque(),
   last_released: Stamp? = none,
 }
 
-pub fn Merger.new() -> Merger { Merger {} }
+pub fn Merger.new(step_patterns: [Text] = []) -> Merger { Merger { step_patterns } }
 
 pub fn Merger.add(edit self, reading: Reading) {
   stamp = @observer.stamp(reading)
-  edit side = @sides.of(reading.stream)
-  for line in take side.assembler.add(reading.bytes, stamp) {
-    if line.ending is not :redrawn { side.waiting.push_back(line) }
-  }
+  ended = @sides.of(reading.stream).assembler.add(reading.bytes, stamp)
+  for line in take ended { @enqueue(line) }
+}
+
+// A line that was redrawn is dropped, unless it announced a step, as Ninja's status line does.
+fn Merger.enqueue(edit self, take line: Line) {
+  stream = line.began.stream
+  is_step = announces_step(@step_patterns, stream, line.text())
+  if line.ending is :redrawn and not is_step { return }
+  @sides.of(stream).waiting.push_back(Merged { line, is_step })
 }
 
 // Says that there are no more readings, so that `next` holds nothing back.
 pub fn Merger.finish(edit self) {
   for stream in Stream.all {
-    edit side = @sides.of(stream)
-    if side.assembler.finish() is some(line) { side.waiting.push_back(line) }
+    if @sides.of(stream).assembler.finish() is some(line) { @enqueue(line) }
   }
 
   @is_finished = true
@@ -41,7 +49,17 @@ pub fn Merger.finish(edit self) {
 // The earliest stamp that the stream's next line could have.
 fn Merger.frontier(self, stream: Stream) -> Stamp {
   side = @sides.of(stream)
-  side.waiting.first()?.began else side.assembler.open_since() else @observer.next_stamp(stream)
+  side.waiting.first()?.line.began
+    else side.assembler.open_since()
+    else @observer.next_stamp(stream)
+}
+
+// Whether every line that `next` has yet to return is sure to be well clear of this one.
+pub fn Merger.rest_is_clearly_after(self, line: Stamp, margin: Margin) -> Bool {
+  Stream.all.all(stream => {
+    (@is_finished and @sides.of(stream).waiting.is_empty())
+      or is_clearly_before(line, @frontier(stream), margin)
+  })
 }
 
 // Returns the next line, or none if it isn't known yet which that is, or whether it needs a mark.
@@ -59,11 +77,13 @@ pub fn Merger.next(edit self) -> Merged? {
 
   edit side = @sides.of(stream)
   side.last_released = began
-  Merged { line: side.waiting.pop_front() else panic("this stream has a line"), is_uncertain }
+  var merged = side.waiting.pop_front() else panic("this stream has a line")
+  merged.is_uncertain = is_uncertain
+  merged
 }
 
 fn Merger.earliest_waiting(self) -> Stream? {
-  match (@sides.out.waiting.first()?.began.turn, @sides.err.waiting.first()?.began.turn) {
+  match (@sides.out.waiting.first()?.line.began.turn, @sides.err.waiting.first()?.line.began.turn) {
     (none, none) => none
     (some(out), some(err)) => if out < err { :out } else { :err }
     (some(_), none) => :out

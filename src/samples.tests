@@ -22,3 +22,10 @@ pub fn end(outcome: Outcome = :exited(0)) -> Record { :end(End { outcome, at: 2_
 pub fn log_of(all: [Reading]) -> List<u8> {
   encode([start()] + all.map(reading => Record.readings([reading])) + [end()])
 }
+
+// The readings of a runner that keeps up, and so finds both streams empty after each piece.
+pub fn observed(pieces: [Reading]) -> List<Reading> {
+  var all = List<Reading>()
+  for piece in pieces { all.extend([copy piece, out(piece.at), err(piece.at)]) }
+  all
+}

@@ -1,0 +1,103 @@
+// The steps that a build has announced, and which of them a line may have come from.
+import ./order { Stamp }
+import ./readings { PerStream, Stream }
+
+// A line that's this close to a step's announcement is at the boundary, even if its order is known.
+pub type Margin = Duration where it >= 0s, "can't be negative"
+
+pub const default_margin: Margin = 1ms
+
+pub fn is_clearly_before(a: Stamp, b: Stamp, margin: Margin) -> Bool {
+  a.is_known_before(b) and b.at - a.at > margin.micros()
+}
+
+// Steps are numbered from 1. Step 0 is whatever the build does before it announces any.
+pub data Sources { first: Size, last: Size }
+
+pub type Steps {
+  titles: List<Text> = [],
+  // These are kept by stream because within one, the order is known and so they can be searched.
+  announced: PerStream<Announcements> = PerStream { out: Announcements {}, err: Announcements {} },
+}
+
+type Announcements { all: List<Announcement> = [] }
+  claim every i in 0..@all.size {
+    every j in 0..i { @all[i].follows(@all[j]) }
+  }
+
+data Announcement { step: Size, began: Stamp } where step >= 1
+
+fn Announcement.follows(self, earlier: Announcement) -> Bool {
+  a = earlier.began
+  b = @began
+  earlier.step < @step
+    and a.stream == b.stream
+    and a.turn <= b.turn
+    and a.since <= b.since
+    and a.at <= b.at
+}
+
+pub fn Steps.new() -> Steps { Steps {} }
+
+pub fn Steps.count(self) -> Size { @titles.size }
+
+pub fn Steps.title(self, step: Size) -> Str { @titles[step - 1] }
+
+pub fn Steps.add(edit self, title: Str, began: Stamp) {
+  @titles.push(title)
+  @announced.of(began.stream).add(Announcement { step: @titles.size, began })
+}
+
+fn Announcements.add(edit self, next: Announcement) {
+  require @all.is_empty() or next.follows(@all[@all.size - 1])
+
+  @all.push(next)
+}
+
+// Returns the steps that a line may have come from. `current` is the last one that's shown above
+// it.
+pub fn Steps.sources(self, line: Stamp, current: Size, margin: Margin) -> Sources {
+  claim result.first <= current <= result.last
+  claim every stream: Stream { @announced.of(stream).are_covered(result, line, margin) }
+
+  // Away from any boundary, just one step is named.
+  claim if @announced.out.are_clear(line, margin) and @announced.err.are_clear(line, margin) {
+    result.first == result.last
+  }
+
+  with_out = @announced.out.widen(Sources { first: current, last: current }, line, margin)
+  @announced.err.widen(with_out, line, margin)
+}
+
+// Adds the steps on both sides of each boundary that the line is at.
+fn Announcements.widen(self, sources: Sources, line: Stamp, margin: Margin) -> Sources {
+  claim result.first <= sources.first and sources.last <= result.last
+  claim @are_covered(result, line, margin)
+  claim if @are_clear(line, margin) { result == sources }
+
+  from = @all.partition_point(each => is_clearly_before(each.began, line, margin))
+  to = @all.partition_point(each => not is_clearly_before(line, each.began, margin))
+  if from >= to { return sources }
+  Sources {
+    first: min(sources.first, @all[from].step - 1),
+    last: max(sources.last, @all[to - 1].step),
+  }
+}
+
+// The two are close in time, or they're on different streams and neither was seen to come first.
+spec fn is_at_boundary(line: Stamp, step: Stamp, margin: Margin) -> Bool {
+  (line.at - step.at <= margin.micros() and step.at - line.at <= margin.micros())
+    or not (if step.at < line.at { step.is_known_before(line) } else { line.is_known_before(step) })
+}
+
+spec fn Announcements.are_covered(self, sources: Sources, line: Stamp, margin: Margin) -> Bool {
+  every i in 0..@all.size {
+    if is_at_boundary(line, @all[i].began, margin) {
+      sources.first <= @all[i].step - 1 and @all[i].step <= sources.last
+    }
+  }
+}
+
+spec fn Announcements.are_clear(self, line: Stamp, margin: Margin) -> Bool {
+  every i in 0..@all.size { not is_at_boundary(line, @all[i].began, margin) }
+}
