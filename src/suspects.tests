@@ -1,0 +1,42 @@
+import ./order { Stamp }
+
+fn suspect(line: Str, last_step: Size = 5) -> Size? {
+  var steps = Steps.new(), suspects = Suspects.new()
+  titles: [Str] = [
+    "cc -c lib/util.c -o lib/util.o",
+    "cc -c app/util.c -Iapp/x.h",
+    "[ 50%] Building C object CMakeFiles/app.dir/parse.c.o",
+    "CC fs/open.o",
+    "cc -c main.c",
+  ]
+  for title in titles {
+    steps.add(title, Stamp { stream: :out, turn: 0, since: 0, at: 0 })
+  }
+
+  suspects.find(line, steps, last_step)?.step
+}
+
+test "the whole path is matched first, and then the name" {
+  expect suspect("lib/util.c:3:1: error: no") == 1
+  expect suspect("app/util.c: In function 'f':") == 2
+  expect suspect("../main.c:1: warning: hm") == 5
+}
+
+test "a source file is matched with its object file, but a header isn't" {
+  expect suspect("/src/parse.c:3:1: fatal error: no") == 3
+  expect suspect("fs/open.c:3:1: error: no") == 4
+  expect suspect(each("fs/open.h:3:1: error: no", "app/x.h:1:1: error: no")) is none
+}
+
+test "an include chain and make's own message name a file too" {
+  expect suspect(each("In file included from main.c:1:", "       from main.c:1:")) == 5
+  expect suspect("make[1]: *** [Makefile:9: lib/util.o] Error 1") == 1
+}
+
+test "a step that hadn't begun is never the suspect" {
+  expect suspect("main.c:1:1: error: no", last_step: 4) is none
+}
+
+test "a test's or a linker's message doesn't blame the step that compiled the file" {
+  expect suspect(each("main.c:7: main: Assertion failed.", "main.c:7: undefined reference")) is none
+}
