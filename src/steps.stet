@@ -14,6 +14,14 @@ pub fn is_clearly_before(a: Stamp, b: Stamp, margin: Margin) -> Bool {
 // Steps are numbered from 1. Step 0 is whatever the build does before it announces any.
 pub data Sources { first: Size, last: Size }
 
+pub fn Sources.joined(self, other: Sources) -> Sources {
+  Sources { first: min(@first, other.first), last: max(@last, other.last) }
+}
+
+pub spec fn Sources.covers(self, other: Sources) -> Bool {
+  @first <= other.first and other.last <= @last
+}
+
 pub type Steps {
   titles: List<Text> = [],
   // These are kept by stream because within one, the order is known and so they can be searched.
@@ -71,17 +79,14 @@ pub fn Steps.sources(self, line: Stamp, current: Size, margin: Margin) -> Source
 
 // Adds the steps on both sides of each boundary that the line is at.
 fn Announcements.widen(self, sources: Sources, line: Stamp, margin: Margin) -> Sources {
-  claim result.first <= sources.first and sources.last <= result.last
+  claim result.covers(sources)
   claim @are_covered(result, line, margin)
   claim if @are_clear(line, margin) { result == sources }
 
   from = @all.partition_point(each => is_clearly_before(each.began, line, margin))
   to = @all.partition_point(each => not is_clearly_before(line, each.began, margin))
   if from >= to { return sources }
-  Sources {
-    first: min(sources.first, @all[from].step - 1),
-    last: max(sources.last, @all[to - 1].step),
-  }
+  sources.joined(Sources { first: @all[from].step - 1, last: @all[to - 1].step })
 }
 
 // The two are close in time, or they're on different streams and neither was seen to come first.

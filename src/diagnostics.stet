@@ -1,0 +1,114 @@
+// Groups error lines into diagnostics, such as a compiler's message with its excerpt and its notes.
+import ./readings { Micros }
+import ./steps { Sources, Steps }
+import ./suspects { Suspect, Suspects }
+import ./timeline { Entry }
+
+// The steps that a diagnostic may be from. A suspect adds to `sources`, and never replaces them.
+pub data Blame { sources: Sources, suspect: Suspect? = none }
+
+// A line's place in a diagnostic. `blame` covers the diagnostic's lines so far.
+pub data Part { is_first: Bool, blame: Blame }
+
+pub type Grouper { suspects: Suspects = Suspects.new(), open: Diagnostic? = none }
+
+type Diagnostic { blame: Blame, expects: Expected, last_line_at: Micros }
+
+// What could continue a diagnostic. It has a headline, which may come after a lead-in such as
+// "In function 'main':", and then details and notes. After a blank line, only a note is part of it.
+type Expected = headline | details | notes
+type Kind = blank | lead_in | headline | detail | note
+
+// A line that comes after a silence this long begins a new diagnostic, whatever it looks like.
+const max_gap = 1s
+
+pub fn Grouper.new() -> Grouper { Grouper {} }
+
+// Returns none for a line that isn't in any diagnostic.
+pub fn Grouper.add(edit self, entry: Entry, steps: Steps) -> Part? {
+  // A diagnostic is blamed on every step that any of its lines may be from.
+  claim if result is some(part) and entry.role is :error(sources) {
+    part.blame.sources.covers(sources)
+  }
+
+  claim if result is some(part) and not part.is_first {
+    old @open is some(before) and part.blame.sources.covers(before.blame.sources)
+  }
+
+  claim if result is some(part) { @open is some(after) and after.blame == part.blame }
+
+  began = entry.merged.line.began
+  :error(sources) = entry.role else {
+    if began.stream is :err { @open = none }
+    return none
+  }
+
+  text = entry.merged.line.text()
+  kind = kind_of(text)
+  if kind is :blank {
+    if edit @open is some(open) { open.expects = :notes }
+    return none
+  }
+
+  var part = Part { is_first: true, blame: Blame { sources } }, expects: Expected = :details
+  if @open is some(open) and open.takes(kind, began.at) {
+    blame = Blame { ..open.blame, sources: open.blame.sources.joined(sources) }
+    part = Part { is_first: false, blame }
+    if kind is :detail { expects = open.expects }
+  }
+
+  if kind is :lead_in { expects = :headline }
+  if part.blame.suspect is none {
+    part.blame.suspect = @suspects.find(text, steps, sources.last)
+  }
+
+  @open = Diagnostic { blame: part.blame, expects, last_line_at: began.at }
+  part
+}
+
+fn Diagnostic.takes(self, kind: Kind, at: Micros) -> Bool {
+  at - @last_line_at < max_gap.micros() and continues(@expects, kind)
+}
+
+table continues(expects: Expected, kind: Kind) -> Bool {
+  :headline | _       => true
+  _         | :note   => true
+  :details  | :detail => true
+  _         | _       => false
+}
+
+fn kind_of(text: Str) -> Kind {
+  if text.is_blank() { return :blank }
+  if is_detail(text) { return :detail }
+  if is_note(text) { return :note }
+  if is_lead_in(text) { :lead_in } else { :headline }
+}
+
+// An indented line, or one of an excerpt, such as "12 | let x" or "^~~".
+fn is_detail(text: Str) -> Bool {
+  text.get(0) is some(' ' | '\t' | '^' | '~' | '|')
+    or text.starts_with("...")
+    or (text.cut('|') is (number, some(_)) and number.trim().to_u64() is not none)
+}
+
+const note_openings: List<Text> = [
+  "note:",
+  "help:",
+  "hint:",
+  "Caused by:",
+  "compilation terminated.",
+]
+
+fn is_note(text: Str) -> Bool {
+  note_openings.any(opening => text.starts_with(opening)) or text.contains(": note: ")
+}
+
+const lead_in_openings: List<Text> = ["In file included from ", "Traceback (most recent call last)"]
+const scopes: List<Text> = [": In ", ": At ", ": in function "]
+
+fn is_lead_in(text: Str) -> Bool {
+  lead_in_openings.any(opening => text.starts_with(opening))
+    or (text.last_bytes(1) is ":" | "," and scopes.any(scope => text.contains(scope)))
+    or text.contains(":   required ")
+    or text.contains(":   recursively required ")
+}

@@ -1,0 +1,78 @@
+import ./readings { Reading }
+import ./samples { err, out }
+import ./timeline { Timeline }
+
+fn parts(pieces: [Reading]) -> List<Part?> {
+  var timeline = Timeline([], 1ms), grouper = Grouper.new(), found = List<Part?>()
+  timeline.add(samples.observed(pieces))
+  timeline.finish()
+  while timeline.next() is some(entry) { found.push(grouper.add(entry, timeline.steps)) }
+  found
+}
+
+// A character for each line: * begins a diagnostic, | continues it, and . is outside any.
+fn shape(pieces: [Reading]) -> Text {
+  parts(pieces)
+    .map(part => match part?.is_first {
+      some(true) => "*"
+      some(false) => "|"
+      none => "."
+    })
+    .join("")
+}
+
+test "a C compiler's lead-in, excerpt and notes stay with their error" {
+  text = """
+    In file included from a.h:1,
+                     from a.c:2:
+    b.h: In function 'f':
+    b.h:3:5: error: too few arguments
+        3 |   g();
+          |   ^
+    b.h:1:6: note: declared here
+    12345 | void g(int);
+    b.h:4:1: warning: unused
+    make: *** [Makefile:2: a.o] Error 1
+    """
+  expect shape([err(0, text)]) == "*|||||||**"
+}
+
+test "a blank line ends a diagnostic, unless a note follows" {
+  text = """
+    error[E0308]: mismatched types
+     --> src/main.rs:2:5
+    2 |     1
+    ...
+    help: remove this
+
+        Finished in 1s
+    error: failed to load
+
+    Caused by:
+      no such file
+    """
+  expect shape([err(0, text)]) == "*||||.**.||"
+}
+
+test "a traceback ends with its exception" {
+  text = "Traceback (most recent call last):\n  File \"a.py\"\n    f()\nValueError: no\nnext\n"
+  expect shape([err(0, text)]) == "*|||*"
+}
+
+test "normal output doesn't break a diagnostic, but a silence or a step on its own stream does" {
+  expect shape([err(0, "a\n"), out(1, "text\n"), err(999_999, " b\n")]) == "*.|"
+  expect shape([err(0, "a\n"), err(1_000_000, " b\n")]) == "**"
+  expect shape([err(0, "a\n==> next\n b\n")]) == "*.*"
+}
+
+test "a diagnostic that spans a boundary names both steps, and keeps its suspect" {
+  found = parts([
+    out(0, "cc a.c\n"),
+    err(10_000, "a.c:1:1: error: no\n"),
+    out(20_000, "cc b.c\n"),
+    err(30_000, "b.c:1:1: note: here\n"),
+  ])
+  suspect = Suspect { step: 1, file: "a.c" }
+  expect found[1]?.blame == Blame { sources: Sources { first: 1, last: 1 }, suspect }
+  expect found[3]?.blame == Blame { sources: Sources { first: 1, last: 2 }, suspect }
+}
