@@ -2,7 +2,6 @@
 import glob
 import ./readings { Stream }
 
-// `patterns` are the user's wildcards. If there are none, the usual build tools are recognized.
 pub fn announces_step(patterns: [Text], stream: Stream, text: Str) -> Bool {
   line = text.trim()
   if line.is_empty() { return false }

@@ -1,9 +1,10 @@
 import ./readings { Reading }
 import ./samples { err, out }
+import ./steps { StepRules }
 import ./timeline { Timeline }
 
 fn parts(pieces: [Reading]) -> List<Part?> {
-  var timeline = Timeline([], 1ms), grouper = Grouper.new(), found = List<Part?>()
+  var timeline = Timeline(StepRules {}), grouper = Grouper.new(), found = List<Part?>()
   timeline.add(samples.observed(pieces))
   timeline.finish()
   while timeline.next() is some(entry) { found.push(grouper.add(entry, timeline.steps)) }

@@ -2,10 +2,11 @@
 // for the runner's own words. A build can't forge that, since its text only ever follows one.
 import shlex
 import unix
+import ./diagnostics { Part }
 import ./log_format { End, Start }
-import ./merging { Merged }
 import ./readings { Micros }
 import ./style { Span, Style }
+import ./timeline { Entry }
 
 pub data Layout { uses_color: Bool = false, shows_times: Bool = false }
 
@@ -20,8 +21,14 @@ fn Layout.add(self, edit output: Text, style: Style, text: Str) {
 
 fn seconds(time: Micros) -> Text { "{time / 1_000_000}.{(time % 1_000_000).zero_pad(6)}" }
 
-// Prints one of the build's lines. `tag` is the part of the margin that's next to the text.
-pub fn Layout.add_line(self, edit output: Text, merged: Merged, tag: Str) {
+fn tag(entry: Entry, part: Part?) -> Text {
+  if entry.role is :step(number) { return "{number}>" }
+  if part?.is_first == true { "*" } else { "|" }
+}
+
+// Prints one of the build's lines.
+pub fn Layout.add_line(self, edit output: Text, entry: Entry, part: Part?) {
+  merged = entry.merged
   began = merged.line.began
   @add(edit output, if began.stream is :err { red } else { faint }, began.stream.name)
   if merged.is_uncertain { @add(edit output, yellow, " ?") } else { output.add("  ") }
@@ -29,7 +36,7 @@ pub fn Layout.add_line(self, edit output: Text, merged: Merged, tag: Str) {
     @add(edit output, faint, seconds(began.at).pad_start(time_width))
   }
 
-  @add(edit output, faint, "{tag.pad_start(6)} ")
+  @add(edit output, faint, "{tag(entry, part).pad_start(6)} ")
   for span in merged.line.spans { span.paint(edit output, @uses_color) }
   output.add("\n")
 }
@@ -39,6 +46,10 @@ pub fn Layout.add_note(self, edit output: Text, note: Str) {
   margin = "---".pad_end(if @shows_times { 12 + time_width } else { 12 })
   @add(edit output, faint, margin + note)
   output.add("\n")
+}
+
+pub fn Layout.add_legend(self, edit output: Text) {
+  @add_note(edit output, "? marks a line whose order with the other stream wasn't observed")
 }
 
 pub fn Layout.add_start(self, edit output: Text, start: Start) {

@@ -5,6 +5,7 @@
 import bytes { Bytes }
 import crc
 import ./readings { Micros, Reading }
+import ./steps { StepRules }
 
 pub const signature = "apart log 1\n"
 pub const frame_header_size = 8
@@ -14,7 +15,7 @@ pub type Record = start(Start) | readings(List<Reading>) | end(End)
 
 pub Record is Bytes { is_saved = true }
 
-pub data Start { command: List<Text>, time: Moment }
+pub data Start { command: List<Text>, time: Moment, step_rules: StepRules = StepRules {} }
 
 // `was_still_open` means that a process that the build left behind still had a stream open.
 pub data End { outcome: Outcome, at: Micros, was_still_open: Bool = false }

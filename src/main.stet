@@ -5,10 +5,11 @@ import terminal
 import ./build
 import ./layout { Layout }
 import ./log_file { Flaw }
-import ./log_format { Outcome }
+import ./log_format { Outcome, Start }
 import ./merged_view { MergedView }
 import ./readings { Stream }
 import ./recorder
+import ./steps { Margin, StepRules }
 
 // Runs a build with its output and its errors on separate terminals, and logs both.
 type Apart =
@@ -18,6 +19,8 @@ type Apart =
 
 data Run {
   log: cli.File,  // where to write the log
+  steps: List<Text>,  // a wildcard for the lines that announce steps, such as '==> *'
+  margin: Margin = steps.default_margin,  // how near a step's line counts as its boundary
   program: cli.Setting,
   arguments: cli.Rest,
 }
@@ -34,7 +37,7 @@ Apart is cli.Cli
 Show is cli.Cli { only as "--only", color as "--color" }
 
 Run is cli.Cli {
-  log as "-o --log LOG", program as "PROGRAM", arguments as "ARGUMENT"
+  log as "-o --log LOG", steps as "--step PATTERN", program as "PROGRAM", arguments as "ARGUMENT"
 }
 
 // `run` exits as the build did, so its own failures have a code that builds seldom use, as with
@@ -54,7 +57,13 @@ fn exit_code(outcome: Outcome) -> u8 {
 
 fn run_build(options: Run) -> u8 {
   program = options.program.text()
-  outcome = recorder.record(options.log.path(), program, options.arguments.texts()) catch e {
+  start = Start {
+    command: [copy program] + options.arguments.texts(),
+    time: Clock.now(),
+    step_rules: StepRules { patterns: options.steps, margin: options.margin },
+  }
+
+  outcome = recorder.record(options.log.path(), start) catch e {
     return match e {
       Flaw(flaw) => io.report(runner_failed, "apart: won't replace {options.log}: {flaw.message}")
       io.Error(error) => io.report(runner_failed, "apart: can't write the log: {error}")

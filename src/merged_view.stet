@@ -1,13 +1,19 @@
 // Turns a log's records into the merged log that people read.
+import ./blame_notes
+import ./diagnostics { Blame, Grouper }
 import ./layout { Layout }
 import ./log_format { Record }
-import ./merging { Merger }
 import ./readings { Stream }
+import ./steps { StepRules }
+import ./timeline { Timeline }
 
 pub type MergedView {
   layout: Layout,
   only: Stream?,
-  merger: Merger = Merger.new(),
+  timeline: Timeline = Timeline(StepRules {}),
+  grouper: Grouper = Grouper.new(),
+  // What the last note said, if nothing but error lines have been printed since.
+  blame_above: Blame? = none,
   has_shown_mark: Bool = false,
 }
 
@@ -19,9 +25,12 @@ pub fn MergedView.new(layout: Layout, only: Stream? = none) -> MergedView {
 pub fn MergedView.add(edit self, record: Record) -> Text {
   var output = ""
   match record {
-    :start(start) => @layout.add_start(edit output, start)
+    :start(start) => {
+      @timeline = Timeline(start.step_rules)
+      @layout.add_start(edit output, start)
+    }
     :readings(batch) => {
-      for reading in batch { @merger.add(reading) }
+      @timeline.add(batch)
       @add_ready_lines(edit output)
     }
     :end(end) => {
@@ -36,22 +45,26 @@ pub fn MergedView.add(edit self, record: Record) -> Text {
 // Returns the lines that were held back. Call it if the log has no `end`.
 pub fn MergedView.finish(edit self) -> Text {
   var output = ""
-  @merger.finish()
+  @timeline.finish()
   @add_ready_lines(edit output)
-  if @has_shown_mark {
-    @layout.add_note(
-      edit output,
-      "? marks a line whose order with the other stream wasn't observed",
-    )
-  }
-
+  if @has_shown_mark { @layout.add_legend(edit output) }
   output
 }
 
 fn MergedView.add_ready_lines(edit self, edit output: Text) {
-  while @merger.next() is some(merged) {
-    if @only is some(stream) and merged.line.began.stream != stream { continue }
-    @layout.add_line(edit output, merged, "|")
-    if merged.is_uncertain { @has_shown_mark = true }
+  while @timeline.next() is some(entry) {
+    part = @grouper.add(entry, @timeline.steps)
+    if @only is some(stream) and entry.merged.line.began.stream != stream { continue }
+    if entry.role is not :error(_) { @blame_above = none }
+    if part is some(shown) { @add_blame(edit output, shown.blame) }
+    @layout.add_line(edit output, entry, part)
+    if entry.merged.is_uncertain { @has_shown_mark = true }
   }
+}
+
+fn MergedView.add_blame(edit self, edit output: Text, blame: Blame) {
+  // Until the first step there's nothing to say, and some builds never announce one.
+  if blame == @blame_above or blame.sources.last == 0 { return }
+  for note in blame_notes.describe(blame, @timeline.steps) { @layout.add_note(edit output, note) }
+  @blame_above = blame
 }

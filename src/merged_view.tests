@@ -14,9 +14,9 @@ fn mixed() -> List<Reading> {
 test "each line says where it came from, and whether its place is certain" {
   expect show(mixed()) == """
     out       | check
-    err       | oops
+    err       * oops
     out ?     | a
-    err ?     | b
+    err ?     * b
     ---         ? marks a line whose order with the other stream wasn't observed
 
     """
@@ -24,9 +24,35 @@ test "each line says where it came from, and whether its place is certain" {
 
 test "one stream can be shown alone, with times" {
   expect show(mixed(), Layout { shows_times: true }, :err) == """
-    err     0.000002     | oops
-    err ?   1.500000     | b
+    err     0.000002     * oops
+    err ?   1.500000     * b
     ---                    ? marks a line whose order with the other stream wasn't observed
+
+    """
+}
+
+test "a diagnostic's steps are named above it, and again if other output interrupts it" {
+  all = samples.observed([
+    out(0, "cc a.c\n"),
+    err(10_000, "first\n more\nsecond\n"),
+    out(20_000, "chatter\n"),
+    err(30_000, " the rest\n"),
+    err(40_000, "late\n"),
+    out(40_500, "cc b.c\n"),
+  ])
+  expect show(all) == """
+    out      1> cc a.c
+    ---         probably from step 1: cc a.c
+    err       * first
+    err       |  more
+    err       * second
+    out       | chatter
+    ---         probably from step 1: cc a.c
+    err       |  the rest
+    ---         either from step 1: cc a.c
+    ---         or from step 2: cc b.c
+    err       * late
+    out      2> cc b.c
 
     """
 }

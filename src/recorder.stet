@@ -9,10 +9,10 @@ import ./readings
 // stream open. That may be a `tee` that's about to finish, or a server that never will.
 const linger = 2s
 
-pub fn record(path: Path, program: Str, arguments: [Text]) -> Outcome {
+pub fn record(path: Path, start: Start) -> Outcome {
   var log = Writer.create(path)
-  log.add(:start(Start { command: [copy program] + arguments, time: Clock.now() }))
-  end = match take build.start(program, arguments) {
+  log.add(:start(start))
+  end = match take build.start(start.command[0], start.command[1..]) {
     :running(running) => follow(running, edit log)
     :refused(outcome) => End { outcome, at: 0 }
   }

@@ -7,6 +7,10 @@ pub type Margin = Duration where it >= 0s, "can't be negative"
 
 pub const default_margin: Margin = 1ms
 
+// `patterns` are wildcards for the lines that announce steps. If there are none, the usual build
+// tools are recognized.
+pub data StepRules { patterns: List<Text> = [], margin: Margin = default_margin }
+
 pub fn is_clearly_before(a: Stamp, b: Stamp, margin: Margin) -> Bool {
   a.is_known_before(b) and b.at - a.at > margin.micros()
 }

@@ -1,7 +1,7 @@
 // Numbers the steps among the merged lines, and finds the steps that each error line may be from.
 import ./merging { Merged, Merger }
 import ./readings { Reading }
-import ./steps { Margin, Sources, Steps }
+import ./steps { Margin, Sources, StepRules, Steps }
 
 pub data Entry { merged: Merged, role: Role }
 
@@ -17,8 +17,8 @@ pub type Timeline {
 
 type Held { merged: Merged, current_step: Size }
 
-pub fn Timeline.new(step_patterns: [Text], margin: Margin) -> Timeline {
-  Timeline { merger: Merger(step_patterns), margin }
+pub fn Timeline.new(rules: StepRules) -> Timeline {
+  Timeline { merger: Merger(rules.patterns), margin: rules.margin }
 }
 
 pub fn Timeline.add(edit self, batch: [Reading]) {

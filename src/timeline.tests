@@ -2,7 +2,7 @@ import ./readings { Micros, Stream }
 import ./samples { err, out }
 
 fn entries(all: [Reading], margin: Margin = 1ms) -> List<Entry> {
-  var timeline = Timeline([], margin), found = List<Entry>()
+  var timeline = Timeline(StepRules { margin }), found = List<Entry>()
   for reading in all {
     timeline.add([reading])
     while timeline.next() is some(entry) { found.push(entry) }

@@ -55,3 +55,8 @@ touch finish
 wait $!
 expect_raw out 'first\n'
 test ! -e ran
+
+# The rules for steps are kept in the log.
+expect_exit 0 record --step 'stage *' --margin 1h sh -c 'echo stage one; echo stage two; echo oops >&2'
+"$PROGRAM" show log > shown
+expect_text shown 'or from step 2: stage two'
