@@ -3,12 +3,14 @@ import cli
 import io
 import terminal
 import ./build
+import ./errors_view { ErrorsView }
 import ./layout { Layout }
 import ./log_file { Flaw }
 import ./log_format { Outcome, Start }
 import ./merged_view { MergedView }
 import ./readings { Stream }
 import ./recorder
+import ./replay
 import ./steps { Margin, StepRules }
 
 // Runs a build with its output and its errors on separate terminals, and logs both.
@@ -27,14 +29,20 @@ data Run {
 
 data Show {
   only: Stream?,  // leave out the other stream
+  by_step: Bool,  // list just the diagnostics, grouped by step
   color: When = :auto,
-  times: Bool,  // show when each line began, in seconds from the start
-}
+  times: Bool,        // show when each line began, in seconds from the start
+  steps: List<Text>,  // use this wildcard for steps, in place of the run's
+  margin: Margin?,    // use this margin in place of the run's
+} where not by_step or only != :out, "--by-step only lists errors"
 
 type When = auto | on | off
 
 Apart is cli.Cli
-Show is cli.Cli { only as "--only", color as "--color" }
+
+Show is cli.Cli {
+  only as "--only", color as "--color", steps as "--step PATTERN"
+}
 
 Run is cli.Cli {
   log as "-o --log LOG", steps as "--step PATTERN", program as "PROGRAM", arguments as "ARGUMENT"
@@ -87,25 +95,14 @@ fn uses_color(when: When) -> Bool {
   }
 }
 
-fn print_merged(log: Path, options: Show) {
+fn print_view(log: Path, options: Show) {
   layout = Layout { uses_color: uses_color(options.color), shows_times: options.times }
-  var view = MergedView(layout, options.only)
-  io.with_stdout(print => {
-    log_file.each_record(log, record => print(view.add(record))) catch Flaw(flaw) {
-      print(view.finish())
-      fail flaw
-    }
-  })
-}
-
-fn print_raw(log: Path, stream: Stream) {
-  io.with_stdout(print => log_file.each_record(log, record => {
-    if record is :readings(batch) {
-      for reading in batch {
-        if reading.stream == stream { print(reading.bytes) }
-      }
-    }
-  }))
+  overrides = replay.Overrides { patterns: options.steps, margin: options.margin }
+  if options.by_step {
+    replay.print_view(log, overrides, ErrorsView(layout))
+  } else {
+    replay.print_view(log, overrides, MergedView(layout, options.only))
+  }
 }
 
 // Runs a command that reads a log, and returns its exit code.
@@ -125,7 +122,7 @@ fn main() -> u8 {
   command = cli.read<Apart>("apart") catch e { return cli.report(e) }
   match command {
     :run(options) => run_build(options)
-    :show(log, options) => read_log(log, () => print_merged(log.path(), options))
-    :raw(log, stream) => read_log(log, () => print_raw(log.path(), stream))
+    :show(log, options) => read_log(log, () => print_view(log.path(), options))
+    :raw(log, stream) => read_log(log, () => replay.print_raw(log.path(), stream))
   }
 }

@@ -84,3 +84,20 @@ test "show prints the last words of a build whose recording was cut off" with sc
     expect result.stdout.ends_with("out of mem\n")
   })
 }
+
+test "a reader can group the errors by step, and change what counts as one" with scenarios {
+  log = samples.log_of(samples.observed([out(0, "cc a.c\nstage\n"), err(10_000, "oops\n")]))
+  with_log(log, () => {
+    stdout = """
+      ---         1970-01-01T00:00:00.000Z: make -k
+      ---         probably from step 1: cc a.c
+      err       * oops
+      ---         exited with 0 after 2.500s
+
+      """
+    expect run_command("show log --by-step") == CommandResult { stdout }
+    expect run_command("show log --by-step --step st*").stdout.contains("from step 1: stage\n")
+    expect run_command("show log --by-step --margin 10ms").stdout.contains("or from step 1: cc")
+    expect run_command("show log {each("--margin=-1ms", "--by-step --only out")}").exit_code == 2
+  })
+}

@@ -4,6 +4,7 @@ import ./diagnostics { Blame, Grouper }
 import ./layout { Layout }
 import ./log_format { Record }
 import ./readings { Stream }
+import ./replay { View }
 import ./steps { StepRules }
 import ./timeline { Timeline }
 
@@ -21,34 +22,34 @@ pub fn MergedView.new(layout: Layout, only: Stream? = none) -> MergedView {
   MergedView { layout, only }
 }
 
-// Returns whatever can be printed now that this record is known.
-pub fn MergedView.add(edit self, record: Record) -> Text {
-  var output = ""
-  match record {
-    :start(start) => {
-      @timeline = Timeline(start.step_rules)
-      @layout.add_start(edit output, start)
+pub MergedView is View {
+  fn add(edit self, record: Record) -> Text {
+    var output = ""
+    match record {
+      :start(start) => {
+        @timeline = Timeline(start.step_rules)
+        @layout.add_start(edit output, start)
+      }
+      :readings(batch) => {
+        @timeline.add(batch)
+        @add_ready_lines(edit output)
+      }
+      :end(end) => {
+        output = @finish()
+        @layout.add_end(edit output, end)
+      }
     }
-    :readings(batch) => {
-      @timeline.add(batch)
-      @add_ready_lines(edit output)
-    }
-    :end(end) => {
-      output = @finish()
-      @layout.add_end(edit output, end)
-    }
+
+    output
   }
 
-  output
-}
-
-// Returns the lines that were held back. Call it if the log has no `end`.
-pub fn MergedView.finish(edit self) -> Text {
-  var output = ""
-  @timeline.finish()
-  @add_ready_lines(edit output)
-  if @has_shown_mark { @layout.add_legend(edit output) }
-  output
+  fn finish(edit self) -> Text {
+    var output = ""
+    @timeline.finish()
+    @add_ready_lines(edit output)
+    if @has_shown_mark { @layout.add_legend(edit output) }
+    output
+  }
 }
 
 fn MergedView.add_ready_lines(edit self, edit output: Text) {
