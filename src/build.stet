@@ -2,6 +2,7 @@
 import exec
 import net
 import tasks
+import ./layout
 import ./log_format { Outcome, Signal }
 import ./readings { Micros, Reading, Stream }
 
@@ -27,11 +28,16 @@ type Pty {
 }
 
 const rows = 24
-const columns = 200
 const max_read_bytes = 1 << 16
 
+// Tools cut their status lines to fit, so the terminals are wide unless someone is watching.
+fn columns() -> Int {
+  :ok(width, _) = Terminal.size(:output) else return 200
+  if width > layout.margin_width { width - layout.margin_width } else { 200 }
+}
+
 fn Pty.open() -> Pty {
-  (master, slave) = match take Exec.open_terminal(rows, columns) {
+  (master, slave) = match take Exec.open_terminal(rows, columns()) {
     :ok(master, slave) => (master, slave)
     :failed(cause) => fail Error { message: "can't open a pseudo-terminal: {cause}" }
   }

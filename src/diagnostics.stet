@@ -51,7 +51,7 @@ pub fn Grouper.add(edit self, entry: Entry, steps: Steps) -> Part? {
   }
 
   var part = Part { is_first: true, blame: Blame { sources } }, expects: Expected = :details
-  if @open is some(open) and open.takes(kind, began.at) {
+  if @open is some(open) and (entry.merged.line.was_previewed or open.takes(kind, began.at)) {
     blame = Blame { ..open.blame, sources: open.blame.sources.joined(sources) }
     part = Part { is_first: false, blame }
     if kind is :detail { expects = open.expects }

@@ -10,6 +10,9 @@ import ./timeline { Entry }
 
 pub data Layout { uses_color: Bool = false, shows_times: Bool = false }
 
+// The columns before a line's text, if times aren't shown.
+pub const margin_width = 12
+
 const faint = Style { foreground: :bright(0) }
 const red = Style { foreground: :basic(1) }
 const yellow = Style { foreground: :basic(3) }
@@ -38,12 +41,14 @@ pub fn Layout.add_line(self, edit output: Text, entry: Entry, part: Part?) {
 
   @add(edit output, faint, "{tag(entry, part).pad_start(6)} ")
   for span in merged.line.spans { span.paint(edit output, @uses_color) }
+  if merged.line.ending is :unfinished { @add(edit output, faint, " [unfinished]") }
+  if merged.line.was_previewed { @add(edit output, faint, " [begun above]") }
   output.add("\n")
 }
 
 // Prints a line of the runner's own, lined up with the build's text.
 pub fn Layout.add_note(self, edit output: Text, note: Str) {
-  margin = "---".pad_end(if @shows_times { 12 + time_width } else { 12 })
+  margin = "---".pad_end(if @shows_times { margin_width + time_width } else { margin_width })
   @add(edit output, faint, margin + note)
   output.add("\n")
 }

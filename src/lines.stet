@@ -4,11 +4,18 @@
 import ./order { Stamp }
 import ./style { Span, Style, escape }
 
-// A `redrawn` line was erased or written over, as a progress bar is.
-pub type Ending = finished | redrawn
+// A `redrawn` line was erased or written over, as a progress bar is. An `unfinished` one is a
+// preview of a line that's still being written.
+pub type Ending = finished | redrawn | unfinished
 
-// `began` is the stamp of the piece that had the line's first character.
-pub data Line { began: Stamp, spans: List<Span>, ending: Ending = :finished }
+// `began` is the stamp of the piece that had the line's first character. But a preview takes that
+// place, so a line that has had one is stamped with the piece that ended it.
+pub data Line {
+  began: Stamp,
+  spans: List<Span>,
+  ending: Ending = :finished,
+  was_previewed: Bool = false,
+}
 
 pub fn Line.text(self) -> Text {
   var text = ""
@@ -27,7 +34,7 @@ pub type Assembler {
 // Which part of an escape sequence comes next. A `string` is a title or a link's address.
 type Mode = text | escape | intermediate | control_sequence | string
 
-type Draft { began: Stamp, runs: List<Run> = [] }
+type Draft { began: Stamp, runs: List<Run> = [], was_previewed: Bool = false }
 type Run { style: Style, bytes: List<u8> }
 
 const bell: u8 = 0x07
@@ -36,14 +43,25 @@ const controls = ascii_set_where(c => (c < ' ' and c != '\t') or c == 0x7f)
 
 pub fn Assembler.new() -> Assembler { Assembler {} }
 
-// When the line that's still being written began, if there is one.
-pub fn Assembler.open_since(self) -> Stamp? { @draft?.began }
+// When the line that's still being written began, unless there's none or it has had a preview.
+pub fn Assembler.open_since(self) -> Stamp? {
+  if @draft is some(draft) and not draft.was_previewed { draft.began } else { none }
+}
+
+// Returns what there is so far of the line that `open_since` speaks of.
+pub fn Assembler.preview(edit self) -> Line? {
+  began = try @open_since()
+  edit draft = @draft else panic("a line is open")
+  line = draft.line(:unfinished, began)
+  draft.was_previewed = true
+  line
+}
 
 // Returns the lines that this piece ends.
 pub fn Assembler.add(edit self, piece: [u8], stamp: Stamp) -> List<Line> {
   var ended = List<Line>(), at = 0
   while at < piece.size {
-    if @mode is not :text and @continue_sequence(piece[at], edit ended) {
+    if @mode is not :text and @continue_sequence(piece[at], stamp, edit ended) {
       at += 1
       continue
     }
@@ -63,14 +81,19 @@ pub fn Assembler.add(edit self, piece: [u8], stamp: Stamp) -> List<Line> {
 }
 
 // Returns the stream's last line, if that had no line feed.
-pub fn Assembler.finish(edit self) -> Line? { (try @draft.take()).line(:finished) }
+pub fn Assembler.finish(edit self, now: Stamp) -> Line? { (try @draft.take()).line(:finished, now) }
 
-fn Draft.line(self, ending: Ending) -> Line {
-  Line { began: @began, spans: @runs.map(run => Span(run.style, run.bytes)), ending }
+fn Draft.line(self, ending: Ending, now: Stamp) -> Line {
+  Line {
+    began: if @was_previewed { now } else { @began },
+    spans: @runs.map(run => Span(run.style, run.bytes)),
+    ending,
+    was_previewed: @was_previewed,
+  }
 }
 
 fn Assembler.write(edit self, text: [u8], stamp: Stamp, edit ended: List<Line>) {
-  if @is_at_left_edge { @erase(edit ended) }
+  if @is_at_left_edge { @erase(stamp, edit ended) }
   @is_at_left_edge = false
   if @draft is none { @draft = Draft { began: stamp } }
   edit draft = @draft else panic("it was just made")
@@ -81,13 +104,13 @@ fn Assembler.write(edit self, text: [u8], stamp: Stamp, edit ended: List<Line>) 
   }
 }
 
-fn Assembler.erase(edit self, edit ended: List<Line>) {
-  if @draft.take() is some(draft) { ended.push(draft.line(:redrawn)) }
+fn Assembler.erase(edit self, stamp: Stamp, edit ended: List<Line>) {
+  if @draft.take() is some(draft) { ended.push(draft.line(:redrawn, stamp)) }
 }
 
 fn Assembler.obey(edit self, control: u8, stamp: Stamp, edit ended: List<Line>) {
   if control == '\n' {
-    ended.push(@finish() else Line { began: stamp, spans: [] })
+    ended.push(@finish(stamp) else Line { began: stamp, spans: [] })
   } else if control == '\r' {
     @is_at_left_edge = true
   } else if control == escape {
@@ -105,7 +128,7 @@ fn Draft.drop_last_character(edit self) {
 
 // Returns false if the byte can't be part of the sequence, which is then dropped. A line feed never
 // is, so a sequence that's cut short can't hide the lines after it.
-fn Assembler.continue_sequence(edit self, byte: u8, edit ended: List<Line>) -> Bool {
+fn Assembler.continue_sequence(edit self, byte: u8, stamp: Stamp, edit ended: List<Line>) -> Bool {
   match (@mode, byte) {
     (:string, _) => return byte != bell and byte != escape and byte != '\n'
     (:escape, '[') => {
@@ -121,7 +144,7 @@ fn Assembler.continue_sequence(edit self, byte: u8, edit ended: List<Line>) -> B
     (:escape | :intermediate, '0'..='~') => @mode = :text
     (:control_sequence, ' '..='?') => @parameters.push(byte)
     (:control_sequence, '@'..='~') => {
-      @run_control_sequence(byte, edit ended)
+      @run_control_sequence(byte, stamp, edit ended)
       @mode = :text
     }
     else => return false
@@ -131,14 +154,14 @@ fn Assembler.continue_sequence(edit self, byte: u8, edit ended: List<Line>) -> B
 }
 
 // Sequences that reach beyond the line, such as those that move the cursor up, are dropped.
-fn Assembler.run_control_sequence(edit self, command: u8, edit ended: List<Line>) {
+fn Assembler.run_control_sequence(edit self, command: u8, stamp: Stamp, edit ended: List<Line>) {
   if not @parameters.all(byte => byte is '0'..=';') { return }
   number = if @parameters.is_empty() { 0 } else { @parameters.parse_digits(10) }
   match (command, number) {
     ('m', _) => @style.apply(@parameters)
     ('G', some(0 | 1)) => @is_at_left_edge = true
-    ('K', some(0)) if @is_at_left_edge => @erase(edit ended)
-    ('K', some(2)) => @erase(edit ended)
+    ('K', some(0)) if @is_at_left_edge => @erase(stamp, edit ended)
+    ('K', some(2)) => @erase(stamp, edit ended)
     else => {}
   }
 }

@@ -3,7 +3,7 @@ fn stamp(turn: Size) -> Stamp { Stamp { stream: :out, turn, since: 0, at: 0 } }
 fn assemble(pieces: [[u8]]) -> List<Line> {
   var assembler = Assembler.new(), all = List<Line>()
   for turn, piece in pieces { all.append(assembler.add(piece, stamp(turn))) }
-  if assembler.finish() is some(last) { all.push(last) }
+  if assembler.finish(stamp(pieces.size)) is some(last) { all.push(last) }
   all
 }
 

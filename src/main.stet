@@ -23,6 +23,9 @@ data Run {
   log: cli.File,  // where to write the log
   steps: List<Text>,  // a wildcard for the lines that announce steps, such as '==> *'
   margin: Margin = steps.default_margin,  // how near a step's line counts as its boundary
+  quiet: Bool,  // don't print the merged log while the build runs
+  color: When = :on,
+  times: Bool,  // show when each line began, in seconds from the start
   program: cli.Setting,
   arguments: cli.Rest,
 }
@@ -45,7 +48,12 @@ Show is cli.Cli {
 }
 
 Run is cli.Cli {
-  log as "-o --log LOG", steps as "--step PATTERN", program as "PROGRAM", arguments as "ARGUMENT"
+  log as "-o --log LOG"
+  quiet as "-q --quiet"
+  color as "--color"
+  steps as "--step PATTERN"
+  program as "PROGRAM"
+  arguments as "ARGUMENT"
 }
 
 // `run` exits as the build did, so its own failures have a code that builds seldom use, as with
@@ -71,7 +79,9 @@ fn run_build(options: Run) -> u8 {
     step_rules: StepRules { patterns: options.steps, margin: options.margin },
   }
 
-  outcome = recorder.record(options.log.path(), start) catch e {
+  layout = Layout { uses_color: uses_color(options.color), shows_times: options.times }
+  live = if options.quiet { none } else { MergedView.live(layout) }
+  outcome = recorder.record(options.log.path(), start, live) catch e {
     return match e {
       Flaw(flaw) => io.report(runner_failed, "apart: won't replace {options.log}: {flaw.message}")
       io.Error(error) => io.report(runner_failed, "apart: can't write the log: {error}")

@@ -11,6 +11,7 @@ import ./timeline { Timeline }
 pub type MergedView {
   layout: Layout,
   only: Stream?,
+  patience: Duration = forever,
   timeline: Timeline = Timeline(StepRules {}),
   grouper: Grouper = Grouper.new(),
   // What the last note said, if nothing but error lines have been printed since.
@@ -22,12 +23,20 @@ pub fn MergedView.new(layout: Layout, only: Stream? = none) -> MergedView {
   MergedView { layout, only }
 }
 
+// A view of a build that's still running. It doesn't wait long for a line to be finished.
+pub fn MergedView.live(layout: Layout) -> MergedView {
+  MergedView { layout, only: none, patience: 500ms }
+}
+
+// Whether there's text that only more readings, even empty ones, can release.
+pub fn MergedView.is_holding_back(self) -> Bool { @timeline.is_holding_back() }
+
 pub MergedView is View {
   fn add(edit self, record: Record) -> Text {
     var output = ""
     match record {
       :start(start) => {
-        @timeline = Timeline(start.step_rules)
+        @timeline = Timeline(start.step_rules, @patience)
         @layout.add_start(edit output, start)
       }
       :readings(batch) => {

@@ -130,3 +130,68 @@ test "a stream's color is on its own text, and on nothing else" (
     if byte == '\n' { expect color == "[0" }
   }
 }
+
+// What a live view has printed after these readings, without its first line.
+fn show_live(all: [Reading]) -> Text {
+  var view = MergedView.live(Layout {})
+  _ = view.add(samples.start())
+  all.map(reading => view.add(:readings([reading]))).join("")
+}
+
+test "a live view doesn't wait long for a line, and prints it whole when it's finished" {
+  begun = samples.observed([out(0, "==> testing..."), err(10_000, "oops\n")])
+  expect show_live(begun + [out(499_999)]) == ""
+  expect show_live(begun + [out(500_000)] + samples.observed([out(900_000, " failed\n")])) == """
+    out      1> ==> testing... [unfinished]
+    ---         probably from step 1: ==> testing...
+    err       * oops
+    out      1> ==> testing... failed [begun above]
+
+    """
+}
+
+test "a status line that has had a preview isn't printed again when it's redrawn" {
+  all = samples.observed([out(0, "[1/2] a"), out(600_000), out(700_000, "\r[2/2] b\n")])
+  expect show_live(all) == "out      1> [1/2] a [unfinished]\nout      2> [2/2] b\n"
+}
+
+test "a stream that never pauses doesn't keep the other's lines from being seen" {
+  expect show_live([err(0, "oops\n"), out(1, "\x1b[m"), out(501_000, "\x1b[m")])
+    == "err ?     * oops\n"
+}
+
+table Piece | text: Str {
+  nothing   | ""
+  step      | "==> step"
+  word      | "word"
+  detail    | " detail\n"
+  line_feed | "\n"
+  back      | "\r"
+}
+
+fn readings_of(reads: [(Stream, Piece, u8)], unit: Int) -> List<Reading> {
+  var all = List<Reading>(), time = 0
+  for (stream, piece, delay) in reads {
+    time += unit * Int(delay % 4)
+    all.push(Reading { stream, at: time, bytes: piece.text.bytes })
+  }
+
+  all
+}
+
+test "a live view matches the replay if nothing is overdue" (reads: List<(Stream, Piece, u8)>) {
+  all = readings_of(reads, 500)
+  if all.last() is some(last) and last.at >= 500_000 { return }
+  expect show(all).starts_with(show_live(all))
+}
+
+test "a live view has shown all its text soon after a build goes quiet" (
+  reads: List<(Stream, Piece, u8)>,
+) {
+  var view = MergedView.live(Layout {})
+  all = readings_of(reads, 200_000)
+  later = (all.last()?.at else 0) + 501_000
+  _ = view.add(samples.start())
+  for reading in all + [out(later), err(later)] { _ = view.add(:readings([reading])) }
+  expect not view.is_holding_back()
+}

@@ -10,6 +10,9 @@ pub data Merged { line: Line, is_step: Bool, is_uncertain: Bool = false }
 
 pub type Merger {
   step_patterns: List<Text>,
+  // How long a line may be held back. Only a live view has a limit, since a replay loses nothing by
+  // waiting.
+  patience: Duration,
   observer: Observer = Observer.new(),
   sides: PerStream<Side> = PerStream { out: Side {}, err: Side {} },
   is_finished: Bool = false,
@@ -21,26 +24,48 @@ type Side {
   last_released: Stamp? = none,
 }
 
-pub fn Merger.new(step_patterns: [Text] = []) -> Merger { Merger { step_patterns } }
+pub fn Merger.new(step_patterns: [Text] = [], patience: Duration = forever) -> Merger {
+  Merger { step_patterns, patience }
+}
 
 pub fn Merger.add(edit self, reading: Reading) {
   stamp = @observer.stamp(reading)
   ended = @sides.of(reading.stream).assembler.add(reading.bytes, stamp)
   for line in take ended { @enqueue(line) }
+
+  for stream in Stream.all {
+    if @sides.of(stream).assembler.open_since() is some(began) and @is_overdue(began) {
+      if @sides.of(stream).assembler.preview() is some(line) { @enqueue(line) }
+    }
+  }
 }
 
-// A line that was redrawn is dropped, unless it announced a step, as Ninja's status line does.
+fn Merger.is_overdue(self, line: Stamp, extra: Duration = 0s) -> Bool {
+  (@observer.now - line.at) * 1us - extra >= @patience
+}
+
+// Whether there's text that only more readings, even empty ones, can release.
+pub fn Merger.is_holding_back(self) -> Bool {
+  Stream.all.any(stream => {
+    side = @sides.of(stream)
+    not side.waiting.is_empty() or side.assembler.open_since() is not none
+  })
+}
+
+// A line that was redrawn is dropped, unless it announced a step, as Ninja's status line does, and
+// hasn't been seen yet.
 fn Merger.enqueue(edit self, take line: Line) {
   stream = line.began.stream
   is_step = announces_step(@step_patterns, stream, line.text())
-  if line.ending is :redrawn and not is_step { return }
+  if line.ending is :redrawn and (not is_step or line.was_previewed) { return }
   @sides.of(stream).waiting.push_back(Merged { line, is_step })
 }
 
 // Says that there are no more readings, so that `next` holds nothing back.
 pub fn Merger.finish(edit self) {
   for stream in Stream.all {
-    if @sides.of(stream).assembler.finish() is some(line) { @enqueue(line) }
+    now = @observer.next_stamp(stream)
+    if @sides.of(stream).assembler.finish(now) is some(line) { @enqueue(line) }
   }
 
   @is_finished = true
@@ -54,9 +79,10 @@ fn Merger.frontier(self, stream: Stream) -> Stamp {
     else @observer.next_stamp(stream)
 }
 
-// Whether every line that `next` has yet to return is sure to be well clear of this one.
+// Whether every line that `next` has yet to return is well clear of this one. A live view has to
+// assume so in the end, and by then it has read far more than was waiting when this line arrived.
 pub fn Merger.rest_is_clearly_after(self, line: Stamp, margin: Margin) -> Bool {
-  Stream.all.all(stream => {
+  @is_overdue(line, extra: margin) or Stream.all.all(stream => {
     (@is_finished and @sides.of(stream).waiting.is_empty())
       or is_clearly_before(line, @frontier(stream), margin)
   })
@@ -68,11 +94,12 @@ pub fn Merger.next(edit self) -> Merged? {
   began = @frontier(stream)
   other = @sides.of(stream.other())
   is_clear_of_next = began.is_known_before(@frontier(stream.other()))
-  has_next = not other.waiting.is_empty()
-  if not is_clear_of_next and not has_next and not @is_finished { return none }
+  may_have_next = not other.waiting.is_empty() or not @is_finished
+  is_unsettled = not is_clear_of_next and other.waiting.is_empty() and not @is_finished
+  if is_unsettled and not @is_overdue(began) { return none }
 
   // Only the nearest line on each side matters. The others are further away in both directions.
-  is_uncertain = (has_next and not is_clear_of_next)
+  is_uncertain = (may_have_next and not is_clear_of_next)
     or (other.last_released is some(previous) and not previous.is_known_before(began))
 
   edit side = @sides.of(stream)

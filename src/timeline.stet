@@ -1,6 +1,6 @@
 // Numbers the steps among the merged lines, and finds the steps that each error line may be from.
 import ./merging { Merged, Merger }
-import ./readings { Reading }
+import ./readings { PerStream, Reading }
 import ./steps { Margin, Sources, StepRules, Steps }
 
 pub data Entry { merged: Merged, role: Role }
@@ -13,12 +13,14 @@ pub type Timeline {
   pub readonly steps: Steps = Steps.new(),
   // An error line waits here until every step that's near it is known, and later lines wait for it.
   held: Deque<Held> = Deque(),
+  // The step that a stream's latest line announced, so that a preview's isn't counted again.
+  last_announced: PerStream<Size?> = PerStream { out: none, err: none },
 }
 
-type Held { merged: Merged, current_step: Size }
+type Held { merged: Merged, announced: Size?, current_step: Size }
 
-pub fn Timeline.new(rules: StepRules) -> Timeline {
-  Timeline { merger: Merger(rules.patterns), margin: rules.margin }
+pub fn Timeline.new(rules: StepRules, patience: Duration = forever) -> Timeline {
+  Timeline { merger: Merger(rules.patterns, patience), margin: rules.margin }
 }
 
 pub fn Timeline.add(edit self, batch: [Reading]) {
@@ -34,10 +36,19 @@ pub fn Timeline.finish(edit self) {
 
 fn Timeline.hold_merged_lines(edit self) {
   while @merger.next() is some(merged) {
-    if merged.is_step { @steps.add(merged.line.text().trim(), merged.line.began) }
-    @held.push_back(Held { merged, current_step: @steps.count() })
+    stream = merged.line.began.stream
+    var announced = if merged.line.was_previewed { @last_announced.of(stream) } else { none }
+    if merged.is_step and announced is none {
+      @steps.add(merged.line.text().trim(), merged.line.began)
+      announced = @steps.count()
+    }
+
+    @last_announced.of(stream) = announced
+    @held.push_back(Held { merged, announced, current_step: @steps.count() })
   }
 }
+
+pub fn Timeline.is_holding_back(self) -> Bool { not @held.is_empty() or @merger.is_holding_back() }
 
 pub fn Timeline.next(edit self) -> Entry? {
   role = try @role_of(try @held.first())
@@ -48,7 +59,7 @@ pub fn Timeline.next(edit self) -> Entry? {
 // Returns none if it's too soon to tell.
 fn Timeline.role_of(self, held: Held) -> Role? {
   began = held.merged.line.began
-  if held.merged.is_step { return :step(held.current_step) }
+  if held.announced is some(step) { return :step(step) }
   if began.stream is :out { return :output }
   if not @merger.rest_is_clearly_after(began, @margin) { return none }
   :error(@steps.sources(began, held.current_step, @margin))
