@@ -2,6 +2,7 @@
 import exec
 import net
 import tasks
+import unix { SignalKind }
 import ./layout
 import ./log_format { Outcome, Signal }
 import ./readings { Micros, Reading, Stream }
@@ -108,6 +109,15 @@ pub fn Build.read(edit self, stream: Stream) -> Reading {
   }
 
   Reading { stream, at: @now(), bytes }
+}
+
+// Signals the build's whole process group, as a terminal does at Ctrl-C.
+pub fn Build.signal(self, signal: SignalKind) {
+  if @outcome is not none { return }
+
+  // These only fail if the build has just ended. One that's paused can't act until it's continued.
+  _ = Exec.signal(@child, signal, true)
+  _ = Exec.signal(@child, :cont, true)
 }
 
 // Waits until a stream may have something to read, or the build ends, which sets `outcome`.

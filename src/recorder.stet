@@ -1,6 +1,8 @@
 // The loop that runs a build and saves what it writes.
 import io
+import sockets { SignalQueue }
 import tasks
+import unix { SignalKind }
 import ./build { Build }
 import ./log_file { Writer }
 import ./log_format { End, Outcome, Record, Start }
@@ -15,49 +17,89 @@ const linger = 2s
 // How often to read the streams while the live view is waiting for time to pass.
 const tick = 25ms
 
-type Recorder { log: Writer, live: MergedView? }
+// How long a watcher that has stopped reading can delay a request to stop.
+const watcher_grace = 1s
 
+type Recorder {
+  log: Writer,
+  live: MergedView?,
+  stop_requests: List<SignalKind> = [],
+  requests_passed_on: Size = 0,
+}
+
+// Signals that ask this program to stop are passed on to the build, whose last words are recorded.
 pub fn record(path: Path, start: Start, take live: MergedView?) -> Outcome {
   var recorder = Recorder { log: Writer.create(path), live }
-  recorder.add(:start(start))
-  end = match take build.start(start.command[0], start.command[1..]) {
-    :running(running) => recorder.follow(running)
-    :refused(outcome) => End { outcome, at: 0 }
+  outcome = sockets.receive_signals([:int, :term, :hup, :quit], signals => {
+    recorder.add(:start(start), signals)
+    end = match take build.start(start.command[0], start.command[1..]) {
+      :running(running) => recorder.follow(running, signals)
+      :refused(outcome) => End { outcome, at: 0 }
+    }
+
+    recorder.add(:end(end), signals)
+    end.outcome
+  })
+
+  // A shell only abandons a script at Ctrl-C if the command that it was running died of that
+  // signal.
+  for signal in recorder.stop_requests {
+    if outcome is :killed(number) and number == signal.number { Signals.exit_with_signal(signal) }
   }
 
-  recorder.add(:end(end))
-  end.outcome
+  outcome
 }
 
-fn Recorder.add(edit self, record: Record) {
-  @log.add(record)
-  edit view = @live else return
-  text = view.add(record)
-  if text.is_empty() { return }
-
-  // A build isn't spoiled because its watcher went away.
-  io.write_stdout(text) catch e {
-    Log.line("apart: the live view has stopped, but the log goes on: {e}")
-    @live = none
-  }
-}
-
-fn Recorder.follow(edit self, take running: Build) -> End {
+fn Recorder.follow(edit self, take running: Build, signals: SignalQueue) -> End {
   var deadline: MonotonicTime? = none
   loop {
     if running.outcome is not none and deadline is none { deadline = Clock.monotonic() + linger }
 
     // The time is tested before the sweep, so that the last sweep begins after the deadline.
     time_left = if deadline is some(time) { time - Clock.monotonic() } else { forever }
-    @add(:readings(readings.sweep(stream => running.read(stream))))
+    @add(:readings(readings.sweep(stream => running.read(stream))), signals)
     if running.outcome is some(outcome) and (time_left <= 0s or not running.is_open()) {
       return End { outcome, at: running.now(), was_still_open: running.is_open() }
     }
 
+    for signal in @stop_requests[@requests_passed_on..] { running.signal(signal) }
+    @requests_passed_on = @stop_requests.size
+
     is_holding_back = @live is some(view) and view.is_holding_back()
-    tasks.limit_waits(
-      if is_holding_back { min(time_left, tick) } else { time_left },
-      () => running.wait(),
-    )
+    longest_wait = if is_holding_back { min(time_left, tick) } else { time_left }
+    (_, received) = tasks.race(() => running.wait(), () => signals.next(longest_wait))
+    if received is some(signal) { @stop_requests.push(signal) }
   }
+}
+
+fn Recorder.add(edit self, record: Record, signals: SignalQueue) {
+  @log.add(record)
+  edit view = @live else return
+  text = view.add(record)
+  if not text.is_empty() { @print(text, signals) }
+}
+
+// A slow watcher holds the build up, as it would without this runner. But a build isn't spoiled
+// because its watcher went away, and a watcher that's stuck can't keep it from being stopped.
+fn Recorder.print(edit self, text: Str, signals: SignalQueue) {
+  is_stopping = not @stop_requests.is_empty()
+  (failure, received) = tasks.race(
+    () => try_to_print(text),
+    () => {
+      signal = if is_stopping { none } else { signals.next() }
+      _ = tasks.sleep(watcher_grace)
+      signal
+    },
+  )
+
+  if received is some(signal) { @stop_requests.push(signal) }
+  if failure is some(error) {
+    Log.line("apart: the live view has stopped, but the log goes on: {error}")
+    @live = none
+  }
+}
+
+fn try_to_print(text: Str) -> io.Error? {
+  io.write_stdout(text) catch e { return e }
+  none
 }
