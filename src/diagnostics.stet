@@ -50,23 +50,31 @@ pub fn Grouper.add(edit self, entry: Entry, steps: Steps) -> Part? {
     return none
   }
 
-  var part = Part { is_first: true, blame: Blame { sources } }, expects: Expected = :details
-  if @open is some(open) and (entry.merged.line.was_previewed or open.takes(kind, began.at)) {
-    blame = Blame { ..open.blame, sources: open.blame.sources.joined(sources) }
+  suspect = @suspects.find(text, steps, sources.last)
+  var part = Part { is_first: true, blame: Blame { sources, suspect } }
+  var expects: Expected = :details
+  was_previewed = entry.merged.line.was_previewed
+  if @open is some(open) and (was_previewed or open.takes(kind, began.at, suspect)) {
+    blame = Blame {
+      sources: open.blame.sources.joined(sources),
+      suspect: open.blame.suspect else suspect,
+    }
+
     part = Part { is_first: false, blame }
     if kind is :detail { expects = open.expects }
   }
 
   if kind is :lead_in { expects = :headline }
-  if part.blame.suspect is none {
-    part.blame.suspect = @suspects.find(text, steps, sources.last)
-  }
-
   @open = Diagnostic { blame: part.blame, expects, last_line_at: began.at }
   part
 }
 
-fn Diagnostic.takes(self, kind: Kind, at: Micros) -> Bool {
+fn Diagnostic.takes(self, kind: Kind, at: Micros, suspect: Suspect?) -> Bool {
+  // In a parallel build, another job's message may come between a lead-in and its headline.
+  if @blame.suspect is some(ours) and suspect is some(theirs) and ours.step != theirs.step {
+    if kind is not :detail { return false }
+  }
+
   at - @last_line_at < max_gap.micros() and continues(@expects, kind)
 }
 

@@ -66,6 +66,12 @@ test "normal output doesn't break a diagnostic, but a silence or a step on its o
   expect shape([err(0, "a\n==> next\n b\n")]) == "*.*"
 }
 
+test "another job's message isn't taken for the headline after a lead-in" {
+  other = each("make: *** [Makefile:2: b.o] Error 1", "b.c:1:1: error: no")
+  errors = "a.c: In function 'f':\n{other}\na.c:1:1: error: no\n"
+  expect shape([out(0, "cc a.c\ncc b.c -o b.o\n"), err(10_000, errors)]) == "..***"
+}
+
 test "a diagnostic that spans a boundary names both steps, and keeps its suspect" {
   found = parts([
     out(0, "cc a.c\n"),
