@@ -120,6 +120,9 @@ pub fn Build.signal(self, signal: SignalKind) {
   _ = Exec.signal(@child, :cont, true)
 }
 
+// Stops the build, and gives it a moment to remove the files that it was halfway through.
+pub fn Build.abandon(take self) { _ = exec.stop(@child, :term, 2s) }
+
 // Waits until a stream may have something to read, or the build ends, which sets `outcome`.
 pub fn Build.wait(edit self) {
   var targets = List<exec.Awaited>()

@@ -9,7 +9,7 @@ pub table Flaw | message: LogLine {
   damaged      | "the log is damaged, and nothing after the damage is shown"
 }
 
-pub type Writer { file: io.File, chain: Chain = Chain {} }
+pub type Writer { path: Path, file: io.File, chain: Chain = Chain {} }
 
 // Replaces an earlier log, but no other kind of file, and not a log that's still being written.
 pub fn Writer.create(path: Path) -> Writer {
@@ -21,13 +21,17 @@ pub fn Writer.create(path: Path) -> Writer {
 
   file.resize(0)
   file.add(signature)
-  Writer { file }
+  Writer { path, file }
 }
 
 // The record is written at once, so it outlives this program if that's killed.
 pub fn Writer.add(edit self, record: Record) {
   @file.add(@chain.encode(record))
-  if record is :end(_) { @file.sync() }
+  if record is not :end(_) { return }
+  @file.sync()
+
+  // A build that cleans its folder may have removed the log.
+  if not io.exists(@path) { fail @file.error(:missing) }
 }
 
 // Passes on each record in turn. A flaw is reported once the records before it have been passed on.

@@ -57,7 +57,11 @@ fn Recorder.follow(edit self, take running: Build, signals: SignalQueue) -> End 
 
     // The time is tested before the sweep, so that the last sweep begins after the deadline.
     time_left = if deadline is some(time) { time - Clock.monotonic() } else { forever }
-    @add(:readings(readings.sweep(stream => running.read(stream))), signals)
+    @add(:readings(readings.sweep(stream => running.read(stream))), signals) catch e {
+      running.abandon()
+      fail e
+    }
+
     if running.outcome is some(outcome) and (time_left <= 0s or not running.is_open()) {
       return End { outcome, at: running.now(), was_still_open: running.is_open() }
     }

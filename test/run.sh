@@ -60,3 +60,14 @@ test ! -e ran
 expect_exit 0 record --step 'stage *' --margin 1h sh -c 'echo stage one; echo stage two; echo oops >&2'
 "$PROGRAM" show log > shown
 expect_text shown 'or from step 2: stage two'
+
+# A log that's lost fails the run. If it can't be written, the build is asked to stop.
+expect_exit 125 record rm log
+expect_text stderr "can't write the log"
+(
+  ulimit -f 8
+  expect_exit 125 record --quiet sh -c 'trap "touch stopped; exit" TERM; seq 9999 & sleep 60 & wait'
+)
+expect_text stderr "can't write the log"
+test -e stopped
+expect_exit 1 "$PROGRAM" raw log out
