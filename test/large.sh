@@ -1,0 +1,22 @@
+#!/bin/sh
+# Puts a long build through every command: 200,000 lines on each stream, written at the same time.
+set -e
+. "$(dirname "$0")/helpers.sh"
+
+seq 200000 | sed 's/.*/cc -c file&.c/' > steps
+seq 200000 | sed 's/.*/\x1b[1mfile&.c:1:1:\x1b[m \x1b[35mwarning:\x1b[m unused/' > warnings
+expect_exit 0 "$PROGRAM" run -o log --color off sh -c 'cat steps & cat warnings >&2; wait'
+mv stdout live
+"$PROGRAM" raw log out | cmp - steps
+"$PROGRAM" raw log err | cmp - warnings
+
+"$PROGRAM" show log > merged
+"$PROGRAM" show log --by-step > grouped
+sed -n 's/^out[^>]*> //p' merged | cmp - steps
+for view in live merged grouped; do
+  [ "$(grep -c '^err.*warning: unused\( \[begun above\]\)\?$' $view)" = 200000 ] || fail "$view lost lines"
+done
+
+# One line of 20 MB.
+expect_exit 0 "$PROGRAM" run -o log --quiet sh -c 'head -c 20000000 /dev/zero | tr "\0" x'
+[ "$("$PROGRAM" show log | sed -n 2p | wc -c)" = 20000013 ]
