@@ -49,10 +49,16 @@ pub fn Chain.decode(edit self, frame: [u8]) -> Record? {
   bytes.try_decode<Record>(payload)
 }
 
-test "a record reads back as it was written" (record: Record, chain: Chain) {
+// The reader gets back each record that the writer wrote, and is then ready for the next.
+pub fn reads_back(record: Record, chain: Chain) -> Bool {
+  claim result
+
   var writer = copy chain, reader = copy chain
-  expect reader.decode(writer.encode(record)) == record
-  expect reader == writer
+  reader.decode(writer.encode(record)) == record and reader == writer
+}
+
+test "a record reads back as it was written" (record: Record, chain: Chain) {
+  expect reads_back(record, chain)
 }
 
 test "a frame with a changed byte is refused" (record: Record, position: u16, change: u8) {
