@@ -150,6 +150,14 @@ test "a live view doesn't wait long for a line, and prints it whole when it's fi
     """
 }
 
+test "a runner that was held up doesn't preview a line whose end it has now read" {
+  var view = MergedView.live(Layout {})
+  _ = view.add(samples.start())
+  _ = view.add(:readings(samples.observed([err(0, "oo")])))
+  late = [out(9_000_000), err(9_000_000, "ps\n"), out(9_000_000), err(9_000_000)]
+  expect view.add(:readings(late)) == "err       * oops\n"
+}
+
 test "a status line that has had a preview isn't printed again when it's redrawn" {
   all = samples.observed([out(0, "[1/2] a"), out(600_000), out(700_000, "\r[2/2] b\n")])
   expect show_live(all) == "out      1> [1/2] a [unfinished]\nout      2> [2/2] b\n"

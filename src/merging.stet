@@ -28,11 +28,15 @@ pub fn Merger.new(step_patterns: [Text] = [], patience: Duration = forever) -> M
   Merger { step_patterns, patience }
 }
 
-pub fn Merger.add(edit self, reading: Reading) {
-  stamp = @observer.stamp(reading)
-  ended = @sides.of(reading.stream).assembler.add(reading.bytes, stamp)
-  for line in take ended { @enqueue(line) }
+pub fn Merger.add(edit self, batch: [Reading]) {
+  for reading in batch {
+    stamp = @observer.stamp(reading)
+    ended = @sides.of(reading.stream).assembler.add(reading.bytes, stamp)
+    for line in take ended { @enqueue(line) }
+  }
 
+  // This comes after the whole batch, since a line may only look overdue because the runner was
+  // late.
   for stream in Stream.all {
     if @sides.of(stream).assembler.open_since() is some(began) and @is_overdue(began) {
       if @sides.of(stream).assembler.preview() is some(line) { @enqueue(line) }

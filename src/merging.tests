@@ -3,7 +3,7 @@ import ./samples { err, out }
 fn merge(all: [Reading]) -> List<Merged> {
   var merger = Merger.new(), merged = List<Merged>()
   for reading in all {
-    merger.add(reading)
+    merger.add([reading])
     while merger.next() is some(line) { merged.push(line) }
   }
 
@@ -31,9 +31,9 @@ test "a progress bar that's erased leaves no line, and no mark" {
 
 test "a line is released as soon as the other stream is found empty" {
   var merger = Merger.new()
-  merger.add(out(1, "a\n"))
+  merger.add([out(1, "a\n")])
   expect merger.next() is none
-  merger.add(err(1))
+  merger.add([err(1)])
   expect merger.next()?.line.text() == "a"
 }
 

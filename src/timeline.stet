@@ -24,7 +24,7 @@ pub fn Timeline.new(rules: StepRules, patience: Duration = forever) -> Timeline 
 }
 
 pub fn Timeline.add(edit self, batch: [Reading]) {
-  for reading in batch { @merger.add(reading) }
+  @merger.add(batch)
   @hold_merged_lines()
 }
 
