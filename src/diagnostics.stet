@@ -26,6 +26,10 @@ pub fn Grouper.new() -> Grouper { Grouper {} }
 
 // Returns none for a line that isn't in any diagnostic.
 pub fn Grouper.add(edit self, entry: Entry, steps: Steps) -> Part? {
+  // Every error line that has any text is in a diagnostic.
+  claim (result is not none)
+    == (entry.role is :error(_) and not entry.merged.line.text().is_blank())
+
   // A diagnostic is blamed on every step that any of its lines may be from.
   claim if result is some(part) and entry.role is :error(sources) {
     part.blame.sources.covers(sources)
@@ -86,6 +90,8 @@ table continues(expects: Expected, kind: Kind) -> Bool {
 }
 
 fn kind_of(text: Str) -> Kind {
+  claim (result is :blank) == text.is_blank()
+
   if text.is_blank() { return :blank }
   if is_detail(text) { return :detail }
   if is_note(text) { return :note }
