@@ -24,19 +24,19 @@ data Run {
   steps: List<Text>,  // a wildcard for the lines that announce steps, such as '==> *'
   margin: Margin = steps.default_margin,  // how near a step's line counts as its boundary
   quiet: Bool,  // don't print the merged log while the build runs
-  color: When = :on,
+  color: When = :on,  // when to use color
   times: Bool,  // show when each line began, in seconds from the start
   program: cli.Setting,
   arguments: cli.Rest,
 }
 
 data Show {
-  only: Stream?,  // leave out the other stream
-  by_step: Bool,  // list just the diagnostics, grouped by step
-  color: When = :auto,
-  times: Bool,        // show when each line began, in seconds from the start
-  steps: List<Text>,  // use this wildcard for steps, in place of the run's
-  margin: Margin?,    // use this margin in place of the run's
+  only: Stream?,        // show just this stream
+  by_step: Bool,        // list just the diagnostics, grouped by step
+  color: When = :auto,  // when to use color
+  times: Bool,          // show when each line began, in seconds from the start
+  steps: List<Text>,    // use this wildcard for steps, in place of the run's
+  margin: Margin?,      // use this margin in place of the run's
 } where not by_step or only != :out, "--by-step only lists errors"
 
 type When = auto | on | off
@@ -44,13 +44,15 @@ type When = auto | on | off
 Apart is cli.Cli
 
 Show is cli.Cli {
-  only as "--only", color as "--color", steps as "--step PATTERN"
+  only as "--only STREAM"
+  color as "--color WHEN"
+  steps as "--step PATTERN"
 }
 
 Run is cli.Cli {
   log as "-o --log LOG"
   quiet as "-q --quiet"
-  color as "--color"
+  color as "--color WHEN"
   steps as "--step PATTERN"
   program as "PROGRAM"
   arguments as "ARGUMENT"
