@@ -17,3 +17,30 @@
 4. A line that the other stream interrupted is shown whole, once, under the stream that wrote it.
 5. A diagnostic at the boundary between two steps names both.
 6. A failed build never looks like a good one, and a damaged or unfinished log never looks complete.
+
+## Other rules
+- The build's terminals don't turn LF into CR LF. They have 24 rows, and 200 columns unless the
+  runner is on a terminal, whose width they then fit. They aren't resized.
+- The build shares the runner's standard input and other open descriptors. It has a session of its
+  own with no controlling terminal, so it can't open /dev/tty, and Ctrl-Z only pauses the runner.
+- The build gets `PAGER=cat` and `GIT_PAGER=cat`, and `TERM=xterm-256color` if TERM is unset or
+  `dumb`. It doesn't get variables whose names begin with `STET_`.
+- SIGINT, SIGTERM, SIGHUP and SIGQUIT are passed on to the build's process group, and recording goes
+  on until the build ends. If the runner is killed outright, so are the build's processes.
+- When the build ends, a process that it left behind has 2 s to finish writing. It isn't killed, and
+  the log says if it still had a stream open.
+- `run` replaces an earlier log or an empty file. It refuses any other file, and a log that's being
+  written. If the log can't be written, the build is stopped. If the build removes it, the run fails.
+- The live view is in color by default, even in a pipe. `show` only is on a terminal.
+- A slow reader of the live view slows the build. If the reader goes away, or is stuck when a signal
+  comes, the view stops and the log goes on.
+- The live view waits 0.5 s for a line to end. It then prints what there is with `[unfinished]`, and
+  later the whole line with `[begun above]`. It also holds an error line for the length of the margin.
+- After a carriage return, new text replaces the whole line, so the views drop a progress bar's
+  earlier states, unless they announce a step. `raw` keeps everything.
+- The views keep colors and text styles. They drop other escape sequences and ASCII control
+  characters but tabs, and show U+FFFD for other unsafe characters and for bytes that aren't UTF-8.
+- A diagnostic ends after 1 s without a line, or at a blank line that no note follows.
+- A `--step` wildcard has `*` and `?`, and has to match a whole line of either stream, without its
+  colors or the spaces around it. Giving one turns off the usual steps.
+- The merged log names no step for a diagnostic that's clearly before the first one.
