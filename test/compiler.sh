@@ -21,6 +21,7 @@ expect_text errors "$(printf '\033[')"
 
 # Its message is one diagnostic, under the step that compiled that file.
 "$PROGRAM" show log --by-step > shown
-sed -n 2p shown | grep -q 'probably from step 2.*parse\.c$' || fail "$(cat shown)"
+sed '/In function/q' shown | grep -E '^--- +(probably|either)' | tail -1 > heading
+grep -q 'probably from step 2.*parse\.c$' heading || fail "$(cat shown)"
 expect_text shown "* parse.c: In function 'parse':"
 expect_text shown "| parse.c:1:26: error: 'missing' undeclared"

@@ -34,7 +34,10 @@ expect_exit 126 record ./input
 # A stream that's closed and opened again is still recorded, and so is a build that was paused.
 expect_exit 0 record sh -c 'name=$(tty <&2); exec >&- 2>&-; sleep 0.2; echo back > $name'
 expect_raw err 'back\n'
-expect_exit 0 record sh -c '(sleep 0.2; kill -CONT $$) & kill -STOP $$; echo resumed'
+expect_exit 0 record sh -c '
+  (until grep -q stopped /proc/$$/status; do sleep 0.05; done; sleep 0.1; kill -CONT $$) &
+  kill -STOP $$
+  echo resumed'
 expect_raw out 'resumed\n'
 
 # What a background process writes soon after the end is kept, and a server isn't waited for.
