@@ -38,3 +38,47 @@ test "a diagnostic that spans a boundary is whole, under both steps" {
 }
 
 test "a build with no errors lists nothing" { expect list([out(0, "cc a.c\n")]) == "" }
+
+// The list for a build that announces three steps, and then writes these lines together.
+fn list_cxx(lines: [Text]) -> Text {
+  list([
+    out(0, "g++ -c a.cpp\n"),
+    out(100_000, "g++ -c b.cpp\n"),
+    out(200_000, "cc -c ok.c\n"),
+    err(300_000, lines.join("\n") + "\n"),
+  ])
+}
+
+const or_step_3 = "---         or from step 3: cc -c ok.c\n"
+const step_1 = "---         probably from step 1, which names a.cpp: g++ -c a.cpp\n{or_step_3}"
+const step_2 = "---         probably from step 2, which names b.cpp: g++ -c b.cpp\n{or_step_3}"
+const step_3 = "---         probably from step 3: cc -c ok.c\n"
+
+fn whole(lines: [Text]) -> Text { "err       * {lines.join("\nerr       | ")}\n" }
+
+fn template_error(required_in: Str, defined_in: Str = "lib.h") -> List<Text> {
+  [
+    "{defined_in}: In instantiation of 'void f(T) [with T = S]':",
+    "{required_in}:4:2:   required from here",
+    "{defined_in}:7:3: error: no match",
+  ]
+}
+
+test "a template's error is listed under the step that required it, wherever it's defined" {
+  lines = template_error("a.cpp", defined_in: each("lib.h", "a.cpp", "b.cpp"))
+  expect list_cxx(lines) == step_1 + whole(lines)
+}
+
+test "a template's error is placed by timing if no step names the file that required it" {
+  lines = template_error("other.cpp")
+  expect list_cxx(lines) == step_3 + whole(lines)
+}
+
+test "another job's line keeps its own step, on either side of a 'required from here'" {
+  ours: Text = "a.cpp:4:2:   required from here"
+  before: Text = each("b.cpp: In function 'g':", "b.cpp:4:2:   required from here")
+  expect list_cxx([before, ours]) == step_1 + whole([ours]) + step_2 + whole([before])
+
+  after: Text = "b.cpp:1:1: error: no"
+  expect list_cxx([ours, after]) == step_1 + whole([ours]) + step_2 + whole([after])
+}
