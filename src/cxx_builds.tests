@@ -1,0 +1,112 @@
+// Generates what g++ writes in a parallel build. Each message's job is known, so every view can be
+// checked against the truth.
+import ./errors_view { ErrorsView }
+import ./layout { Layout }
+import ./merged_view { MergedView }
+import ./readings { Reading }
+import ./replay { View }
+import ./samples { err, out }
+
+// The last two steps compile cleanly.
+const commands = "g++ -c a.cpp\ng++ -c src/b.cpp\ng++ -c pch.h\ncc -c ok.c\n"
+
+table Job | step: Int | file: Str {
+  a       | 1         | "a.cpp"
+  b       | 2         | "src/b.cpp"
+}
+
+table Header  | file: Str {
+  plain       | "lib.h"
+  precompiled | "pch.h"
+}
+
+// Where an error is. g++ leaves out the include chain of a header that it has already mentioned.
+type Place = source | function | header | template(Header, included_by: Header?)
+
+data Message { job: Job, place: Place }
+
+fn Message.lines(self) -> List<Text> {
+  file = @job.file
+  error: List<Text> = match @place {
+    :source => ["{file}:4:2: error: no match"]
+    :function => ["{file}: In function 'void g()':", "{file}:4:2: error: no match"]
+    :header => chain(["lib.h", file]) + ["ops.h:9:1: warning: unused"]
+    :template(header, included_by) => (if included_by is some(outer) {
+      chain([outer.file, file])
+    } else {
+      []
+    })
+      + [
+        "{header.file}: In instantiation of 'void f(T) [with T = S]':",
+        "{header.file}:20:5:   required from 'void h(T) [with T = S]'",
+        "{file}:4:2:   required from here",
+        "{header.file}:7:3: error: no match",
+      ]
+  }
+
+  error + ["    7 |   a < b;"]
+}
+
+fn chain(files: [Str]) -> List<Text> {
+  places = files.map(file => "{file}:1").join(",\n                 from ")
+  "In file included from {places}:".lines().map(line => copy line)
+}
+
+// What comes before one of the error lines.
+table Interlude | micros: Int | output: Str {
+  nothing       | 0           | ""
+  pause         | 100_000     | ""
+  chatter       | 100         | "chatter\n"
+  open_line     | 100_000     | "."
+}
+
+fn readings_of(messages: [Message], interludes: [Interlude]) -> List<Reading> {
+  var pieces: List<Reading> = [out(0, commands)], time = 100_000
+  for index, line in messages.flat_map(message => message.lines()) {
+    interlude = interludes.get(index) else :nothing
+    pieces.push(out(time + interlude.micros / 2, interlude.output))
+    time += interlude.micros
+    pieces.push(err(time, "{line}\n"))
+  }
+
+  samples.observed(pieces)
+}
+
+data Diagnostic { first_step: Int?, lines: List<Text> }
+
+// The diagnostics that a view prints, each with the step that's named first by its last line.
+fn shown<V: View>(take view: V, all: [Reading]) -> List<Diagnostic> {
+  var output = view.add(samples.start())
+  for reading in all { output.add(view.add(:readings([reading]))) }
+  output.add(view.finish())
+
+  var found = List<Diagnostic>(), first_step: Int? = none
+  for line in output.lines() {
+    margin = line[..layout.margin_width]
+    text = line[layout.margin_width..]
+    if text.strip_prefix("probably from step ") is some(rest) { first_step = rest[..1].to_int() }
+    if text.starts_with("either from ") { first_step = none }
+    if not margin.starts_with("err") { continue }
+
+    if margin.has('*') { found.push(Diagnostic { first_step, lines: [] }) }
+    edit diagnostic = found.last() else panic("an error line is outside any diagnostic")
+    diagnostic.first_step = first_step
+    diagnostic.lines.push(text)
+  }
+
+  found
+}
+
+test "every view shows each message whole, and names its own step first" (
+  messages: List<Message>,
+  interludes: List<Interlude>,
+) {
+  all = readings_of(messages, interludes)
+  truth =
+    messages.map(message => Diagnostic { first_step: message.job.step, lines: message.lines() })
+  expect shown(MergedView(Layout {}), all) == truth
+  expect shown(MergedView(Layout {}, only: :err), all) == truth
+  expect shown(MergedView.live(Layout {}), all) == truth
+  expect shown(ErrorsView(Layout {}), all)
+    == Job.all.flat_map(job => truth.filter(each => each.first_step == job.step))
+}
