@@ -17,6 +17,7 @@
 4. A line that the other stream interrupted is shown whole, once, under the stream that wrote it.
 5. A diagnostic at the boundary between two steps names both.
 6. A failed build never looks like a good one, and a damaged or unfinished log never looks complete.
+7. An error that was "required from here" in a file that a step names is listed under that step first.
 
 ## Other rules
 - The build's terminals don't turn LF into CR LF. They have 24 rows, and 200 columns unless the
@@ -41,6 +42,8 @@
 - The views keep colors and text styles. They drop other escape sequences and ASCII control
   characters but tabs, and show U+FFFD for other unsafe characters and for bytes that aren't UTF-8.
 - A diagnostic ends after 1 s without a line, or at a blank line that no note follows.
+- The file of a "required from here" outranks the file that defines the template, and those in the
+  include chain above it, even if other steps name them.
 - A `--step` wildcard has `*` and `?`, and has to match a whole line of either stream, without its
   colors or the spaces around it. Giving one turns off the usual steps.
 - The merged log names no step for a diagnostic that's clearly before the first one.

@@ -74,6 +74,18 @@ fn readings_of(messages: [Message], interludes: [Interlude]) -> List<Reading> {
 
 data Diagnostic { first_step: Int?, lines: List<Text> }
 
+// A message is one diagnostic. But a chain that only names the job's own file stands alone if it
+// leads to a template in another step's, since that line looks like another job's.
+fn Message.expected(self) -> List<Diagnostic> {
+  var pieces: List<List<Text>> = [@lines()]
+  if @place is :template(:precompiled, some(:plain)) {
+    after_chain = pieces[0].split_off(2)
+    pieces.push(after_chain)
+  }
+
+  pieces.map(lines => Diagnostic { first_step: @job.step, lines })
+}
+
 // The diagnostics that a view prints, each with the step that's named first by its last line.
 fn shown<V: View>(take view: V, all: [Reading]) -> List<Diagnostic> {
   var output = view.add(samples.start())
@@ -102,8 +114,7 @@ test "every view shows each message whole, and names its own step first" (
   interludes: List<Interlude>,
 ) {
   all = readings_of(messages, interludes)
-  truth =
-    messages.map(message => Diagnostic { first_step: message.job.step, lines: message.lines() })
+  truth = messages.flat_map(message => message.expected())
   expect shown(MergedView(Layout {}), all) == truth
   expect shown(MergedView(Layout {}, only: :err), all) == truth
   expect shown(MergedView.live(Layout {}), all) == truth

@@ -12,12 +12,26 @@ pub data Part { is_first: Bool, blame: Blame }
 
 pub type Grouper { suspects: Suspects = Suspects.new(), open: Diagnostic? = none }
 
-type Diagnostic { blame: Blame, expects: Expected, last_line_at: Micros }
+type Diagnostic {
+  blame: Blame,
+  expects: Expected,
+  last_line_at: Micros,
+  // False while the suspect only rests on files that another job may have included.
+  is_suspect_firm: Bool,
+  // The file that defines the template, if a step names it. The error is there, whoever caused it.
+  template: Suspect?,
+}
 
 // What could continue a diagnostic. It has a headline, which may come after a lead-in such as
 // "In function 'main':", and then details and notes. After a blank line, only a note is part of it.
 type Expected = headline | details | notes
-type Kind = blank | lead_in | headline | detail | note
+type Kind = blank | lead_in(LeadIn) | headline | detail | note
+
+type LeadIn =
+  | inclusion      // "In file included from a.cpp:1:"
+  | instantiation  // "lib.h: In instantiation of 'f':"
+  | origin         // "a.cpp:4:2:   required from here"
+  | other
 
 // A line that comes after a silence this long begins a new diagnostic, whatever it looks like.
 const max_gap = 1s
@@ -57,29 +71,47 @@ pub fn Grouper.add(edit self, entry: Entry, steps: Steps) -> Part? {
   suspect = @suspects.find(text, steps, sources.last)
   var part = Part { is_first: true, blame: Blame { sources, suspect } }
   var expects: Expected = :details
+  var is_suspect_firm = suspect is not none and kind is :headline | :lead_in(:origin | :other)
   was_previewed = entry.merged.line.was_previewed
   if @open is some(open) and (was_previewed or open.takes(kind, began.at, suspect)) {
+    is_revealed = kind is :lead_in(:origin) and suspect is not none
     blame = Blame {
       sources: open.blame.sources.joined(sources),
-      suspect: open.blame.suspect else suspect,
+      suspect: if is_revealed { suspect } else { open.blame.suspect else suspect },
     }
 
     part = Part { is_first: false, blame }
     if kind is :detail { expects = open.expects }
+    if open.is_suspect_firm { is_suspect_firm = true }
   }
 
-  if kind is :lead_in { expects = :headline }
-  @open = Diagnostic { blame: part.blame, expects, last_line_at: began.at }
+  var template = if kind is :lead_in(:origin) or not part.is_first { @open?.template } else { none }
+  if kind is :lead_in(:instantiation) { template = suspect }
+  if kind is :lead_in(_) { expects = :headline }
+  @open = Diagnostic {
+    blame: part.blame,
+    expects,
+    last_line_at: began.at,
+    is_suspect_firm,
+    template,
+  }
+
   part
 }
 
 fn Diagnostic.takes(self, kind: Kind, at: Micros, suspect: Suspect?) -> Bool {
   // In a parallel build, another job's message may come between a lead-in and its headline.
-  if @blame.suspect is some(ours) and suspect is some(theirs) and ours.step != theirs.step {
-    if kind is not :detail { return false }
+  is_another_jobs = match kind {
+    :detail => false
+    :lead_in(:origin) => @is_suspect_firm and @is_at_odds_with(suspect)
+    else => @is_at_odds_with(suspect) and suspect != @template
   }
 
-  at - @last_line_at < max_gap.micros() and continues(@expects, kind)
+  not is_another_jobs and at - @last_line_at < max_gap.micros() and continues(@expects, kind)
+}
+
+fn Diagnostic.is_at_odds_with(self, suspect: Suspect?) -> Bool {
+  @blame.suspect is some(ours) and suspect is some(theirs) and ours.step != theirs.step
 }
 
 table continues(expects: Expected, kind: Kind) -> Bool {
@@ -95,7 +127,7 @@ fn kind_of(text: Str) -> Kind {
   if text.is_blank() { return :blank }
   if is_detail(text) { return :detail }
   if is_note(text) { return :note }
-  if is_lead_in(text) { :lead_in } else { :headline }
+  if is_lead_in(text) { :lead_in(lead_in_of(text)) } else { :headline }
 }
 
 // An indented line, or one of an excerpt, such as "12 | let x" or "^~~".
@@ -125,4 +157,11 @@ fn is_lead_in(text: Str) -> Bool {
     or (text.last_bytes(1) is ":" | "," and scopes.any(scope => text.contains(scope)))
     or text.contains(":   required ")
     or text.contains(":   recursively required ")
+}
+
+fn lead_in_of(text: Str) -> LeadIn {
+  if text.starts_with("In file included from ") { return :inclusion }
+  if text.contains(":   required from here") { return :origin }
+  is_template = text.contains(": In instantiation of ") or text.contains(": In substitution of ")
+  if is_template { :instantiation } else { :other }
 }

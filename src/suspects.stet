@@ -48,6 +48,6 @@ fn subject(line: Str) -> Str? {
   if line.starts_with(" ") { return line.trim().strip_prefix("from ")?.cut(':').0 }
 
   (place, some(message)) = line.cut_text(": ") else return none
-  openings: [Str] = ["error:", "fatal error:", "warning:", "In ", "At "]
+  openings: [Str] = ["error:", "fatal error:", "warning:", "In ", "At ", "  required from here"]
   if openings.any(opening => message.starts_with(opening)) { place.cut(':').0 } else { none }
 }

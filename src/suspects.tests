@@ -33,6 +33,11 @@ test "an include chain and make's own message name a file too" {
   expect suspect("make[1]: *** [Makefile:9: lib/util.o] Error 1") == 1
 }
 
+test "a template's error is about the file that required it, and not the templates in between" {
+  expect suspect("main.c:4:2:   required from here") == 5
+  expect suspect("main.c:4:2:   required from 'void f(T)'") is none
+}
+
 test "a step that hadn't begun is never the suspect" {
   expect suspect("main.c:1:1: error: no", last_step: 4) is none
 }
