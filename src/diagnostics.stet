@@ -3,6 +3,7 @@ import ./readings { Micros }
 import ./steps { Sources, Steps }
 import ./suspects { Suspect, Suspects }
 import ./timeline { Entry }
+import ./error_lines
 
 // The steps that a diagnostic may be from. A suspect adds to `sources`, and never replaces them.
 pub data Blame { sources: Sources, suspect: Suspect? = none }
@@ -25,16 +26,6 @@ type Diagnostic {
 // What could continue a diagnostic. It has a headline, which may come after a lead-in such as
 // "In function 'main':", and then details and notes. After a blank line, only a note is part of it.
 type Expected = headline | details | notes
-type Kind = blank | lead_in(LeadIn) | headline | detail | note
-
-type LeadIn =
-  | inclusion      // "In file included from a.cpp:1:"
-  | instantiation  // "lib.h: In instantiation of 'f':"
-  | origin         // "a.cpp:4:2:   required from here"
-  | other
-
-// A line that comes after a silence this long begins a new diagnostic, whatever it looks like.
-const max_gap = 1s
 
 pub fn Grouper.new() -> Grouper { Grouper {} }
 
@@ -62,7 +53,7 @@ pub fn Grouper.add(edit self, entry: Entry, steps: Steps) -> Part? {
   }
 
   text = entry.merged.line.text()
-  kind = kind_of(text)
+  kind = error_lines.kind_of(text)
   if kind is :blank {
     if edit @open is some(open) { open.expects = :notes }
     return none
@@ -99,7 +90,7 @@ pub fn Grouper.add(edit self, entry: Entry, steps: Steps) -> Part? {
   part
 }
 
-fn Diagnostic.takes(self, kind: Kind, at: Micros, suspect: Suspect?) -> Bool {
+fn Diagnostic.takes(self, kind: error_lines.Kind, at: Micros, suspect: Suspect?) -> Bool {
   // In a parallel build, another job's message may come between a lead-in and its headline.
   is_another_jobs = match kind {
     :detail => false
@@ -107,61 +98,18 @@ fn Diagnostic.takes(self, kind: Kind, at: Micros, suspect: Suspect?) -> Bool {
     else => @is_at_odds_with(suspect) and suspect != @template
   }
 
-  not is_another_jobs and at - @last_line_at < max_gap.micros() and continues(@expects, kind)
+  not is_another_jobs
+    and at - @last_line_at < error_lines.max_gap.micros()
+    and continues(@expects, kind)
 }
 
 fn Diagnostic.is_at_odds_with(self, suspect: Suspect?) -> Bool {
   @blame.suspect is some(ours) and suspect is some(theirs) and ours.step != theirs.step
 }
 
-table continues(expects: Expected, kind: Kind) -> Bool {
+table continues(expects: Expected, kind: error_lines.Kind) -> Bool {
   :headline | _       => true
   _         | :note   => true
   :details  | :detail => true
   _         | _       => false
-}
-
-fn kind_of(text: Str) -> Kind {
-  claim (result is :blank) == text.is_blank()
-
-  if text.is_blank() { return :blank }
-  if is_detail(text) { return :detail }
-  if is_note(text) { return :note }
-  if is_lead_in(text) { :lead_in(lead_in_of(text)) } else { :headline }
-}
-
-// An indented line, or one of an excerpt, such as "12 | let x" or "^~~".
-fn is_detail(text: Str) -> Bool {
-  text.get(0) is some(' ' | '\t' | '^' | '~' | '|')
-    or text.starts_with("...")
-    or (text.cut('|') is (number, some(_)) and number.trim().to_u64() is not none)
-}
-
-const note_openings: List<Text> = [
-  "note:",
-  "help:",
-  "hint:",
-  "Caused by:",
-  "compilation terminated.",
-]
-
-fn is_note(text: Str) -> Bool {
-  note_openings.any(opening => text.starts_with(opening)) or text.contains(": note: ")
-}
-
-const lead_in_openings: List<Text> = ["In file included from ", "Traceback (most recent call last)"]
-const scopes: List<Text> = [": In ", ": At ", ": in function "]
-
-fn is_lead_in(text: Str) -> Bool {
-  lead_in_openings.any(opening => text.starts_with(opening))
-    or (text.last_bytes(1) is ":" | "," and scopes.any(scope => text.contains(scope)))
-    or text.contains(":   required ")
-    or text.contains(":   recursively required ")
-}
-
-fn lead_in_of(text: Str) -> LeadIn {
-  if text.starts_with("In file included from ") { return :inclusion }
-  if text.contains(":   required from here") { return :origin }
-  is_template = text.contains(": In instantiation of ") or text.contains(": In substitution of ")
-  if is_template { :instantiation } else { :other }
 }

@@ -1,0 +1,57 @@
+// Tells from an error line's text what part it plays in a diagnostic.
+
+pub type Kind = blank | lead_in(LeadIn) | headline | detail | note
+
+pub type LeadIn =
+  | inclusion      // "In file included from a.cpp:1:"
+  | instantiation  // "lib.h: In instantiation of 'f':"
+  | origin         // "a.cpp:4:2:   required from here"
+  | other
+
+// A line that comes after a silence this long begins a new diagnostic, whatever it looks like.
+pub const max_gap = 1s
+
+pub fn kind_of(text: Str) -> Kind {
+  claim (result is :blank) == text.is_blank()
+
+  if text.is_blank() { return :blank }
+  if is_detail(text) { return :detail }
+  if is_note(text) { return :note }
+  if is_lead_in(text) { :lead_in(lead_in_of(text)) } else { :headline }
+}
+
+// An indented line, or one of an excerpt, such as "12 | let x" or "^~~".
+fn is_detail(text: Str) -> Bool {
+  text.get(0) is some(' ' | '\t' | '^' | '~' | '|')
+    or text.starts_with("...")
+    or (text.cut('|') is (number, some(_)) and number.trim().to_u64() is not none)
+}
+
+const note_openings: List<Text> = [
+  "note:",
+  "help:",
+  "hint:",
+  "Caused by:",
+  "compilation terminated.",
+]
+
+fn is_note(text: Str) -> Bool {
+  note_openings.any(opening => text.starts_with(opening)) or text.contains(": note: ")
+}
+
+const lead_in_openings: List<Text> = ["In file included from ", "Traceback (most recent call last)"]
+const scopes: List<Text> = [": In ", ": At ", ": in function "]
+
+fn is_lead_in(text: Str) -> Bool {
+  lead_in_openings.any(opening => text.starts_with(opening))
+    or (text.last_bytes(1) is ":" | "," and scopes.any(scope => text.contains(scope)))
+    or text.contains(":   required ")
+    or text.contains(":   recursively required ")
+}
+
+fn lead_in_of(text: Str) -> LeadIn {
+  if text.starts_with("In file included from ") { return :inclusion }
+  if text.contains(":   required from here") { return :origin }
+  is_template = text.contains(": In instantiation of ") or text.contains(": In substitution of ")
+  if is_template { :instantiation } else { :other }
+}
