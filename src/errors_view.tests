@@ -82,3 +82,34 @@ test "another job's line keeps its own step, on either side of a 'required from 
   after: Text = "b.cpp:1:1: error: no"
   expect list_cxx([ours, after]) == step_1 + whole([ours]) + step_2 + whole([after])
 }
+
+const error: Text = "a.cpp:4:2: error: no match"
+const note: Text = "ops.h:2:5: note: candidate: 'less'"
+
+fn chain_from(file: Str) -> List<Text> { ["In file included from {file}:1:"] }
+
+fn long_chain_from(file: Str) -> List<Text> {
+  ["In file included from lib.h:1,", "                 from {file}:1:"]
+}
+
+test "an include chain doesn't part an error from its note" {
+  lines = [error] + chain_from("lib.h") + [note, "    2 | bool less();"]
+  expect list_cxx(lines) == step_1 + whole(lines)
+}
+
+test "another job's template error after such a note is a diagnostic of its own" {
+  ours = template_error("a.cpp") + long_chain_from("a.cpp") + [note]
+  theirs = template_error("b.cpp")
+  expect list_cxx(ours + theirs) == step_1 + whole(ours) + step_2 + whole(theirs)
+}
+
+test "a chain from another step's file begins a diagnostic, whatever it leads to" {
+  theirs =
+    each(chain_from("b.cpp"), long_chain_from("b.cpp")) + [each(note, "ops.h:9:1: warning: unused")]
+  expect list_cxx([error] + theirs) == step_1 + whole([error]) + step_2 + whole(theirs)
+}
+
+test "so does a chain that leads to nothing" {
+  chain = chain_from("lib.h")
+  expect list_cxx([error] + chain) == step_1 + whole([error]) + step_3 + whole(chain)
+}
