@@ -23,7 +23,10 @@ table Header  | file: Str {
 // Where an error is. g++ leaves out the include chain of a header that it has already mentioned.
 type Place = source | function | header | template(Header, included_by: Header?)
 
-data Message { job: Job, place: Place }
+// How much of an include chain comes before a note.
+type Note = no_chain | short_chain | whole_chain
+
+data Message { job: Job, place: Place, notes: List<Note> }
 
 fn Message.lines(self) -> List<Text> {
   file = @job.file
@@ -44,7 +47,17 @@ fn Message.lines(self) -> List<Text> {
       ]
   }
 
-  error + ["    7 |   a < b;"]
+  error + ["    7 |   a < b;"] + @notes.flat_map(note => note.lines(@job))
+}
+
+fn Note.lines(self, job: Job) -> List<Text> {
+  lead_in: List<Text> = match self {
+    :no_chain => []
+    :short_chain => chain(["lib.h"])
+    :whole_chain => chain(["inner.h", "lib.h", job.file])
+  }
+
+  lead_in + ["ops.h:2:5: note: candidate: 'less'", "    2 | bool less();"]
 }
 
 fn chain(files: [Str]) -> List<Text> {
