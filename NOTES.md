@@ -9,6 +9,11 @@
   of a compiler command. `--step` describes other builds.
 - **What is a diagnostic?** Here it's only ever text on standard error. A tool that moves its
   children's errors to standard output, as Ninja does, has already lost what this program keeps.
+- **Which file is an include chain about, if steps name several of its files?** Here it's about all
+  of them, so any one that's another step's parts it from the diagnostic above. The file that
+  defines that diagnostic's template doesn't count.
+- **Is a run of `In file included from` lines one chain?** That's how Clang prints one. Here each
+  such line begins a chain, as in GCC's form, so a run of them still parts an error from its note.
 
 ## Rules that must always hold
 1. I can get each stream back from the log, byte for byte.
@@ -18,6 +23,9 @@
 5. A diagnostic at the boundary between two steps names both.
 6. A failed build never looks like a good one, and a damaged or unfinished log never looks complete.
 7. An error that was "required from here" in a file that a step names is listed under that step first.
+8. An include chain between an error and its note doesn't part them, unless the diagnostic has ended
+   or it and the chain are about files of different steps.
+9. Every error line is shown, in its order.
 
 ## Other rules
 - The build's terminals don't turn LF into CR LF. They have 24 rows, and 200 columns unless the
@@ -41,7 +49,10 @@
   earlier states, unless they announce a step. `raw` keeps everything.
 - The views keep colors and text styles. They drop other escape sequences and ASCII control
   characters but tabs, and show U+FFFD for other unsafe characters and for bytes that aren't UTF-8.
-- A diagnostic ends after 1 s without a line, or at a blank line that no note follows.
+- A diagnostic ends after 1 s without a line, or at a blank line that no note follows. An include
+  chain counts as a note if one comes right after it, on standard error and within that 1 s.
+- The live view waits up to 0.5 s from a chain's first line to learn whether it leads to a note, and
+  then takes it that it doesn't. Later lines of both streams wait too.
 - The file of a "required from here" outranks the file that defines the template, and those in the
   include chain above it, even if other steps name them.
 - A `--step` wildcard has `*` and `?`, and has to match a whole line of either stream, without its

@@ -1,9 +1,9 @@
 // Groups error lines into diagnostics, such as a compiler's message with its excerpt and its notes.
+import ./error_lines { Kind }
 import ./readings { Micros }
 import ./steps { Sources, Steps }
 import ./suspects { Suspect, Suspects }
 import ./timeline { Entry }
-import ./error_lines
 
 // The steps that a diagnostic may be from. A suspect adds to `sources`, and never replaces them.
 pub data Blame { sources: Sources, suspect: Suspect? = none }
@@ -63,8 +63,8 @@ pub fn Grouper.add(edit self, entry: Entry, steps: Steps) -> Part? {
   var part = Part { is_first: true, blame: Blame { sources, suspect } }
   var expects: Expected = :details
   var is_suspect_firm = suspect is not none and kind is :headline | :lead_in(:origin | :other)
-  was_previewed = entry.merged.line.was_previewed
-  if @open is some(open) and (was_previewed or open.takes(kind, began.at, suspect)) {
+  belongs = entry.merged.line.was_previewed or @takes_chain(entry, steps, sources.last)
+  if @open is some(open) and (belongs or open.takes(kind, began.at, suspect)) {
     is_revealed = kind is :lead_in(:origin) and suspect is not none
     blame = Blame {
       sources: open.blame.sources.joined(sources),
@@ -90,7 +90,15 @@ pub fn Grouper.add(edit self, entry: Entry, steps: Steps) -> Part? {
   part
 }
 
-fn Diagnostic.takes(self, kind: error_lines.Kind, at: Micros, suspect: Suspect?) -> Bool {
+// A chain that leads to a note counts as part of that note, which is then about all of its files.
+fn Grouper.takes_chain(edit self, entry: Entry, steps: Steps, last_step: Size) -> Bool {
+  some(:note(lines)) = entry.leads_to else return false
+  open = @open else return false
+  at = entry.merged.line.began.at
+  lines.all(line => open.takes(:note, at, @suspects.find(line, steps, last_step)))
+}
+
+fn Diagnostic.takes(self, kind: Kind, at: Micros, suspect: Suspect?) -> Bool {
   // In a parallel build, another job's message may come between a lead-in and its headline.
   is_another_jobs = match kind {
     :detail => false
@@ -98,16 +106,14 @@ fn Diagnostic.takes(self, kind: error_lines.Kind, at: Micros, suspect: Suspect?)
     else => @is_at_odds_with(suspect) and suspect != @template
   }
 
-  not is_another_jobs
-    and at - @last_line_at < error_lines.max_gap.micros()
-    and continues(@expects, kind)
+  not is_another_jobs and error_lines.is_soon_after(at, @last_line_at) and continues(@expects, kind)
 }
 
 fn Diagnostic.is_at_odds_with(self, suspect: Suspect?) -> Bool {
   @blame.suspect is some(ours) and suspect is some(theirs) and ours.step != theirs.step
 }
 
-table continues(expects: Expected, kind: error_lines.Kind) -> Bool {
+table continues(expects: Expected, kind: Kind) -> Bool {
   :headline | _       => true
   _         | :note   => true
   :details  | :detail => true

@@ -83,3 +83,46 @@ test "a diagnostic that spans a boundary names both steps, and keeps its suspect
   expect found[1]?.blame == Blame { sources: Sources { first: 1, last: 1 }, suspect }
   expect found[3]?.blame == Blame { sources: Sources { first: 1, last: 2 }, suspect }
 }
+
+const error = "a.c:4:2: error: no\n"
+const chain = "In file included from a.h:1,\n                 from a.c:1:\n"
+const note = "b.h:2:5: note: here\n"
+
+test "a chain only continues a diagnostic if a note comes right after it" {
+  expect shape([err(0, "{error}{chain}{note}{chain}{note}")]) == "*||||||"
+  expect shape([err(0, "{error}{chain}{error}{note}")]) == "**|||"
+  expect shape([err(0, "{error}{chain}b.h: In function 'f':\n{note}")]) == "**|||"
+  expect shape([err(0, "{error}{chain}  1 | x\n{note}")]) == "**|||"
+  expect shape([err(0, "{error}{chain}{chain}{note}")]) == "**||||"
+  expect shape([err(0, "{error}{chain}\n{note}")]) == "**|.|"
+  expect shape([err(0, "{error}{chain}==> next: note: x\n{note}")]) == "**|.*"
+}
+
+test "a chain and its note continue a diagnostic just when the note alone would" {
+  expect shape([err(0, error), err(999_999, chain + note)]) == "*|||"
+  expect shape([err(0, error), err(1_000_000, chain + note)]) == "**||"
+  expect shape([err(0, "{error}\n{chain}{note}")]) == "*.|||"
+  expect shape([err(0, "{error}==> next\n{chain}{note}")]) == "*.*||"
+  expect shape([err(0, chain + note)]) == "*||"
+}
+
+test "a chain leads to nothing after a silence, but its note may be slow to end" {
+  expect shape([err(0, error + chain), err(1_000_000, note)]) == "**|*"
+  expect shape([err(0, error + chain), err(999_999, "b"), err(5_000_000, note)]) == "*|||"
+}
+
+test "a chain that spans a boundary adds the next step to its diagnostic" {
+  found = parts([
+    out(0, "cc a.c\n"),
+    err(10_000, error + chain),
+    out(20_000, "cc b.c\n"),
+    err(30_000, note),
+  ])
+  blame = Blame {
+    sources: Sources { first: 1, last: 2 },
+    suspect: Suspect { step: 1, file: "a.c" },
+  }
+
+  expect found.count(part => part?.is_first == true) == 1
+  expect found[5]?.blame == blame
+}

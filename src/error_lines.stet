@@ -1,4 +1,5 @@
 // Tells from an error line's text what part it plays in a diagnostic.
+import ./readings { Micros }
 
 pub type Kind = blank | lead_in(LeadIn) | headline | detail | note
 
@@ -9,7 +10,9 @@ pub type LeadIn =
   | other
 
 // A line that comes after a silence this long begins a new diagnostic, whatever it looks like.
-pub const max_gap = 1s
+const max_gap = 1s
+
+pub fn is_soon_after(at: Micros, earlier: Micros) -> Bool { at - earlier < max_gap.micros() }
 
 pub fn kind_of(text: Str) -> Kind {
   claim (result is :blank) == text.is_blank()
@@ -39,18 +42,24 @@ fn is_note(text: Str) -> Bool {
   note_openings.any(opening => text.starts_with(opening)) or text.contains(": note: ")
 }
 
-const lead_in_openings: List<Text> = ["In file included from ", "Traceback (most recent call last)"]
+pub fn begins_chain(text: Str) -> Bool { text.starts_with("In file included from ") }
+
+pub fn continues_chain(text: Str) -> Bool {
+  is_detail(text) and text.trim_start().starts_with("from ")
+}
+
 const scopes: List<Text> = [": In ", ": At ", ": in function "]
 
 fn is_lead_in(text: Str) -> Bool {
-  lead_in_openings.any(opening => text.starts_with(opening))
+  begins_chain(text)
+    or text.starts_with("Traceback (most recent call last)")
     or (text.last_bytes(1) is ":" | "," and scopes.any(scope => text.contains(scope)))
     or text.contains(":   required ")
     or text.contains(":   recursively required ")
 }
 
 fn lead_in_of(text: Str) -> LeadIn {
-  if text.starts_with("In file included from ") { return :inclusion }
+  if begins_chain(text) { return :inclusion }
   if text.contains(":   required from here") { return :origin }
   is_template = text.contains(": In instantiation of ") or text.contains(": In substitution of ")
   if is_template { :instantiation } else { :other }

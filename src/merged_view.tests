@@ -175,6 +175,9 @@ table Piece | text: Str {
   detail    | " detail\n"
   line_feed | "\n"
   back      | "\r"
+  chain     | "In file included from a.h:1,"
+  link      | " from a.c:1:\n"
+  note      | "note: here\n"
 }
 
 fn readings_of(reads: [(Stream, Piece, u8)], unit: Int) -> List<Reading> {
@@ -202,4 +205,48 @@ test "a live view has shown all its text soon after a build goes quiet" (
   _ = view.add(samples.start())
   for reading in all + [out(later), err(later)] { _ = view.add(:readings([reading])) }
   expect not view.is_holding_back()
+}
+
+fn error_and_chain() -> List<Reading> {
+  samples.observed([err(0, "oops\nIn file included from a.h:1:\n"), out(10_000, "chatter\n")])
+}
+
+fn with_note(chain_tag: Str) -> Text {
+  """
+    err       * oops
+    err       {chain_tag} In file included from a.h:1:
+    out       | chatter
+    err       | note: here
+
+    """
+}
+
+test "a live view waits half a second for a chain's note, and a replay for the whole gap" {
+  expect show_live(error_and_chain() + [out(499_999)]) == "err       * oops\n"
+  expect show_live(error_and_chain() + [out(500_000)]).ends_with("chatter\n")
+
+  (at, live_tag) = each((499_999, "|"), (700_000, "*"))
+  all = error_and_chain() + samples.observed([out(at), err(at, "note: here\n"), out(800_000)])
+  expect show_live(all) == with_note(live_tag)
+  expect show(all) == with_note("|")
+}
+
+test "a live view finds a chain's note behind the other stream's unfinished line" {
+  rest = [out(100_000, "..."), err(200_000, "note: here\n"), out(500_000)]
+  expect show_live(error_and_chain() + samples.observed(rest)).contains("| In file included")
+}
+
+test "a replay only holds lines behind a chain while a note could still follow" {
+  var view = MergedView(Layout {})
+  _ = view.add(:readings(error_and_chain() + [out(999_999)]))
+  expect view.is_holding_back()
+  _ = view.add(:readings([out(1_000_000)]))
+  expect not view.is_holding_back()
+}
+
+test "a replay waits for a chain's note that was begun in time" {
+  var view = MergedView(Layout {})
+  rest = samples.observed([err(999_999, "no"), out(2_000_000), err(3_000_000, "te: here\n")])
+  output = (error_and_chain() + rest).map(reading => view.add(:readings([reading]))).join("")
+  expect output + view.finish() == with_note("|")
 }

@@ -1,12 +1,13 @@
 // Merges the two streams' lines, in the order that they were seen to begin.
 import ./announcements { announces_step }
+import ./chains { Chains, Destination }
 import ./lines { Assembler, Line }
 import ./order { Observer, Stamp }
 import ./readings { PerStream, Reading, Stream }
 import ./steps { Margin, is_clearly_before }
 
 // `is_uncertain` means that the other stream has a line whose order with this one wasn't observed.
-pub data Merged { line: Line, is_step: Bool, is_uncertain: Bool = false }
+pub data Merged { line: Line, is_step: Bool, begins_chain: Bool, is_uncertain: Bool = false }
 
 pub type Merger {
   step_patterns: List<Text>,
@@ -15,6 +16,8 @@ pub type Merger {
   patience: Duration,
   observer: Observer = Observer.new(),
   sides: PerStream<Side> = PerStream { out: Side {}, err: Side {} },
+  // These are followed as lines end, so that one that's waiting for the other stream still counts.
+  chains: Chains = Chains.new(),
   is_finished: Bool = false,
 }
 
@@ -60,9 +63,18 @@ pub fn Merger.is_holding_back(self) -> Bool {
 // hasn't been seen yet.
 fn Merger.enqueue(edit self, take line: Line) {
   stream = line.began.stream
-  is_step = announces_step(@step_patterns, stream, line.text())
+  text = line.text()
+  is_step = announces_step(@step_patterns, stream, text)
   if line.ending is :redrawn and (not is_step or line.was_previewed) { return }
-  @sides.of(stream).waiting.push_back(Merged { line, is_step })
+  begins_chain = stream is :err and @chains.add(line, text, is_step)
+  @sides.of(stream).waiting.push_back(Merged { line, is_step, begins_chain })
+}
+
+// Returns what the next chain leads to, given its first line's stamp, or none if it's too soon to
+// tell.
+pub fn Merger.next_destination(edit self, began: Stamp) -> Destination? {
+  next_line_at = @sides.err.assembler.open_since()?.at else @observer.now
+  @chains.next(if @is_finished or @is_overdue(began) { none } else { next_line_at })
 }
 
 // Says that there are no more readings, so that `next` holds nothing back.

@@ -1,9 +1,11 @@
 // Numbers the steps among the merged lines, and finds the steps that each error line may be from.
+import ./chains { Destination }
 import ./merging { Merged, Merger }
 import ./readings { PerStream, Reading }
 import ./steps { Margin, Sources, StepRules, Steps }
 
-pub data Entry { merged: Merged, role: Role }
+// `leads_to` is only set for the first line of an include chain.
+pub data Entry { merged: Merged, role: Role, leads_to: Destination? }
 
 pub type Role = step(Size) | output | error(Sources)
 
@@ -11,7 +13,8 @@ pub type Timeline {
   merger: Merger,
   margin: Margin,
   pub readonly steps: Steps = Steps.new(),
-  // An error line waits here until every step that's near it is known, and later lines wait for it.
+  // An error line waits here until every step that's near it is known, and a chain's first line
+  // until it's known what that leads to. Later lines wait for them.
   held: Deque<Held> = Deque(),
   // The step that a stream's latest line announced, so that a preview's isn't counted again.
   last_announced: PerStream<Size?> = PerStream { out: none, err: none },
@@ -51,9 +54,15 @@ fn Timeline.hold_merged_lines(edit self) {
 pub fn Timeline.is_holding_back(self) -> Bool { not @held.is_empty() or @merger.is_holding_back() }
 
 pub fn Timeline.next(edit self) -> Entry? {
-  role = try @role_of(try @held.first())
+  first = try @held.first()
+  role = try @role_of(first)
+  var leads_to: Destination? = none
+  if first.merged.begins_chain {
+    leads_to = try @merger.next_destination(first.merged.line.began)
+  }
+
   held = @held.pop_front() else panic("it had a first line")
-  Entry { merged: take held.merged, role }
+  Entry { merged: take held.merged, role, leads_to }
 }
 
 // Returns none if it's too soon to tell.

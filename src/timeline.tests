@@ -63,6 +63,27 @@ table Piece | text: Str {
   line      | "text\n"
 }
 
+table ChainLine | text: Str {
+  chain         | "In file included from a.h:1,"
+  link          | " from a.c:1:"
+  note          | "note: here"
+  step          | "==> step"
+  blank         | ""
+  other         | "oops"
+}
+
+test "waiting for a chain loses no line, and moves none" (written: List<(Stream, ChainLine, u8)>) {
+  var pieces = List<Reading>(), time = 0
+  for (stream, line, delay) in written {
+    time += 500_000 * Int(delay % 3)
+    pieces.push(Reading { stream, at: time, bytes: "{line.text}\n".bytes })
+  }
+
+  found = entries(samples.observed(pieces))
+  expect found.map(entry => "{entry.merged.line.began.stream} {entry.merged.line.text()}")
+    == written.map(((stream, line, _)) => "{stream} {line.text}")
+}
+
 test "matches a model that compares each error with every step" (reads: List<(Stream, Piece, u8)>) {
   var all = List<Reading>(), time = 0
   for (stream, piece, delay) in reads {
