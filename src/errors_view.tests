@@ -69,6 +69,12 @@ test "a template's error is listed under the step that required it, wherever it'
   expect list_cxx(lines) == step_1 + whole(lines)
 }
 
+test "so is one that's in a macro, in a header that another step names" {
+  lines = template_error("a.cpp")[..2] + ["pch.h:1:9: error: no match"]
+  commands = "g++ -c a.cpp\ng++ -c pch.h\ncc -c ok.c\n"
+  expect list([out(0, commands), err(100_000, lines.join("\n"))]) == step_1 + whole(lines)
+}
+
 test "a template's error is placed by timing if no step names the file that required it" {
   lines = template_error("other.cpp")
   expect list_cxx(lines) == step_3 + whole(lines)
