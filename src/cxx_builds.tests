@@ -21,7 +21,7 @@ table Header  | file: Str {
 }
 
 // Where an error is. g++ leaves out the include chain of a header that it has already mentioned.
-type Place = source | function | header | template(Header, included_by: Header?)
+type Place = source | function | header | template(Header, included_by: Header?, error_in: Header)
 
 // How much of an include chain comes before a note.
 type Note = no_chain | short_chain | whole_chain
@@ -34,7 +34,7 @@ fn Message.lines(self) -> List<Text> {
     :source => ["{file}:4:2: error: no match"]
     :function => ["{file}: In function 'void g()':", "{file}:4:2: error: no match"]
     :header => chain(["lib.h", file]) + ["ops.h:9:1: warning: unused"]
-    :template(header, included_by) => (if included_by is some(outer) {
+    :template(header, included_by, error_in) => (if included_by is some(outer) {
       chain([outer.file, file])
     } else {
       []
@@ -43,7 +43,7 @@ fn Message.lines(self) -> List<Text> {
         "{header.file}: In instantiation of 'void f(T) [with T = S]':",
         "{header.file}:20:5:   required from 'void h(T) [with T = S]'",
         "{file}:4:2:   required from here",
-        "{header.file}:7:3: error: no match",
+        "{error_in.file}:7:3: error: no match",
       ]
   }
 
@@ -91,7 +91,7 @@ data Diagnostic { first_step: Int?, lines: List<Text> }
 // leads to a template in another step's, since that line looks like another job's.
 fn Message.expected(self) -> List<Diagnostic> {
   var pieces: List<List<Text>> = [@lines()]
-  if @place is :template(:precompiled, some(:plain)) {
+  if @place is :template(:precompiled, some(:plain), _) {
     after_chain = pieces[0].split_off(2)
     pieces.push(after_chain)
   }
