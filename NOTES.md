@@ -22,7 +22,8 @@
 4. A line that the other stream interrupted is shown whole, once, under the stream that wrote it.
 5. A diagnostic at the boundary between two steps names both.
 6. A failed build never looks like a good one, and a damaged or unfinished log never looks complete.
-7. An error that was "required from here" in a file that a step names is listed under that step first.
+7. An error that was "required from here" in a file that a step names is listed under that step
+   first.
 8. An include chain between an error and its note doesn't part them, unless the diagnostic has ended
    or it and the chain are about files of different steps.
 9. Every error line is shown, in its order.
@@ -54,7 +55,8 @@
 - The live view waits up to 0.5 s from a chain's first line to learn whether it leads to a note, and
   then takes it that it doesn't. Later lines of both streams wait too.
 - The file of a "required from here" outranks the file that defines the template, and those in the
-  include chain above it, even if other steps name them.
+  include chain above it, even if other steps name them. The error that follows is only taken for
+  another job's if it's about another step's file that's neither a header nor the template's.
 - A `--step` wildcard has `*` and `?`, and has to match a whole line of either stream, without its
   colors or the spaces around it. Giving one turns off the usual steps.
 - The merged log names no step for a diagnostic that's clearly before the first one.

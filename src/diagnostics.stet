@@ -25,7 +25,8 @@ type Diagnostic {
 
 // What could continue a diagnostic. It has a headline, which may come after a lead-in such as
 // "In function 'main':", and then details and notes. After a blank line, only a note is part of it.
-type Expected = headline | details | notes
+// A `template_error` is the headline after a "required from here".
+type Expected = headline | template_error | details | notes
 
 pub fn Grouper.new() -> Grouper { Grouper {} }
 
@@ -60,15 +61,15 @@ pub fn Grouper.add(edit self, entry: Entry, steps: Steps) -> Part? {
   }
 
   suspect = @suspects.find(text, steps, sources.last)
+  names_origin = kind is :lead_in(:origin) and suspect is not none
   var part = Part { is_first: true, blame: Blame { sources, suspect } }
   var expects: Expected = :details
   var is_suspect_firm = suspect is not none and kind is :headline | :lead_in(:origin | :other)
   belongs = entry.merged.line.was_previewed or @takes_chain(entry, steps, sources.last)
   if @open is some(open) and (belongs or open.takes(kind, began.at, suspect)) {
-    is_revealed = kind is :lead_in(:origin) and suspect is not none
     blame = Blame {
       sources: open.blame.sources.joined(sources),
-      suspect: if is_revealed { suspect } else { open.blame.suspect else suspect },
+      suspect: if names_origin { suspect } else { open.blame.suspect else suspect },
     }
 
     part = Part { is_first: false, blame }
@@ -79,6 +80,7 @@ pub fn Grouper.add(edit self, entry: Entry, steps: Steps) -> Part? {
   var template = if kind is :lead_in(:origin) or not part.is_first { @open?.template } else { none }
   if kind is :lead_in(:instantiation) { template = suspect }
   if kind is :lead_in(_) { expects = :headline }
+  if names_origin { expects = :template_error }
   @open = Diagnostic {
     blame: part.blame,
     expects,
@@ -102,6 +104,7 @@ fn Diagnostic.takes(self, kind: Kind, at: Micros, suspect: Suspect?) -> Bool {
   // In a parallel build, another job's message may come between a lead-in and its headline.
   is_another_jobs = match kind {
     :detail => false
+    :headline if @expects is :template_error and suspect?.is_header() == true => false
     :lead_in(:origin) => @is_suspect_firm and @is_at_odds_with(suspect)
     else => @is_at_odds_with(suspect) and suspect != @template
   }
@@ -114,8 +117,8 @@ fn Diagnostic.is_at_odds_with(self, suspect: Suspect?) -> Bool {
 }
 
 table continues(expects: Expected, kind: Kind) -> Bool {
-  :headline | _       => true
-  _         | :note   => true
-  :details  | :detail => true
-  _         | _       => false
+  :headline or :template_error | _       => true
+  _                            | :note   => true
+  :details                     | :detail => true
+  _                            | _       => false
 }

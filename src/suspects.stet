@@ -4,6 +4,10 @@ import ./steps { Steps }
 
 pub data Suspect { step: Size, file: Text }
 
+pub fn Suspect.is_header(self) -> Bool {
+  @file.cut_last('.').1 is some("h" | "hh" | "hpp" | "hxx" | "inl" | "ipp" | "tcc" | "tpp")
+}
+
 pub type Suspects {
   latest_step: Map<Text, Size> = Map(),  // By a file's path, and by its name alone.
   steps_indexed: Size = 0,
