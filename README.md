@@ -29,7 +29,11 @@ Linux. `stet build` writes the program to tmp/main, which you can install as `ap
   only counts as known if the later stream was found empty after the earlier line was read.
 - A diagnostic names both steps if it's within 1 ms of a step's line (`--margin`), if its order with
   that line wasn't observed, or if it has lines on both sides. If it's about a file that a step
-  names, as in a parallel build, that step comes first.
+  names, as in a parallel build, that step comes first. A C++ template's error is about the file
+  that it was "required from here" in. The merged log names the step at the line that reveals it.
+- An include chain (`In file included from ...`) that leads to a note stays with the diagnostic
+  above it, unless that has ended or they're about files of different steps. The live view waits up
+  to 0.5 s for the note.
 
 Steps are recognized for make's compiler commands, CMake, Ninja, Kbuild, Automake, Cargo and Gradle,
 and in lines that begin with `==>`. For other builds, give one or more wildcards to `run` or `show`:
@@ -60,15 +64,18 @@ be read. A wrong command line is 2.
   tested.
 
 Everything else is tested. Generated builds check the lines, the marks, the colors and the
-boundaries against models. The scripts in test/ use real terminals, signals and a compiler, and check
-the marks against the true order. A log's checksums are checked each time that it's read.
+boundaries against models, and that every view keeps a C++ error with its notes and names its own
+step first. The scripts in test/ use real terminals, signals and compilers, and check the marks
+against the true order. A log's checksums are checked each time that it's read.
 
 ## Limits
 
 Jobs that write to the same stream at the same time can't be told apart, so their diagnostics may be
-mixed. What counts as a step or a diagnostic is a guess from the text.
+mixed. What counts as a step or a diagnostic is a guess from the text. A diagnostic that's about no
+file that a step names is placed by timing alone, which in a parallel build may be the wrong step.
 
 On a four-core machine, `run --quiet` records about 140 MB a second, and the views take 30 to 60.
 Their memory grows with the number of steps and the longest line. `--by-step` also holds all the
-diagnostics, and `show` holds whatever one stream writes while the other has a line unfinished. Each
-of those takes about five times the size of the text.
+diagnostics, and `show` holds whatever one stream writes while the other has a line unfinished. The
+views hold an include chain, and what's written meanwhile, until they know what it leads to, which is
+at most 1 s after its last line. Each of those takes about five times the size of the text.
