@@ -54,8 +54,8 @@ be read. A wrong command line is 2.
   into the lines' places and marks is only tested.
 - Among the steps found so far, an error line at a boundary gets the steps on both sides, and one
   that's away from every boundary gets just one. Every error line with any text, apart from a step's
-  own, is in a diagnostic, which keeps all the steps of its lines. Finding the steps in time, and
-  printing their names, are only tested.
+  own, is in a diagnostic, which keeps all the steps of its lines. Finding the steps in time, passing on
+  the lines that waited for an include chain, and printing the steps' names are only tested.
 - A run of text in one style has no escape character or line feed, and is printed either plain or
   with a reset right after it. That it has its own stream's style is only tested.
 - A record decodes to what was encoded, including every byte of a reading. Reading the terminals and
