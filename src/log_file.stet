@@ -9,7 +9,7 @@ pub table Flaw | message: LogLine {
   damaged      | "the log is damaged, and nothing after the damage is shown"
 }
 
-pub type Writer { path: Path, file: io.File, chain: Chain = Chain {} }
+pub type Writer { path: Path, file: io.File, bytes_written: Size, chain: Chain = Chain {} }
 
 // Replaces an earlier log, but no other kind of file, and not a log that's still being written.
 pub fn Writer.create(path: Path) -> Writer {
@@ -21,17 +21,26 @@ pub fn Writer.create(path: Path) -> Writer {
 
   file.resize(0)
   file.add(signature)
-  Writer { path, file }
+  Writer { path, file, bytes_written: signature.size }
 }
 
 // The record is written at once, so it outlives this program if that's killed.
 pub fn Writer.add(edit self, record: Record) {
-  @file.add(@chain.encode(record))
+  frame = @chain.encode(record)
+  @file.add(frame)
+  @bytes_written += frame.size
   if record is not :end(_) { return }
   @file.sync()
+  @check_is_in_place()
+}
 
-  // A build that cleans its folder may have removed the log.
-  if not io.exists(@path) { fail @file.error(:missing) }
+// A build that cleans its folder may have removed or replaced the log, and one that keeps a log of
+// its own by the same name will have written to it.
+fn Writer.check_is_in_place(self) {
+  found = io.stat(@path) else fail @file.error(:missing)
+  if not found.is_same_file(@file.stat()) or found.size != @bytes_written {
+    fail @file.error(:changed)
+  }
 }
 
 // Passes on each record in turn. A flaw is reported once the records before it have been passed on.

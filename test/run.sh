@@ -64,9 +64,21 @@ expect_exit 0 record --step 'stage *' --margin 1h sh -c 'echo stage one; echo st
 "$PROGRAM" show log > shown
 expect_text shown 'or from step 2: stage two'
 
-# A log that's lost fails the run. If it can't be written, the build is asked to stop.
+# A log that's lost or spoiled fails the run.
 expect_exit 125 record rm log
 expect_text stderr "can't write the log"
+for harm in 'mv b b.old; mkdir b; touch b/l' 'mv b/l b/m; cp b/m b/l' ': > b/l' 'echo x >> b/l'; do
+  rm -rf b b.old
+  mkdir b
+  expect_exit 125 "$PROGRAM" run -o b/l sh -c "$harm"
+  expect_text stderr "can't write the log"
+done
+
+# One that's put back is still the log.
+expect_exit 0 record sh -c 'mv log away; echo kept; mv away log'
+expect_raw out 'kept\n'
+
+# If the log can't be written, the build is asked to stop.
 (
   ulimit -f 8
   expect_exit 125 record --quiet sh -c 'trap "touch stopped; exit" TERM; seq 9999 & sleep 60 & wait'
