@@ -1,6 +1,11 @@
 # Notes
 
 ## Open questions
+- **Should `raw` fail if the build changed its terminal's modes?** After `stty sane`, the terminal
+  adds a CR to each LF, and only root could prevent that. `raw` takes those CRs out again. But the
+  runner can't see at which byte the modes changed, so a CR LF that the build itself wrote just
+  before may lose its CR. Here `raw` prints the stream, warns and exits with 1. A change that's made
+  and undone between two of the runner's looks isn't seen at all, and still breaks rule 1.
 - **How wide is "the boundary between two steps"?** SPEC.md doesn't say. Here a diagnostic is at a
   boundary if it came within 1 ms of a step's line, on either side, or if their order wasn't
   observed. `--margin` changes the 1 ms. A much wider default would put nearly every error at a

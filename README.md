@@ -45,7 +45,9 @@ and in lines that begin with `==>`. For other builds, give one or more wildcards
 `run` exits as the build did, with 128 + N for signal N, 127 if the program is missing and 126 if it
 can't be run. 125 means that the runner failed, as when the log can't be written. `show` and `raw`
 exit with 1 if the log is unfinished or damaged, after printing what's good, and with 2 if it can't
-be read. A wrong command line is 2.
+be read. `raw` also exits with 1, after printing the stream, if the build turned on its terminal's
+output processing, as `stty sane` does. The CRs that the terminal added are taken out, but the
+bytes can't be vouched for. A wrong command line is 2.
 
 ## What's proved
 

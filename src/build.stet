@@ -5,7 +5,7 @@ import tasks
 import unix { SignalKind }
 import ./layout
 import ./log_format { Outcome, Signal }
-import ./readings { Micros, Reading, Stream }
+import ./readings { Micros, OutputMode, Reading, Stream }
 
 // The system wouldn't do something that the runner needs.
 pub data Error { message: LogLine }
@@ -26,6 +26,7 @@ type Pty {
   // stream, and what it wrote after opening the terminal again by its name would be lost.
   slave: net.Conn,
   is_open: Bool = true,
+  mode: OutputMode = :exact,  // As it was when it was last looked at.
 }
 
 const rows = 24
@@ -109,6 +110,20 @@ pub fn Build.read(edit self, stream: Stream) -> Reading {
   }
 
   Reading { stream, at: @now(), bytes }
+}
+
+// Returns the mode of the stream's terminal, if the build has changed it since the last call.
+pub fn Build.changed_mode(edit self, stream: Stream) -> OutputMode? {
+  edit pty = if stream is :out { @out } else { @err }
+  mode: OutputMode = match Exec.modes(pty.master) {
+    :ok(modes) if not modes.has(:opost) => :exact
+    :ok(modes) => if modes.has(:onlcr) { :adds_cr } else { :other }
+    :failed(cause) => fail Error {
+      message: "can't read the modes of the build's terminal: {cause}",
+    }
+  }
+
+  if replace(edit pty.mode, mode) == mode { none } else { mode }
 }
 
 // Signals the build's whole process group, as a terminal does at Ctrl-C.

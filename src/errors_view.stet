@@ -35,6 +35,7 @@ pub ErrorsView is View {
         @timeline.add(batch)
         @collect_ready_lines()
       }
+      :output_mode(_, _) => {}
       :end(end) => {
         output = @finish()
         @layout.add_end(edit output, end)

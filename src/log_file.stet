@@ -7,6 +7,7 @@ pub table Flaw | message: LogLine {
   not_a_log    | "it isn't a log of this program's"
   unfinished   | "the log stops early: the build is still running, or its recording was cut off"
   damaged      | "the log is damaged, and nothing after the damage is shown"
+  in_doubt     | "the build changed the modes of this stream's terminal, so it may not be exact"
 }
 
 pub type Writer { path: Path, file: io.File, bytes_written: Size, chain: Chain = Chain {} }
@@ -63,6 +64,7 @@ pub fn each_record<E>(path: Path, handle: fn(Record) fails E) {
         if reading.at < now { fail Flaw.damaged }
         now = reading.at
       }
+      :output_mode(_, _) => {}
       :end(_) => if input.fill(1) > 0 { fail Flaw.damaged }
     }
 

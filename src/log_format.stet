@@ -4,14 +4,19 @@
 // record. The checksum covers every record so far, so a frame that's dropped or moved is noticed.
 import bytes { Bytes }
 import crc
-import ./readings { Micros, Reading }
+import ./readings { Micros, OutputMode, Reading, Stream }
 import ./steps { StepRules }
 
 pub const signature = "apart log 1\n"
 pub const frame_header_size = 8
 
-// A whole log is one `start`, any number of `readings`, and one `end`.
-pub type Record = start(Start) | readings(List<Reading>) | end(End)
+// A whole log is one `start`, any number of `readings`, and one `end`. If the build changes a
+// terminal's mode, an `output_mode` comes before the first readings that may have been affected.
+pub type Record =
+  | start(Start)
+  | readings(List<Reading>)
+  | end(End)
+  | output_mode(Stream, OutputMode)
 
 pub Record is Bytes { is_saved = true }
 

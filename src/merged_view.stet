@@ -43,6 +43,7 @@ pub MergedView is View {
         @timeline.add(batch)
         @add_ready_lines(edit output)
       }
+      :output_mode(_, _) => {}
       :end(end) => {
         output = @finish()
         @layout.add_end(edit output, end)

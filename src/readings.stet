@@ -19,6 +19,15 @@ pub type Micros = Int where 0 <= it <= 1 << 53
 // shows that all that the stream had written by then was in earlier readings.
 pub data Reading { stream: Stream, at: Micros, bytes: List<u8> }
 
+// All that these readings found in one stream.
+pub spec fn bytes_of(all: [Reading], stream: Stream) -> [u8] {
+  all.flat_map(reading => if reading.stream == stream { reading.bytes } else { [] })
+}
+
+// What a terminal does to the bytes that are written to it. It starts out `exact`, but the build
+// can change that. One that `adds_cr` puts a CR before each LF.
+pub type OutputMode = exact | adds_cr | other
+
 // A sweep of a build that never pauses ends after this many reads, so that they can be saved. That
 // takes far more from each terminal than one can hold.
 const max_sweep_reads = 256

@@ -7,7 +7,7 @@ import ./build { Build }
 import ./log_file { Writer }
 import ./log_format { End, Outcome, Record, Start }
 import ./merged_view { MergedView }
-import ./readings
+import ./readings { Stream }
 import ./replay { View }
 
 // How long to keep reading after the build has ended, if a process that it started still has a
@@ -57,7 +57,7 @@ fn Recorder.follow(edit self, take running: Build, signals: SignalQueue) -> End 
 
     // The time is tested before the sweep, so that the last sweep begins after the deadline.
     time_left = if deadline is some(time) { time - Clock.monotonic() } else { forever }
-    @add(:readings(readings.sweep(stream => running.read(stream))), signals) catch e {
+    @add_sweep(edit running, signals) catch e {
       running.abandon()
       fail e
     }
@@ -74,6 +74,17 @@ fn Recorder.follow(edit self, take running: Build, signals: SignalQueue) -> End 
     (_, received) = tasks.race(() => running.wait(), () => signals.next(longest_wait))
     if received is some(signal) { @stop_requests.push(signal) }
   }
+}
+
+fn Recorder.add_sweep(edit self, edit running: Build, signals: SignalQueue) {
+  batch = readings.sweep(stream => running.read(stream))
+
+  // The modes are read last, so that a change is seen if it came before any of these bytes.
+  for stream in Stream.all {
+    if running.changed_mode(stream) is some(mode) { @add(:output_mode(stream, mode), signals) }
+  }
+
+  @add(:readings(batch), signals)
 }
 
 fn Recorder.add(edit self, record: Record, signals: SignalQueue) {

@@ -2,6 +2,7 @@
 import io
 import ./log_file { Flaw }
 import ./log_format { Record }
+import ./raw_stream { RawStream }
 import ./readings { Stream }
 import ./steps { Margin }
 
@@ -35,11 +36,11 @@ pub fn print_view<V: View>(log: Path, overrides: Overrides, take view: V) {
 }
 
 pub fn print_raw(log: Path, stream: Stream) {
-  io.with_stdout(print => log_file.each_record(log, record => {
-    if record is :readings(batch) {
-      for reading in batch {
-        if reading.stream == stream { print(reading.bytes) }
-      }
-    }
-  }))
+  var raw = RawStream(stream)
+  io.with_stdout(print => {
+    log_file.each_record(log, record => print(raw.add(record)))
+    print(raw.rest())
+  })
+
+  if raw.is_in_doubt { fail Flaw.in_doubt }
 }
