@@ -7,8 +7,8 @@ import ./readings { Reading }
 import ./replay { View }
 import ./samples { err, out }
 
-// The last two steps compile cleanly.
-const commands = "g++ -c a.cpp\ng++ -c src/b.cpp\ng++ -c pch.h\ncc -c ok.c\n"
+// The last three steps compile cleanly, and one has a file with the same name as the first's.
+const commands = "g++ -c a.cpp\ng++ -c src/b.cpp\ng++ -c pch.h\ncc -c ok.c\ng++ -c ok/a.cpp\n"
 
 table Job | step: Int | file: Str {
   a       | 1         | "a.cpp"

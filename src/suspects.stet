@@ -9,7 +9,10 @@ pub fn Suspect.is_header(self) -> Bool {
 }
 
 pub type Suspects {
-  latest_step: Map<Text, Size> = Map(),  // By a file's path, and by its name alone.
+  // The latest step that names each file. Both are needed, since a.c is a path as well as the name
+  // of lib/a.c.
+  by_path: Map<Text, Size> = Map(),
+  by_name: Map<Text, Size> = Map(),
   steps_indexed: Size = 0,
 }
 
@@ -24,22 +27,22 @@ pub fn Suspects.find(edit self, line: Str, steps: Steps, last_step: Size) -> Sus
   }
 
   name = base_name(file)
-  step = try (@latest_step.get(file) else @latest_step.get(name) else @step_for_object(name))
+  step = try (@by_path.get(file) else @by_name.get(name) else @step_for_object(name))
   if step <= last_step { Suspect { step, file } } else { none }
 }
 
 fn Suspects.index(edit self, title: Str, step: Size) {
   for word in title.words() {
     if word.starts_with("-") or not word.has('.') { continue }
-    @latest_step[word] = step
-    @latest_step[base_name(word)] = step
+    @by_path[word] = step
+    @by_name[base_name(word)] = step
   }
 }
 
 // Many builds only print what they're making: a.c.o or a.o, for a.c.
 fn Suspects.step_for_object(self, name: Str) -> Size? {
   (stem, some("c" | "cc" | "cpp" | "cxx" | "S")) = name.cut_last('.') else return none
-  @latest_step.get("{name}.o") else @latest_step.get("{stem}.o")
+  @by_name.get("{name}.o") else @by_name.get("{stem}.o")
 }
 
 fn base_name(path: Str) -> Str { path.cut_last('/').1 else path }

@@ -22,6 +22,16 @@ test "the whole path is matched first, and then the name" {
   expect suspect("../main.c:1: warning: hm") == 5
 }
 
+test "a file with no folder isn't taken for a later step's file of the same name" {
+  var steps = Steps.new(), suspects = Suspects.new()
+  for title in ["g++ -c a.cpp", "g++ -c sub/a.cpp"] {
+    steps.add(title, Stamp { stream: :out, turn: 0, since: 0, at: 0 })
+  }
+
+  expect suspects.find("a.cpp:4:2:   required from here", steps, 2)?.step == 1
+  expect suspects.find("sub/a.cpp:4:2:   required from here", steps, 2)?.step == 2
+}
+
 test "a source file is matched with its object file, but a header isn't" {
   expect suspect("/src/parse.c:3:1: fatal error: no") == 3
   expect suspect("fs/open.c:3:1: error: no") == 4
