@@ -35,6 +35,9 @@ fn Chains.follow(edit self, text: Str, at: Micros, is_step: Bool) {
   }
 }
 
+// Whether the lines so far show what the next chain leads to.
+pub fn Chains.has_answer(self) -> Bool { not @ended.is_empty() }
+
 // Returns what each chain leads to, in order, or none if it's too soon to tell. `next_line_at` is
 // the earliest that another line could begin, or none if the caller won't wait for one.
 pub fn Chains.next(edit self, next_line_at: Micros?) -> Destination? {

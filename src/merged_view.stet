@@ -11,7 +11,7 @@ import ./timeline { Timeline }
 pub type MergedView {
   layout: Layout,
   only: Stream?,
-  patience: Duration = forever,
+  patience: Duration? = none,
   timeline: Timeline = Timeline(StepRules {}),
   grouper: Grouper = Grouper.new(),
   // What the last note said, if nothing but error lines have been printed since.

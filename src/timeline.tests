@@ -84,6 +84,17 @@ test "waiting for a chain loses no line, and moves none" (written: List<(Stream,
     == written.map(((stream, line, _)) => "{stream} {line.text}")
 }
 
+test "a flood behind a chain isn't held as lines" {
+  var timeline = Timeline(StepRules {})
+  timeline.add(samples.observed([err(0, "In file included from x.h:1:\n")]))
+  for time in 2..100 {
+    timeline.add(samples.observed([out(1000 * time, "1\n2\n3\n")]))
+    expect timeline.next() is none
+  }
+
+  expect timeline.held.size == 1
+}
+
 test "matches a model that compares each error with every step" (reads: List<(Stream, Piece, u8)>) {
   var all = List<Reading>(), time = 0
   for (stream, piece, delay) in reads {

@@ -17,6 +17,12 @@ for view in live merged grouped; do
   [ "$(grep -c '^err.*warning: unused\( \[begun above\]\)\?$' $view)" = 200000 ] || fail "$view lost lines"
 done
 
+# Five million lines that wait behind an include chain.
+expect_exit 0 "$PROGRAM" run -o log --quiet sh -c '
+  printf "a.c:1:1: error: no\nIn file included from x.h:1:\n" >&2; seq 5000000'
+seq 5000000 > numbers
+"$PROGRAM" show log | grep '^out' | cut -c 13- | cmp - numbers
+
 # One line of 20 MB.
 expect_exit 0 "$PROGRAM" run -o log --quiet sh -c 'head -c 20000000 /dev/zero | tr "\0" x'
 [ "$("$PROGRAM" show log | sed -n 2p | wc -c)" = 20000013 ]
