@@ -48,6 +48,8 @@ pub fn Assembler.open_since(self) -> Stamp? {
   if @draft is some(draft) and not draft.was_previewed { draft.began } else { none }
 }
 
+pub spec fn Assembler.is_empty(self) -> Bool { @draft is none }
+
 // Returns what there is so far of the line that `open_since` speaks of.
 pub fn Assembler.preview(edit self) -> Line? {
   began = try @open_since()
@@ -59,8 +61,12 @@ pub fn Assembler.preview(edit self) -> Line? {
 
 // Returns the lines that this piece ends.
 pub fn Assembler.add(edit self, piece: [u8], stamp: Stamp) -> List<Line> {
+  claim are_placed(result, @open_since(), (old self).open_since(), stamp)
+
   var ended = List<Line>(), at = 0
   while at < piece.size {
+    invariant are_placed(ended, @open_since(), (old self).open_since(), stamp)
+
     if @mode is not :text and @continue_sequence(piece[at], stamp, edit ended) {
       at += 1
       continue
@@ -78,6 +84,19 @@ pub fn Assembler.add(edit self, piece: [u8], stamp: Stamp) -> List<Line> {
   }
 
   ended
+}
+
+// The line that `was_open` keeps its stamp, whether it has ended or is still `open`, and every
+// other line gets the new piece's.
+spec fn are_placed(ended: [Line], open: Stamp?, was_open: Stamp?, piece: Stamp) -> Bool {
+  (every i in 0..ended.size {
+    ended[i].began == if i == 0 { was_open else piece } else { piece }
+  })
+    and if ended.size == 0 and was_open is not none {
+      open == was_open
+    } else {
+      open is none or open == piece
+    }
 }
 
 // Returns the stream's last line, if that had no line feed.

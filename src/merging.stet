@@ -13,6 +13,69 @@ pub type Merger {
   observer: Observer,
   sides: PerStream<Side>,
   last_released: PerStream<Stamp?> = PerStream { out: none, err: none },
+  pub readonly released: ProofOnly<List<Merged>> = proof_only([]),  // All that `next` has returned.
+}
+  // Unless both of two lines are marked, they're released in an order that was observed.
+  claim every j in 0..@released.size {
+    every i in 0..j {
+      (@released[i].is_uncertain and @released[j].is_uncertain)
+        or @released[i].line.began.is_known_before(@released[j].line.began)
+    }
+  }
+  // That will hold for the lines that are still to come, too.
+  claim every merged in @released {
+    began = merged.line.began
+    other = @sides.of(began.stream.other())
+    merged.is_uncertain or other.has_nothing_left() or began.is_known_before(other.frontier())
+  }
+  claim every merged in @released {
+    began = merged.line.began
+    @last_released.of(began.stream) is some(last)
+      and began.precedes(last)
+      and last.precedes(@sides.of(began.stream).frontier())
+  }
+  // The stamps are those of real readings.
+  claim every merged in @released {
+    merged.line.was_previewed or order.describes(merged.line.began, @observer.history)
+  }
+  claim follows(@sides.out, @observer, :out) and follows(@sides.err, @observer, :err)
+  claim @sides.out.is_finished == @sides.err.is_finished
+
+// The side has been given just what the observer has seen of its stream.
+spec fn follows(side: Side, observer: Observer, stream: Stream) -> Bool {
+  side.horizon == observer.next_stamp(stream)
+    and side.is_caught_up()
+    and every stamp in side.stamps { order.describes(stamp, observer.history) }
+}
+
+// However late the reads were, a line with no mark is in its true place among the other stream's.
+pub proof fn unmarked_order_is_true(
+  merger: Merger,
+  read_times: [Int],
+  above: Size,
+  above_written: Int,
+  below: Size,
+  below_written: Int,
+) {
+  require above < below < merger.released.size
+  require every i in 0..read_times.size {
+    every j in 0..i { read_times[j] <= read_times[i] }
+  }
+
+  spec a = merger.released[above]
+  spec b = merger.released[below]
+  spec history = merger.observer.history
+
+  require a.line.began.stream != b.line.began.stream
+  require not a.line.was_previewed and not b.line.was_previewed  // The preview has its place.
+  require order.is_possible(history, read_times, a.line.began.turn, above_written)
+  require order.is_possible(history, read_times, b.line.began.turn, below_written)
+
+  claim if not a.is_uncertain or not b.is_uncertain { above_written < below_written }
+
+  order.known_order_is_true(
+    history, read_times, a.line.began, above_written, b.line.began, below_written,
+  )
 }
 
 pub fn Merger.new(step_patterns: [Text] = [], patience: Duration? = none) -> Merger {
@@ -26,21 +89,33 @@ pub fn Merger.new(step_patterns: [Text] = [], patience: Duration? = none) -> Mer
 }
 
 pub fn Merger.add(edit self, batch: [Reading]) {
+  require not @is_finished()
+
   for reading in batch {
+    invariant every stream: Stream {
+      side = @sides.of(stream)
+      not side.is_finished
+        and side.horizon.precedes(@observer.next_stamp(stream))
+        and side.keeps_promises_of((old @sides).of(stream))
+        and every stamp in side.stamps { order.describes(stamp, @observer.history) }
+    }
+
     stamp = @observer.stamp(reading)
     @sides.of(reading.stream).add(reading.bytes, stamp)
   }
 
-  @catch_up(false)
+  catch_up(edit @sides, @observer, false)
 }
 
 // Says that there are no more readings, so that `next` holds nothing back.
-pub fn Merger.finish(edit self) { @catch_up(true) }
+pub fn Merger.finish(edit self) { catch_up(edit @sides, @observer, true) }
 
-fn Merger.catch_up(edit self, is_finished: Bool) {
-  @sides.out.catch_up(@observer.next_stamp(:out), is_finished)
-  @sides.err.catch_up(@observer.next_stamp(:err), is_finished)
+inline fn catch_up(edit sides: PerStream<Side>, observer: Observer, is_finished: Bool) {
+  sides.out.catch_up(observer.next_stamp(:out), is_finished)
+  sides.err.catch_up(observer.next_stamp(:err), is_finished)
 }
+
+pub fn Merger.is_finished(self) -> Bool { @sides.out.is_finished }
 
 // Whether there's text that only more readings, even empty ones, can release.
 pub fn Merger.is_holding_back(self) -> Bool { @sides.out.has_text() or @sides.err.has_text() }
@@ -64,6 +139,8 @@ pub fn Merger.rest_is_clearly_after(self, line: Stamp, margin: Margin) -> Bool {
 
 // Returns the next line, or none if it isn't known yet which that is, or whether it needs a mark.
 pub fn Merger.next(edit self) -> Merged? {
+  claim @released == if result is some(merged) { old @released + [merged] } else { old @released }
+
   stream = try @earliest_waiting()
   began = @sides.of(stream).frontier()
   other = @sides.of(stream.other())
@@ -76,7 +153,9 @@ pub fn Merger.next(edit self) -> Merged? {
 
   @last_released.of(stream) = began
   Waiting { line, is_step, begins_chain } = @sides.of(stream).next()
-  Merged { line, is_step, begins_chain, is_uncertain }
+  merged = Merged { line, is_step, begins_chain, is_uncertain }
+  @released = proof_only(@released + [merged])
+  merged
 }
 
 fn Merger.earliest_waiting(self) -> Stream? {

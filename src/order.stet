@@ -13,12 +13,17 @@ pub fn Stamp.is_known_before(self, later: Stamp) -> Bool {
   if @stream == later.stream { @turn <= later.turn } else { @turn < later.since }
 }
 
+// Whether `later` could be the stamp of the same piece, or of a later one of the same stream.
+pub spec fn Stamp.precedes(self, later: Stamp) -> Bool {
+  @stream == later.stream and @turn <= later.turn and @since <= later.since and @at <= later.at
+}
+
 // Stamps the readings, which it has to be given in the order that they were made.
 pub type Observer {
   turns: Size = 0,
   empty_at: PerStream<Size> = PerStream { out: 0, err: 0 },
   pub readonly now: Micros = 0,
-  history: ProofOnly<List<Reading>> = proof_only([]),
+  pub readonly history: ProofOnly<List<Reading>> = proof_only([]),
 }
   claim @turns == @history.size
   claim was_empty(@history, :out, @empty_at.out) and was_empty(@history, :err, @empty_at.err)
@@ -26,6 +31,8 @@ pub type Observer {
 pub fn Observer.new() -> Observer { Observer {} }
 
 pub fn Observer.stamp(edit self, reading: Reading) -> Stamp {
+  require reading.at >= @now
+
   claim @history == old @history + [reading]
   claim describes(result, @history) and result.turn == old @history.size
 
@@ -49,7 +56,7 @@ spec fn was_empty(history: [Reading], stream: Stream, turn: Int) -> Bool {
       and history[turn].bytes.size == 0)
 }
 
-spec fn describes(stamp: Stamp, history: [Reading]) -> Bool {
+pub spec fn describes(stamp: Stamp, history: [Reading]) -> Bool {
   stamp.turn < history.size
     and history[stamp.turn].stream == stamp.stream
     and was_empty(history[..stamp.turn], stamp.stream, stamp.since)
@@ -58,7 +65,7 @@ spec fn describes(stamp: Stamp, history: [Reading]) -> Bool {
 // Whether a byte that was read at `turn` could really have been written at the time `written`, if
 // the reads took place at `read_times`. This is all that's assumed of a terminal: a read can't find
 // a byte before it's written, and can't come back empty while one is waiting.
-spec fn is_possible(history: [Reading], read_times: [Int], turn: Int, written: Int) -> Bool {
+pub spec fn is_possible(history: [Reading], read_times: [Int], turn: Int, written: Int) -> Bool {
   0 <= turn < history.size == read_times.size
     and written <= read_times[turn]
     and every earlier in 0..turn {

@@ -21,7 +21,28 @@ pub type Side {
   waiting: Deque<Waiting> = Deque(),
   // These are followed as lines end, so that one that's waiting for the other stream still counts.
   chains: Chains = Chains.new(),
+  pub readonly stamps: ProofOnly<List<Stamp>> = proof_only([]),  // Those of all the pieces so far.
 }
+  // The waiting lines, the open one and the unread pieces are all in order.
+  claim every j in 0..@waiting.size {
+    every i in 0..j {
+      @waiting.items()[i].line.began.precedes(@waiting.items()[j].line.began)
+    }
+  }
+  claim every each in @waiting.items() {
+    each.line.began.precedes(@assembler.open_since() else @unread.first()?.stamp else @horizon)
+  }
+  claim if @assembler.open_since() is some(began) {
+    began.precedes(@unread.first()?.stamp else @horizon)
+  }
+  claim every j in 0..@unread.size {
+    every i in 0..j { @unread.items()[i].stamp.precedes(@unread.items()[j].stamp) }
+  }
+  claim every piece in @unread.items() { piece.stamp.precedes(@horizon) }
+  // None has a stamp that was made up.
+  claim every each in @waiting.items() { each.line.was_previewed or @stamps.has(each.line.began) }
+  claim if @assembler.open_since() is some(began) { @stamps.has(began) }
+  claim every piece in @unread.items() { @stamps.has(piece.stamp) }
 
 type Piece { bytes: List<u8>, stamp: Stamp }
 
@@ -30,16 +51,39 @@ pub fn Side.new(horizon: Stamp, step_patterns: [Text], patience: Duration?) -> S
 }
 
 pub fn Side.add(edit self, bytes: [u8], stamp: Stamp) {
+  proved require not @is_finished and @horizon.precedes(stamp)
+
+  claim @keeps_promises_of(old self)
+
   if not bytes.is_empty() { @unread.push_back(Piece { bytes, stamp }) }
+  @stamps = proof_only(@stamps + [stamp])
   @horizon = stamp
 }
 
 // This comes after a whole batch of pieces, since a line may only look overdue because the runner
 // was late.
 pub fn Side.catch_up(edit self, horizon: Stamp, is_finished: Bool) {
+  proved require (is_finished or not @is_finished) and @horizon.precedes(horizon)
+
+  claim @keeps_promises_of(old self) and @is_caught_up()
+
   @horizon = horizon
   @is_finished = is_finished
   @refill()
+}
+
+// The frontier never goes back, and a stream that has nothing left never gets more.
+pub spec fn Side.keeps_promises_of(self, earlier: Side) -> Bool {
+  earlier.frontier().precedes(@frontier()) and if earlier.has_nothing_left() { @has_nothing_left() }
+}
+
+pub spec fn Side.has_nothing_left(self) -> Bool {
+  @is_finished and @waiting.is_empty() and @assembler.is_empty() and @unread.is_empty()
+}
+
+// If the stream has a whole line, it's waiting.
+pub spec fn Side.is_caught_up(self) -> Bool {
+  @has_line() or if @is_finished { @has_nothing_left() } else { @unread.is_empty() }
 }
 
 pub fn Side.has_line(self) -> Bool { not @waiting.is_empty() }
@@ -63,7 +107,12 @@ fn Side.unassembled(self) -> Stamp {
 }
 
 pub fn Side.next(edit self) -> Waiting {
+  claim result.line.began == (old self).frontier()
+  claim @keeps_promises_of(old self) and @is_caught_up()
+
   next = @waiting.pop_front() else panic("the caller has seen that there's a line")
+  prove @waiting.size == old @waiting.size - 1
+  prove every i in 0..@waiting.size { @waiting.items()[i] == (old @waiting).items()[i + 1] }
   @refill()
   next
 }
@@ -71,25 +120,68 @@ pub fn Side.next(edit self) -> Waiting {
 // Returns what the next chain leads to, given its first line's stamp, or none if it's too soon to
 // tell.
 pub fn Side.next_destination(edit self, began: Stamp) -> Destination? {
-  while not @chains.has_answer() and @assemble_more() {}
+  claim @keeps_promises_of(old self)
+  claim if (old self).is_caught_up() { @is_caught_up() }
+
+  while not @chains.has_answer() and @assemble_more() {
+    invariant @keeps_promises_of(old self)
+    invariant if (old self).is_caught_up() { @is_caught_up() }
+  }
+
   @chains.next(if @is_finished or @is_overdue(began) { none } else { @unassembled().at })
 }
 
 fn Side.refill(edit self) {
-  while not @has_line() and @assemble_more() {}
+  claim @keeps_promises_of(old self) and @is_caught_up()
+
+  while not @has_line() and @assemble_more() {
+    invariant @keeps_promises_of(old self)
+  }
 }
 
 // Returns false if there's nothing more to make a line of.
 fn Side.assemble_more(edit self) -> Bool {
-  if @unread.pop_front() is some(piece) {
-    ended = @assembler.add(piece.bytes, piece.stamp)
-    for line in take ended { @enqueue(line) }
+  claim @keeps_promises_of(old self)
+  claim if not result or (old self).is_caught_up() { @is_caught_up() }
+
+  ended: List<Line> = if @unread.pop_front() is some(piece) {
+    @assembler.add(piece.bytes, piece.stamp)
   } else if @is_finished {
-    @enqueue(@assembler.finish(@horizon) else return false)
-  } else if @is_overdue(@unassembled()) {
-    @enqueue(@assembler.preview() else return false)
+    [@assembler.finish(@horizon) else return false]
+  } else if @assembler.open_since() is some(began) and @is_overdue(began) {
+    [@assembler.preview() else panic("a line is open")]
   } else {
     return false
+  }
+
+  spec lines = ended
+  spec from = (old self).unassembled()
+  spec to = @assembler.open_since() else @unread.first()?.stamp else @horizon
+  prove from.precedes(to)
+  prove every line in lines { from.precedes(line.began) and line.began.precedes(to) }
+  prove every line in lines { line.was_previewed or @stamps.has(line.began) }
+  prove every j in 0..lines.size {
+    every i in 0..j { lines[i].began.precedes(lines[j].began) }
+  }
+
+  prove every each in @waiting.items() { each.line.began.precedes(from) }
+  for at, line in take ended {
+    invariant every j in 0..@waiting.size {
+      every i in 0..j {
+        @waiting.items()[i].line.began.precedes(@waiting.items()[j].line.began)
+      }
+    }
+
+    invariant @waiting.size >= old @waiting.size
+    invariant every i in 0..@waiting.size {
+      if i < old @waiting.size {
+        @waiting.items()[i] == (old @waiting).items()[i]
+      } else {
+        lines[..at].has(@waiting.items()[i].line)
+      }
+    }
+
+    if kept(line, @step_patterns, edit @chains) is some(next) { @waiting.push_back(next) }
   }
 
   true
@@ -97,11 +189,13 @@ fn Side.assemble_more(edit self) -> Bool {
 
 // A line that was redrawn is dropped, unless it announced a step, as Ninja's status line does, and
 // hasn't been seen yet.
-fn Side.enqueue(edit self, take line: Line) {
+fn kept(take line: Line, step_patterns: [Text], edit chains: Chains) -> Waiting? {
+  claim if result is some(next) { next.line == line } else { line.ending is :redrawn }
+
   stream = line.began.stream
   text = line.text()
-  is_step = announces_step(@step_patterns, stream, text)
-  if line.ending is :redrawn and (not is_step or line.was_previewed) { return }
-  begins_chain = stream is :err and @chains.add(line, text, is_step)
-  @waiting.push_back(Waiting { line, is_step, begins_chain })
+  is_step = announces_step(step_patterns, stream, text)
+  if line.ending is :redrawn and (not is_step or line.was_previewed) { return none }
+  begins_chain = stream is :err and chains.add(line, text, is_step)
+  Waiting { line, is_step, begins_chain }
 }
