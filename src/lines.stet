@@ -2,6 +2,7 @@
 // sequence or a character. Each stream has an Assembler of its own, and so a color state of its
 // own.
 import ./order { Stamp }
+import ./screen { Screen, Stretch }
 import ./style { Span, Style, escape }
 
 // A `redrawn` line was erased or written over, as a progress bar is. An `unfinished` one is a
@@ -23,6 +24,18 @@ pub fn Line.text(self) -> Text {
   text
 }
 
+pub spec fn Line.shows(self, stretches: [Stretch]) -> Bool {
+  @spans.size == stretches.size
+    and every i in 0..@spans.size { @spans[i].shows(stretches[i].style, stretches[i].bytes) }
+}
+
+// Leaves out previews, and lines that were redrawn.
+pub spec fn finished(lines: [Line]) -> [Line] { lines.filter(line => line.ending is :finished) }
+
+pub spec fn all_show(lines: [Line], expected: [[Stretch]]) -> Bool {
+  lines.size == expected.size and every i in 0..lines.size { lines[i].shows(expected[i]) }
+}
+
 pub type Assembler {
   style: Style = Style {},
   mode: Mode = :text,
@@ -32,7 +45,7 @@ pub type Assembler {
 }
 
 // Which part of an escape sequence comes next. A `string` is a title or a link's address.
-type Mode = text | escape | intermediate | control_sequence | string
+pub type Mode = text | escape | intermediate | control_sequence | string
 
 type Draft { began: Stamp, runs: List<Run> = [], was_previewed: Bool = false }
 type Run { style: Style, bytes: List<u8> }
@@ -42,6 +55,20 @@ const backspace: u8 = 0x08
 const controls = ascii_set_where(c => (c < ' ' and c != '\t') or c == 0x7f)
 
 pub fn Assembler.new() -> Assembler { Assembler {} }
+
+pub spec fn Assembler.screen(self) -> Screen {
+  Screen {
+    style: @style,
+    mode: @mode,
+    parameters: @parameters,
+    line: if @draft is some(draft) { draft.stretches() } else { none },
+    is_at_left_edge: @is_at_left_edge,
+  }
+}
+
+spec fn Draft.stretches(self) -> [Stretch] {
+  @runs.map(run => Stretch { style: run.style, bytes: run.bytes })
+}
 
 // When the line that's still being written began, unless there's none or it has had a preview.
 pub fn Assembler.open_since(self) -> Stamp? {
@@ -61,29 +88,59 @@ pub fn Assembler.preview(edit self) -> Line? {
 
 // Returns the lines that this piece ends.
 pub fn Assembler.add(edit self, piece: [u8], stamp: Stamp) -> List<Line> {
+  claim @screen() == (old self).screen().after(piece)
+  claim all_show(finished(result), (old self).screen().lines_of(piece))
+  claim every line in result { (old self).screen().ever_has(line, piece) }
   claim are_placed(result, @open_since(), (old self).open_since(), stamp)
 
+  spec start = @screen()
   var ended = List<Line>(), at = 0
   while at < piece.size {
+    invariant 0 <= at <= piece.size and @screen() == start.after(piece[..at])
+    invariant all_show(finished(ended), start.lines_of(piece[..at]))
+    invariant every line in ended { start.ever_has(line, piece[..at]) }
     invariant are_placed(ended, @open_since(), (old self).open_since(), stamp)
 
-    if @mode is not :text and @continue_sequence(piece[at], stamp, edit ended) {
-      at += 1
-      continue
-    }
-
-    @mode = :text
-    size = piece[at..].find_in(controls) else (piece.size - at)
-    if size > 0 {
-      @write(piece[at..at + size], stamp, edit ended)
-    } else {
-      @obey(piece[at], stamp, edit ended)
-    }
-
-    at += max(size, 1)
+    size = @advance(piece[at..], stamp, edit ended)
+    proof screen.cut_anywhere(start, piece[..at], [])
+    proof screen.cut_anywhere(start, piece[..at], piece[at..][..size])
+    prove piece[..at] + piece[at..][..size] == piece[..at + size]
+    at += size
   }
 
   ended
+}
+
+// Takes a run of text, or else one byte, and returns how many bytes that was.
+fn Assembler.advance(edit self, bytes: [u8], stamp: Stamp, edit ended: List<Line>) -> Size {
+  require not bytes.is_empty()
+
+  spec start = (old self).screen()
+  claim 0 < result <= bytes.size and @screen() == start.after(bytes[..result])
+  claim ended == old ended
+    or (ended.last() is some(line) and ended == old ended + [line] and start.ever_has(line, []))
+  claim if bytes[0] == '\n' {
+    ended.last() is some(line)
+      and finished(ended) == finished(old ended) + [line]
+      and line.shows(start.line else [])
+      and start.lines_of(bytes[..result]) == [start.line else []]
+  } else {
+    finished(ended) == finished(old ended) and start.lines_of(bytes[..result]) == []
+  }
+
+  prove start.after(bytes[..1]) == start.after_byte(bytes[0])
+  if @mode is not :text and @continue_sequence(bytes[0], stamp, edit ended) { return 1 }
+
+  @mode = :text
+  size = bytes.find_in(controls) else bytes.size
+  if size == 0 {
+    @obey(bytes[0], stamp, edit ended)
+    return 1
+  }
+
+  proof screen.text_is_kept(start, bytes[..size])
+  @write(bytes[..size], stamp, edit ended)
+  size
 }
 
 // The line that `was_open` keeps its stamp, whether it has ended or is still `open`, and every
@@ -103,6 +160,8 @@ spec fn are_placed(ended: [Line], open: Stamp?, was_open: Stamp?, piece: Stamp) 
 pub fn Assembler.finish(edit self, now: Stamp) -> Line? { (try @draft.take()).line(:finished, now) }
 
 fn Draft.line(self, ending: Ending, now: Stamp) -> Line {
+  claim result.shows(@stretches())
+
   Line {
     began: if @was_previewed { now } else { @began },
     spans: @runs.map(run => Span(run.style, run.bytes)),
@@ -112,6 +171,8 @@ fn Draft.line(self, ending: Ending, now: Stamp) -> Line {
 }
 
 fn Assembler.write(edit self, text: [u8], stamp: Stamp, edit ended: List<Line>) {
+  claim @screen() == (old self).screen().with_text(text) and finished(ended) == finished(old ended)
+
   if @is_at_left_edge { @erase(stamp, edit ended) }
   @is_at_left_edge = false
   if @draft is none { @draft = Draft { began: stamp } }
@@ -128,6 +189,15 @@ fn Assembler.erase(edit self, stamp: Stamp, edit ended: List<Line>) {
 }
 
 fn Assembler.obey(edit self, control: u8, stamp: Stamp, edit ended: List<Line>) {
+  claim if not screen.is_text(control) { @screen() == (old self).screen().in_text(control) }
+  claim if control == '\n' {
+    ended.last() is some(line)
+      and finished(ended) == finished(old ended) + [line]
+      and line.shows((old self).screen().line else [])
+  } else {
+    ended == old ended
+  }
+
   if control == '\n' {
     ended.push(@finish(stamp) else Line { began: stamp, spans: [] })
   } else if control == '\r' {
@@ -140,14 +210,29 @@ fn Assembler.obey(edit self, control: u8, stamp: Stamp, edit ended: List<Line>) 
 }
 
 fn Draft.drop_last_character(edit self) {
+  claim @stretches() == screen.rubbed_out((old self).stretches())
+
   edit run = @runs.last() else return
-  while run.bytes.pop() is some(0x80..=0xbf) {}  // These bytes continue a UTF-8 character.
+  pop_character(edit run.bytes)
   if run.bytes.is_empty() { _ = @runs.pop() }
+}
+
+fn pop_character(edit bytes: List<u8>) {
+  claim bytes == screen.without_last_character(old bytes)
+
+  // These bytes continue a UTF-8 character.
+  while bytes.pop() is some(0x80..=0xbf) {
+    invariant screen.without_last_character(bytes) == screen.without_last_character(old bytes)
+  }
 }
 
 // Returns false if the byte can't be part of the sequence, which is then dropped. A line feed never
 // is, so a sequence that's cut short can't hide the lines after it.
 fn Assembler.continue_sequence(edit self, byte: u8, stamp: Stamp, edit ended: List<Line>) -> Bool {
+  claim (old self).screen().in_sequence(byte) == if result { @screen() } else { none }
+  claim finished(ended) == finished(old ended)
+  claim result or (self == old self and ended == old ended)
+
   match (@mode, byte) {
     (:string, _) => return byte != bell and byte != escape and byte != '\n'
     (:escape, '[') => {
@@ -174,6 +259,9 @@ fn Assembler.continue_sequence(edit self, byte: u8, stamp: Stamp, edit ended: Li
 
 // Sequences that reach beyond the line, such as those that move the cursor up, are dropped.
 fn Assembler.run_control_sequence(edit self, command: u8, stamp: Stamp, edit ended: List<Line>) {
+  claim @screen() == (old self).screen().after_command(command)
+  claim finished(ended) == finished(old ended)
+
   if not @parameters.all(byte => byte is '0'..=';') { return }
   number = if @parameters.is_empty() { 0 } else { @parameters.parse_digits(10) }
   match (command, number) {

@@ -65,6 +65,13 @@ pub fn Style.apply(edit self, parameters: [u8]) {
   }
 }
 
+// `apply`, in a form that claims can use. They take it to be none if `apply` doesn't return.
+pub fn Style.changed_by(self, parameters: [u8]) -> Style? {
+  var style = copy self
+  style.apply(parameters)
+  style
+}
+
 fn number(field: [u8]) -> u8? {
   if field.is_empty() { 0 } else { u8.of(try field.parse_digits(10)) }
 }
@@ -117,9 +124,14 @@ fn color_codes(color: Color, base: Int) -> Text {
 pub type Span { pub readonly style: Style, pub readonly text: Text }
   claim not @text.has(escape) and not @text.has('\n')
 
+// This says nothing of text that has more than printable ASCII and tabs.
+pub spec fn Span.shows(self, style: Style, bytes: [u8]) -> Bool {
+  @style == style and if bytes.all(byte => byte is ' '..='~' | '\t') { @text.bytes == bytes }
+}
+
 // Control characters other than tabs, and bytes that aren't UTF-8, become U+FFFD.
 pub fn Span.new(style: Style, bytes: [u8]) -> Span {
-  claim result.style == style
+  claim result.shows(style, bytes)
 
   if bytes.all(byte => byte is ' '..='~' | '\t') {
     return Span { style, text: bytes.utf8() else panic("ASCII is UTF-8") }
