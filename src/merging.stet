@@ -2,8 +2,8 @@
 import ./chains { Destination }
 import ./lines { Line }
 import ./order { Observer, Stamp }
-import ./readings { PerStream, Reading, Stream }
-import ./side { Side, Waiting }
+import ./readings { PerStream, Reading, Stream, bytes_of }
+import ./side { Side, Waiting, are_lines_of, passes_on_its_lines }
 import ./steps { Margin, is_clearly_before }
 
 // `is_uncertain` means that the other stream has a line whose order with this one wasn't observed.
@@ -39,13 +39,40 @@ pub type Merger {
     merged.line.was_previewed or order.describes(merged.line.began, @observer.history)
   }
   claim follows(@sides.out, @observer, :out) and follows(@sides.err, @observer, :err)
+  claim @sides.out.passed_on == lines_under(:out, @released)
+  claim @sides.err.passed_on == lines_under(:err, @released)
   claim @sides.out.is_finished == @sides.err.is_finished
 
 // The side has been given just what the observer has seen of its stream.
 spec fn follows(side: Side, observer: Observer, stream: Stream) -> Bool {
   side.horizon == observer.next_stamp(stream)
+    and side.bytes == bytes_of(observer.history, stream)
     and side.is_caught_up()
     and every stamp in side.stamps { order.describes(stamp, observer.history) }
+}
+
+spec fn lines_under(stream: Stream, all: [Merged]) -> [Line] {
+  opaque
+  all.filter(merged => merged.line.began.stream == stream).map(merged => merged.line)
+}
+
+proof fn one_more_line(all: [Merged], next: Merged) {
+  spec stream = next.line.began.stream
+  claim lines_under(stream, all + [next]) == lines_under(stream, all) + [next.line]
+  claim lines_under(stream.other(), all + [next]) == lines_under(stream.other(), all)
+}
+
+// The lines that are released under a stream's name are those that its own bytes make, with their
+// text and styles, whatever the other stream wrote in between. In the end, that's all of them.
+pub proof fn lines_are_their_own_streams(merger: Merger, stream: Stream) {
+  spec bytes = bytes_of(merger.observer.history, stream)
+  claim are_lines_of(lines_under(stream, merger.released), bytes, merger.has_nothing_left())
+
+  passes_on_its_lines(merger.sides.of(stream))
+}
+
+pub spec fn Merger.has_nothing_left(self) -> Bool {
+  @sides.out.has_nothing_left() and @sides.err.has_nothing_left()
 }
 
 // However late the reads were, a line with no mark is in its true place among the other stream's.
@@ -91,11 +118,16 @@ pub fn Merger.new(step_patterns: [Text] = [], patience: Duration? = none) -> Mer
 pub fn Merger.add(edit self, batch: [Reading]) {
   require not @is_finished()
 
-  for reading in batch {
+  claim @observer.history == old @observer.history + batch
+
+  for at, reading in batch {
+    invariant @observer.history == old @observer.history + batch[..at]
     invariant every stream: Stream {
       side = @sides.of(stream)
       not side.is_finished
         and side.horizon.precedes(@observer.next_stamp(stream))
+        and side.bytes == bytes_of(@observer.history, stream)
+        and side.passed_on == (old @sides).of(stream).passed_on
         and side.keeps_promises_of((old @sides).of(stream))
         and every stamp in side.stamps { order.describes(stamp, @observer.history) }
     }
@@ -140,6 +172,7 @@ pub fn Merger.rest_is_clearly_after(self, line: Stamp, margin: Margin) -> Bool {
 // Returns the next line, or none if it isn't known yet which that is, or whether it needs a mark.
 pub fn Merger.next(edit self) -> Merged? {
   claim @released == if result is some(merged) { old @released + [merged] } else { old @released }
+  claim if result is none and @is_finished() { @has_nothing_left() }
 
   stream = try @earliest_waiting()
   began = @sides.of(stream).frontier()
@@ -154,6 +187,12 @@ pub fn Merger.next(edit self) -> Merged? {
   @last_released.of(stream) = began
   Waiting { line, is_step, begins_chain } = @sides.of(stream).next()
   merged = Merged { line, is_step, begins_chain, is_uncertain }
+  prove began.stream == stream and began.precedes(@sides.of(stream).frontier())
+  prove every earlier in @released {
+    if earlier.line.began.stream == stream { earlier.line.began.precedes(began) }
+  }
+
+  proof one_more_line(@released, merged)
   @released = proof_only(@released + [merged])
   merged
 }

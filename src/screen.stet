@@ -14,6 +14,11 @@ pub spec data Screen {
   is_at_left_edge: Bool = false,
 }
 
+// A whole stream's lines. The last needs no line feed.
+pub spec fn all_lines(bytes: [u8]) -> [[Stretch]] {
+  Screen {}.lines_of(bytes) + if (Screen {}).after(bytes).line is some(last) { [last] } else { [] }
+}
+
 // There's a line for each line feed, with what was on the screen just before it.
 pub spec fn Screen.lines_of(self, bytes: [u8]) -> [[Stretch]] {
   last = bytes.last() else return []

@@ -4,8 +4,9 @@
 // are wanted.
 import ./announcements { announces_step }
 import ./chains { Chains, Destination }
-import ./lines { Assembler, Line }
+import ./lines { Assembler, Line, all_show, finished }
 import ./order { Stamp }
+import ./screen { Screen }
 
 pub data Waiting { line: Line, is_step: Bool, begins_chain: Bool }
 
@@ -22,7 +23,22 @@ pub type Side {
   // These are followed as lines end, so that one that's waiting for the other stream still counts.
   chains: Chains = Chains.new(),
   pub readonly stamps: ProofOnly<List<Stamp>> = proof_only([]),  // Those of all the pieces so far.
+  pub readonly bytes: ProofOnly<List<u8>> = proof_only([]),  // And their bytes.
+  assembled: ProofOnly<List<u8>> = proof_only([]),  // The bytes that the assembler has had.
+  made: ProofOnly<List<Line>> = proof_only([]),  // The lines that were kept of those.
+  // Those that `next` has returned.
+  pub readonly passed_on: ProofOnly<List<Line>> = proof_only([]),
 }
+  // No byte or line is lost, repeated or moved.
+  claim @bytes == @assembled + @unread.items().flat_map(piece => piece.bytes)
+  claim @made == @passed_on + @waiting.items().map(each => each.line)
+  claim (@assembler.screen() == Screen {}.after(@assembled)
+      and all_show(finished(@made), Screen {}.lines_of(@assembled)))
+    or (@is_finished
+      and @unread.is_empty()
+      and @assembler.is_empty()
+      and all_show(finished(@made), screen.all_lines(@assembled)))
+  claim every line in @made { Screen {}.ever_has(line, @assembled) }
   // The waiting lines, the open one and the unread pieces are all in order.
   claim every j in 0..@waiting.size {
     every i in 0..j {
@@ -57,6 +73,7 @@ pub fn Side.add(edit self, bytes: [u8], stamp: Stamp) {
 
   if not bytes.is_empty() { @unread.push_back(Piece { bytes, stamp }) }
   @stamps = proof_only(@stamps + [stamp])
+  @bytes = proof_only(@bytes + bytes)
   @horizon = stamp
 }
 
@@ -75,6 +92,13 @@ pub fn Side.catch_up(edit self, horizon: Stamp, is_finished: Bool) {
 // The frontier never goes back, and a stream that has nothing left never gets more.
 pub spec fn Side.keeps_promises_of(self, earlier: Side) -> Bool {
   earlier.frontier().precedes(@frontier()) and if earlier.has_nothing_left() { @has_nothing_left() }
+}
+
+pub spec fn Side.has_input_of(self, other: Side) -> Bool {
+  @bytes == other.bytes
+    and @stamps == other.stamps
+    and @horizon == other.horizon
+    and @is_finished == other.is_finished
 }
 
 pub spec fn Side.has_nothing_left(self) -> Bool {
@@ -99,7 +123,11 @@ pub fn Side.is_overdue(self, line: Stamp, extra: Duration = 0s) -> Bool {
 }
 
 // The earliest stamp that the next line could have.
-pub fn Side.frontier(self) -> Stamp { @waiting.first()?.line.began else @unassembled() }
+pub fn Side.frontier(self) -> Stamp {
+  claim result.stream == @horizon.stream
+
+  @waiting.first()?.line.began else @unassembled()
+}
 
 // The same, for the lines after those that are waiting.
 fn Side.unassembled(self) -> Stamp {
@@ -108,11 +136,13 @@ fn Side.unassembled(self) -> Stamp {
 
 pub fn Side.next(edit self) -> Waiting {
   claim result.line.began == (old self).frontier()
+  claim @passed_on == old @passed_on + [result.line] and @has_input_of(old self)
   claim @keeps_promises_of(old self) and @is_caught_up()
 
   next = @waiting.pop_front() else panic("the caller has seen that there's a line")
   prove @waiting.size == old @waiting.size - 1
   prove every i in 0..@waiting.size { @waiting.items()[i] == (old @waiting).items()[i + 1] }
+  @passed_on = proof_only(@passed_on + [next.line])
   @refill()
   next
 }
@@ -145,6 +175,8 @@ fn Side.assemble_more(edit self) -> Bool {
   claim if not result or (old self).is_caught_up() { @is_caught_up() }
 
   ended: List<Line> = if @unread.pop_front() is some(piece) {
+    proof screen.cut_anywhere(Screen {}, @assembled, piece.bytes)
+    @assembled = proof_only(@assembled + piece.bytes)
     @assembler.add(piece.bytes, piece.stamp)
   } else if @is_finished {
     [@assembler.finish(@horizon) else return false]
@@ -157,6 +189,7 @@ fn Side.assemble_more(edit self) -> Bool {
   spec lines = ended
   spec from = (old self).unassembled()
   spec to = @assembler.open_since() else @unread.first()?.stamp else @horizon
+  prove every line in lines { Screen {}.ever_has(line, @assembled) }
   prove from.precedes(to)
   prove every line in lines { from.precedes(line.began) and line.began.precedes(to) }
   prove every line in lines { line.was_previewed or @stamps.has(line.began) }
@@ -172,6 +205,9 @@ fn Side.assemble_more(edit self) -> Bool {
       }
     }
 
+    invariant @made == @passed_on + @waiting.items().map(each => each.line)
+    invariant finished(@made) == finished(old @made) + finished(lines[..at])
+    invariant every each in @made { Screen {}.ever_has(each, @assembled) }
     invariant @waiting.size >= old @waiting.size
     invariant every i in 0..@waiting.size {
       if i < old @waiting.size {
@@ -181,7 +217,10 @@ fn Side.assemble_more(edit self) -> Bool {
       }
     }
 
-    if kept(line, @step_patterns, edit @chains) is some(next) { @waiting.push_back(next) }
+    if kept(line, @step_patterns, edit @chains) is some(next) {
+      @made = proof_only(@made + [next.line])
+      @waiting.push_back(next)
+    }
   }
 
   true
@@ -198,4 +237,20 @@ fn kept(take line: Line, step_patterns: [Text], edit chains: Chains) -> Waiting?
   if line.ending is :redrawn and (not is_step or line.was_previewed) { return none }
   begins_chain = stream is :err and chains.add(line, text, is_step)
   Waiting { line, is_step, begins_chain }
+}
+
+// `shown` are the first of the lines that these bytes make, with previews and redrawn lines among
+// them.
+pub spec fn are_lines_of(shown: [Line], bytes: [u8], are_all: Bool) -> Bool {
+  whole = finished(shown)
+  expected = screen.all_lines(bytes)
+  (if are_all { whole.size == expected.size } else { whole.size <= expected.size })
+    and all_show(whole, expected[..whole.size])
+    and every line in shown { Screen {}.ever_has(line, bytes) }
+}
+
+pub proof fn passes_on_its_lines(side: Side) {
+  claim are_lines_of(side.passed_on, side.bytes, side.has_nothing_left())
+
+  screen.cut_anywhere(Screen {}, side.assembled, side.unread.items().flat_map(piece => piece.bytes))
 }
