@@ -75,6 +75,8 @@ pub fn Assembler.open_since(self) -> Stamp? {
   if @draft is some(draft) and not draft.was_previewed { draft.began } else { none }
 }
 
+pub spec fn Assembler.has_previewed(self) -> Bool { @draft is some(draft) and draft.was_previewed }
+
 pub spec fn Assembler.is_empty(self) -> Bool { @draft is none }
 
 // Returns what there is so far of the line that `open_since` speaks of.
@@ -91,6 +93,8 @@ pub fn Assembler.add(edit self, piece: [u8], stamp: Stamp) -> List<Line> {
   claim @screen() == (old self).screen().after(piece)
   claim all_show(finished(result), (old self).screen().lines_of(piece))
   claim every line in result { (old self).screen().ever_has(line, piece) }
+  claim (old self).has_previewed()
+    or not (@has_previewed() or result.any(line => line.was_previewed))
   claim are_placed(result, @open_since(), (old self).open_since(), stamp)
 
   spec start = @screen()
@@ -99,6 +103,8 @@ pub fn Assembler.add(edit self, piece: [u8], stamp: Stamp) -> List<Line> {
     invariant 0 <= at <= piece.size and @screen() == start.after(piece[..at])
     invariant all_show(finished(ended), start.lines_of(piece[..at]))
     invariant every line in ended { start.ever_has(line, piece[..at]) }
+    invariant (old self).has_previewed()
+      or not (@has_previewed() or ended.any(line => line.was_previewed))
     invariant are_placed(ended, @open_since(), (old self).open_since(), stamp)
 
     size = @advance(piece[at..], stamp, edit ended)

@@ -42,6 +42,7 @@ pub type Merger {
   claim @sides.out.passed_on == lines_under(:out, @released)
   claim @sides.err.passed_on == lines_under(:err, @released)
   claim @sides.out.is_finished == @sides.err.is_finished
+  claim @sides.out.patience == @sides.err.patience
 
 // The side has been given just what the observer has seen of its stream.
 spec fn follows(side: Side, observer: Observer, stream: Stream) -> Bool {
@@ -118,7 +119,7 @@ pub fn Merger.new(step_patterns: [Text] = [], patience: Duration? = none) -> Mer
 pub fn Merger.add(edit self, batch: [Reading]) {
   require not @is_finished()
 
-  claim @observer.history == old @observer.history + batch
+  claim @history() == (old self).history() + batch and @keeps_promises_of(old self)
 
   for at, reading in batch {
     invariant @observer.history == old @observer.history + batch[..at]
@@ -140,11 +141,28 @@ pub fn Merger.add(edit self, batch: [Reading]) {
 }
 
 // Says that there are no more readings, so that `next` holds nothing back.
-pub fn Merger.finish(edit self) { catch_up(edit @sides, @observer, true) }
+pub fn Merger.finish(edit self) {
+  claim @is_finished() and @keeps_promises_of(old self)
+
+  catch_up(edit @sides, @observer, true)
+}
 
 inline fn catch_up(edit sides: PerStream<Side>, observer: Observer, is_finished: Bool) {
   sides.out.catch_up(observer.next_stamp(:out), is_finished)
   sides.err.catch_up(observer.next_stamp(:err), is_finished)
+}
+
+pub spec fn Merger.is_replay(self) -> Bool { @sides.out.patience is none }
+
+pub spec fn Merger.history(self) -> [Reading] { @observer.history }
+
+// What `rest_is_clearly_after` said of the earlier one is still true.
+pub spec fn Merger.keeps_promises_of(self, earlier: Merger) -> Bool {
+  @is_replay() == earlier.is_replay() and every line: Stamp {
+    every margin: Margin {
+      if earlier.rest_is_clearly_after(line, margin) { @rest_is_clearly_after(line, margin) }
+    }
+  }
 }
 
 pub fn Merger.is_finished(self) -> Bool { @sides.out.is_finished }
@@ -160,6 +178,9 @@ pub fn Merger.is_overdue(self, line: Stamp, extra: Duration = 0s) -> Bool {
 // Returns what the next chain leads to, given its first line's stamp, or none if it's too soon to
 // tell.
 pub fn Merger.next_destination(edit self, began: Stamp) -> Destination? {
+  claim @keeps_promises_of(old self) and @is_finished() == (old self).is_finished()
+  claim if @is_finished() { result is not none }
+
   @sides.err.next_destination(began)
 }
 
@@ -173,6 +194,17 @@ pub fn Merger.rest_is_clearly_after(self, line: Stamp, margin: Margin) -> Bool {
 pub fn Merger.next(edit self) -> Merged? {
   claim @released == if result is some(merged) { old @released + [merged] } else { old @released }
   claim if result is none and @is_finished() { @has_nothing_left() }
+  claim @keeps_promises_of(old self) and @is_finished() == (old self).is_finished()
+  claim if result is some(merged) and @is_replay() { not merged.line.was_previewed }
+  claim if result is some(merged) {
+    every line: Stamp {
+      every margin: Margin {
+        if (old self).rest_is_clearly_after(line, margin) {
+          is_clearly_before(line, merged.line.began, margin)
+        }
+      }
+    }
+  }
 
   stream = try @earliest_waiting()
   began = @sides.of(stream).frontier()

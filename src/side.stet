@@ -55,6 +55,11 @@ pub type Side {
     every i in 0..j { @unread.items()[i].stamp.precedes(@unread.items()[j].stamp) }
   }
   claim every piece in @unread.items() { piece.stamp.precedes(@horizon) }
+  // A replay has no previews.
+  claim if @patience is none {
+    not @assembler.has_previewed()
+      and every each in @waiting.items() { not each.line.was_previewed }
+  }
   // None has a stamp that was made up.
   claim every each in @waiting.items() { each.line.was_previewed or @stamps.has(each.line.began) }
   claim if @assembler.open_since() is some(began) { @stamps.has(began) }
@@ -136,6 +141,7 @@ fn Side.unassembled(self) -> Stamp {
 
 pub fn Side.next(edit self) -> Waiting {
   claim result.line.began == (old self).frontier()
+  claim if @patience is none { not result.line.was_previewed }
   claim @passed_on == old @passed_on + [result.line] and @has_input_of(old self)
   claim @keeps_promises_of(old self) and @is_caught_up()
 

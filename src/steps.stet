@@ -55,7 +55,18 @@ pub fn Steps.count(self) -> Size { @titles.size }
 
 pub fn Steps.title(self, step: Size) -> Str { @titles[step - 1] }
 
+pub spec fn Steps.has(self, step: Size, began: Stamp) -> Bool {
+  any each in @announced.of(began.stream).all { each.step == step and each.began == began }
+}
+
 pub fn Steps.add(edit self, title: Str, began: Stamp) {
+  claim @titles == old @titles + [title] and @has(@count(), began)
+  claim every step: Size {
+    every stamp: Stamp {
+      if (old self).has(step, stamp) { @has(step, stamp) }
+    }
+  }
+
   @titles.push(title)
   @announced.of(began.stream).add(Announcement { step: @titles.size, began })
 }
@@ -94,7 +105,7 @@ fn Announcements.widen(self, sources: Sources, line: Stamp, margin: Margin) -> S
 }
 
 // The two are close in time, or they're on different streams and neither was seen to come first.
-spec fn is_at_boundary(line: Stamp, step: Stamp, margin: Margin) -> Bool {
+pub spec fn is_at_boundary(line: Stamp, step: Stamp, margin: Margin) -> Bool {
   (line.at - step.at <= margin.micros() and step.at - line.at <= margin.micros())
     or not (if step.at < line.at { step.is_known_before(line) } else { line.is_known_before(step) })
 }
