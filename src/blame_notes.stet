@@ -8,7 +8,7 @@ const kept_at_each_end = 60
 // Returns a line for each step, with the likeliest first. Only the middle of a long run of steps is
 // summed up, so the two steps at a boundary are always named.
 pub fn describe(blame: Blame, steps: Steps) -> List<Text> {
-  claim name_all(result, blame)
+  claim result.size > 0 and name_all(result, blame)
 
   var notes = places(blame, steps)
   spec listed = notes

@@ -52,7 +52,7 @@ pub ErrorsView is View {
 
     var output = ""
     for group in @groups.entry_list().sorted_by(each => each.value.likeliest_step) {
-      for note in group.key { @layout.add_note(edit output, note) }
+      @layout.add_notes(edit output, group.key)
       output.add(group.value.lines)
     }
 

@@ -3,9 +3,11 @@
 import shlex
 import unix
 import ./diagnostics { Part }
+import ./lines { Line }
 import ./log_format { End, Start }
+import ./merging { Merged }
 import ./readings { Micros }
-import ./style { Span, Style }
+import ./style { Span, Style, is_plain, painted }
 import ./timeline { Entry }
 
 pub data Layout { uses_color: Bool = false, shows_times: Bool = false }
@@ -19,6 +21,11 @@ const yellow = Style { foreground: :basic(3) }
 const time_width = 11
 
 fn Layout.add(self, edit output: Text, style: Style, text: Str) {
+  claim (old output).bytes.is_prefix_of(output.bytes)
+  claim if is_plain(text) {
+    output.bytes == (old output).bytes + painted(style, text, @uses_color)
+  }
+
   Span(style, text).paint(edit output, @uses_color)
 }
 
@@ -29,25 +36,101 @@ fn tag(entry: Entry, part: Part?) -> Text {
   if part?.is_first == true { "*" } else { "|" }
 }
 
+// Whether the row begins with the line's stream and any mark, and ends with its text.
+pub spec fn Layout.is_row_of(self, row: [u8], merged: Merged) -> Bool {
+  opaque
+
+  front = @label(merged)
+  back = @body(merged.line)
+  front.size + back.size <= row.size
+    and front.is_prefix_of(row)
+    and row[row.size - back.size..] == back
+}
+
+spec fn Layout.label(self, merged: Merged) -> [u8] {
+  mark = if merged.is_uncertain { painted(yellow, " ?", @uses_color) } else { "  ".bytes }
+  match merged.line.began.stream {
+    :out => painted(faint, "out", @uses_color) + mark
+    :err => painted(red, "err", @uses_color) + mark
+  }
+}
+
+// Each run of text is in its own style, which ends with it.
+spec fn Layout.body(self, line: Line) -> [u8] {
+  line.spans.flat_map(span => painted(span.style, span.text, @uses_color))
+    + (if line.ending is :unfinished { painted(faint, " [unfinished]", @uses_color) } else { [] })
+    + (if line.was_previewed { painted(faint, " [begun above]", @uses_color) } else { [] })
+    + ['\n']
+}
+
 // Prints one of the build's lines.
 pub fn Layout.add_line(self, edit output: Text, entry: Entry, part: Part?) {
-  merged = entry.merged
-  began = merged.line.began
+  claim (old output).bytes.is_prefix_of(output.bytes)
+    and @is_row_of(output.bytes[old output.size..], entry.merged)
+
+  @add_margin(edit output, entry, part)
+  @add_body(edit output, entry.merged.line)
+}
+
+fn Layout.add_margin(self, edit output: Text, entry: Entry, part: Part?) {
+  claim ((old output).bytes + @label(entry.merged)).is_prefix_of(output.bytes)
+
+  began = entry.merged.line.began
   @add(edit output, if began.stream is :err { red } else { faint }, began.stream.name)
-  if merged.is_uncertain { @add(edit output, yellow, " ?") } else { output.add("  ") }
+  if entry.merged.is_uncertain { @add(edit output, yellow, " ?") } else { output.add("  ") }
   if @shows_times {
     @add(edit output, faint, seconds(began.at).pad_start(time_width))
   }
 
   @add(edit output, faint, "{tag(entry, part).pad_start(6)} ")
-  for span in merged.line.spans { span.paint(edit output, @uses_color) }
-  if merged.line.ending is :unfinished { @add(edit output, faint, " [unfinished]") }
-  if merged.line.was_previewed { @add(edit output, faint, " [begun above]") }
+}
+
+fn Layout.add_body(self, edit output: Text, line: Line) {
+  claim output.bytes == (old output).bytes + @body(line)
+
+  for at, span in line.spans {
+    invariant output.bytes
+      == (old output).bytes
+        + line.spans[..at].flat_map(each => painted(each.style, each.text, @uses_color))
+
+    span.paint(edit output, @uses_color)
+  }
+
+  if line.ending is :unfinished { @add(edit output, faint, " [unfinished]") }
+  if line.was_previewed { @add(edit output, faint, " [begun above]") }
   output.add("\n")
 }
 
+// Whether `printed` is a line of the runner's own for each note. This says nothing of notes that
+// have more than printable ASCII and tabs.
+pub spec fn Layout.are_notes(self, printed: [u8], notes: [Text]) -> Bool {
+  opaque
+
+  if every note in notes { is_plain(note) } { printed == notes.flat_map(note => @note_row(note)) }
+}
+
+spec fn Layout.note_row(self, note: [u8]) -> [u8] {
+  gap = repeated_byte(' ', margin_width - 3 + if @shows_times { time_width } else { 0 })
+  painted(faint, "---".bytes + gap + note, @uses_color) + ['\n']
+}
+
+pub fn Layout.add_notes(self, edit output: Text, notes: [Text]) {
+  claim (old output).bytes.is_prefix_of(output.bytes)
+    and @are_notes(output.bytes[old output.size..], notes)
+
+  for at, note in notes {
+    invariant (old output).bytes.is_prefix_of(output.bytes)
+    invariant @are_notes(output.bytes[old output.size..], notes[..at])
+
+    @add_note(edit output, note)
+  }
+}
+
 // Prints a line of the runner's own, lined up with the build's text.
-pub fn Layout.add_note(self, edit output: Text, note: Str) {
+fn Layout.add_note(self, edit output: Text, note: Str) {
+  claim (old output).bytes.is_prefix_of(output.bytes)
+  claim if is_plain(note) { output.bytes == (old output).bytes + @note_row(note) }
+
   margin = "---".pad_end(if @shows_times { margin_width + time_width } else { margin_width })
   @add(edit output, faint, margin + note)
   output.add("\n")

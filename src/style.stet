@@ -126,7 +126,16 @@ pub type Span { pub readonly style: Style, pub readonly text: Text }
 
 // This says nothing of text that has more than printable ASCII and tabs.
 pub spec fn Span.shows(self, style: Style, bytes: [u8]) -> Bool {
-  @style == style and if bytes.all(byte => byte is ' '..='~' | '\t') { @text.bytes == bytes }
+  @style == style and if is_plain(bytes) { @text.bytes == bytes }
+}
+
+pub spec fn is_plain(bytes: [u8]) -> Bool {
+  every byte in bytes { byte is ' '..='~' | '\t' }
+}
+
+// Text as it's printed: plain, or else between its style's sequence and a reset.
+pub spec fn painted(style: Style, text: [u8], uses_color: Bool) -> [u8] {
+  if uses_color and style != Style {} { style.sequence().bytes + text + reset.bytes } else { text }
 }
 
 // Control characters other than tabs, and bytes that aren't UTF-8, become U+FFFD.
