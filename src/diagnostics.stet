@@ -47,6 +47,37 @@ pub fn Grouper.add(edit self, entry: Entry, steps: Steps) -> Part? {
 
   claim if result is some(part) { @open is some(after) and after.blame == part.blame }
 
+  // A "required from here" in a file that a step names makes that step the suspect.
+  claim if result is some(part)
+      and kind_of(entry) is :lead_in(:origin)
+      and @suspect_of(entry) is some(origin) {
+    part.blame.suspect == origin and @open is some(after) and after.expects is :template_error
+  }
+
+  // The error comes next, after any excerpt. It's only parted from that line if it's in another
+  // step's source file, and that isn't the template's.
+  claim if result is some(part)
+      and old @open is some(before)
+      and before.expects is :template_error
+      and before.is_open_at(entry) {
+    match kind_of(entry) {
+      :detail => not part.is_first and @open?.expects == :template_error
+      :headline => not part.is_first
+        or (before.is_another_steps(@suspect_of(entry))
+          and @suspect_of(entry)?.is_header() == false)
+      else => true
+    }
+  }
+
+  // No other kind of line puts another step first after that.
+  claim if result is some(part)
+      and not part.is_first
+      and old @open is some(before)
+      and kind_of(entry) is not :lead_in(:origin)
+      and before.blame.suspect is some(suspect) {
+    part.blame.suspect == suspect
+  }
+
   began = entry.merged.line.began
   :error(sources) = entry.role else {
     if began.stream is :err { @open = none }
@@ -92,12 +123,39 @@ pub fn Grouper.add(edit self, entry: Entry, steps: Steps) -> Part? {
   part
 }
 
+spec fn kind_of(entry: Entry) -> Kind { error_lines.kind_of(entry.merged.line.text()) }
+
+spec fn Grouper.suspect_of(self, entry: Entry) -> Suspect? {
+  :error(sources) = entry.role else return none
+  @suspects.look_up(entry.merged.line.text(), sources.last)
+}
+
+spec fn Diagnostic.is_open_at(self, entry: Entry) -> Bool {
+  entry.merged.line.began.at - @last_line_at < 1s.micros()
+}
+
+// Whether the file is that of a step other than this diagnostic's. Its template's doesn't count.
+spec fn Diagnostic.is_another_steps(self, file: Suspect?) -> Bool {
+  @blame.suspect is some(ours)
+    and file is some(theirs)
+    and ours.step != theirs.step
+    and file != @template
+}
+
 // A chain that leads to a note counts as part of that note, which is then about all of its files.
 fn Grouper.takes_chain(edit self, entry: Entry, steps: Steps, last_step: Size) -> Bool {
+  claim @suspects.agrees_with(old @suspects, last_step) and @open == old @open
+
   some(:note(lines)) = entry.leads_to else return false
   open = @open else return false
   at = entry.merged.line.began.at
-  lines.all(line => open.takes(:note, at, @suspects.find(line, steps, last_step)))
+  for line in lines {
+    invariant @suspects.agrees_with(old @suspects, last_step)
+
+    if not open.takes(:note, at, @suspects.find(line, steps, last_step)) { return false }
+  }
+
+  true
 }
 
 fn Diagnostic.takes(self, kind: Kind, at: Micros, suspect: Suspect?) -> Bool {

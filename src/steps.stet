@@ -27,7 +27,7 @@ pub spec fn Sources.covers(self, other: Sources) -> Bool {
 }
 
 pub type Steps {
-  titles: List<Text> = [],
+  pub readonly titles: List<Text> = [],
   // These are kept by stream because within one, the order is known and so they can be searched.
   announced: PerStream<Announcements> = PerStream { out: Announcements {}, err: Announcements {} },
 }
