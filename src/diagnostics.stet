@@ -78,6 +78,26 @@ pub fn Grouper.add(edit self, entry: Entry, steps: Steps) -> Part? {
     part.blame.suspect == suspect
   }
 
+  // While a diagnostic is open, it takes a note, and a chain that leads to one, unless they're
+  // about another step's file. It then takes the rest of the chain too, whatever is on standard
+  // output.
+  claim if result is some(part) and old @open is some(before) and before.is_open_at(entry) {
+    is_its_note = kind_of(entry) is :note and not before.is_another_steps(@suspect_of(entry))
+    is_its_detail = kind_of(entry) is :detail and before.expects is not :notes
+    if is_its_note or is_its_detail or @is_chain_of(before, entry) { not part.is_first }
+  }
+
+  claim if result is not none {
+    @open is some(after)
+      and (after.expects is not :notes
+        or (kind_of(entry) is :detail and (old @open)?.expects == :notes))
+      and after.last_line_at == entry.merged.line.began.at
+  }
+
+  claim if entry.merged.line.began.stream is :out and entry.role is not :error(_) {
+    @open == old @open
+  }
+
   began = entry.merged.line.began
   :error(sources) = entry.role else {
     if began.stream is :err { @open = none }
@@ -87,7 +107,8 @@ pub fn Grouper.add(edit self, entry: Entry, steps: Steps) -> Part? {
   text = entry.merged.line.text()
   kind = error_lines.kind_of(text)
   if kind is :blank {
-    if edit @open is some(open) { open.expects = :notes }
+    is_whole = entry.merged.line.ending is not :unfinished
+    if is_whole and edit @open is some(open) { open.expects = :notes }
     return none
   }
 
@@ -130,6 +151,14 @@ spec fn Grouper.suspect_of(self, entry: Entry) -> Suspect? {
   @suspects.look_up(entry.merged.line.text(), sources.last)
 }
 
+// Whether the entry begins a chain that leads to a note, and none of them is about another step's
+// file.
+spec fn Grouper.is_chain_of(self, diagnostic: Diagnostic, entry: Entry) -> Bool {
+  entry.role is :error(sources) and entry.leads_to is some(:note(lines)) and every line in lines {
+    not diagnostic.is_another_steps(@suspects.look_up(line, sources.last))
+  }
+}
+
 spec fn Diagnostic.is_open_at(self, entry: Entry) -> Bool {
   entry.merged.line.began.at - @last_line_at < 1s.micros()
 }
@@ -145,11 +174,22 @@ spec fn Diagnostic.is_another_steps(self, file: Suspect?) -> Bool {
 // A chain that leads to a note counts as part of that note, which is then about all of its files.
 fn Grouper.takes_chain(edit self, entry: Entry, steps: Steps, last_step: Size) -> Bool {
   claim @suspects.agrees_with(old @suspects, last_step) and @open == old @open
+  claim if @open is some(open)
+      and open.is_open_at(entry)
+      and entry.role is :error(sources)
+      and sources.last == last_step {
+    result == @is_chain_of(open, entry)
+  }
 
   some(:note(lines)) = entry.leads_to else return false
   open = @open else return false
   at = entry.merged.line.began.at
-  for line in lines {
+  for index, line in lines {
+    invariant every done in lines[..index] {
+      @suspects.is_ready_for(done, last_step)
+        and not open.is_another_steps(@suspects.look_up(done, last_step))
+    }
+
     invariant @suspects.agrees_with(old @suspects, last_step)
 
     if not open.takes(:note, at, @suspects.find(line, steps, last_step)) { return false }

@@ -158,6 +158,11 @@ test "a runner that was held up doesn't preview a line whose end it has now read
   expect view.add(:readings(late)) == "err       * oops\n"
 }
 
+test "a preview of a line's indentation isn't a blank line, which would end its diagnostic" {
+  all = samples.observed([err(0, "oops\n  "), out(600_000), err(700_000, "a\n  b\n"), out(800_000)])
+  expect show_live(all).ends_with("err       |   a [begun above]\nerr       |   b\n")
+}
+
 test "a status line that has had a preview isn't printed again when it's redrawn" {
   all = samples.observed([out(0, "[1/2] a"), out(600_000), out(700_000, "\r[2/2] b\n")])
   expect show_live(all) == "out      1> [1/2] a [unfinished]\nout      2> [2/2] b\n"

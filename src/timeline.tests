@@ -1,10 +1,10 @@
 import ./readings { Micros, Stream }
 import ./samples { err, out }
 
-fn entries(all: [Reading], margin: Margin = 1ms) -> List<Entry> {
+fn entries(all: [Reading], margin: Margin = 1ms, batch_size: Size = 1) -> List<Entry> {
   var timeline = Timeline(StepRules { margin }), found = List<Entry>()
-  for reading in all {
-    timeline.add([reading])
+  for batch in all.chunks(batch_size) {
+    timeline.add(batch)
     while timeline.next() is some(entry) { found.push(entry) }
   }
 
@@ -82,6 +82,41 @@ test "waiting for a chain loses no line, and moves none" (written: List<(Stream,
   found = entries(samples.observed(pieces))
   expect found.map(entry => "{entry.merged.line.began.stream} {entry.merged.line.text()}")
     == written.map(((stream, line, _)) => "{stream} {line.text}")
+}
+
+// What the chain that these error lines begin with leads to.
+fn destination(errors: [(ChainLine, Int)]) -> Destination {
+  for index in 1..errors.size {
+    (line, at) = errors[index]
+    if at - errors[index - 1].1 >= 1_000_000 or line is not :link | :note { break }
+    if line is :note {
+      return :note(errors[..index + 1].map(each => copy each.0.text))
+    }
+  }
+
+  :other
+}
+
+test "each chain gets its own destination, however the readings are batched" (
+  written: List<(ChainLine, u8)>,
+  batch_size: u8,
+  is_output_unfinished: Bool,
+) {
+  var pieces: List<Reading> = [out(0, if is_output_unfinished { "..." } else { "" })]
+  var errors = List<(ChainLine, Int)>(), time = 0
+  for (line, choice) in written {
+    time += 500_000 * Int(choice % 3)
+    errors.push((line, time))
+    bytes = concat([line.text, "\n"])
+    for piece in bytes.chunks(1 + Int(choice)) { pieces.push(err(time, piece)) }
+  }
+
+  found = entries(samples.observed(pieces), batch_size: 1 + Int(batch_size))
+  expect found.filter_map(entry => entry.leads_to)
+    == List
+      .filled_by(errors.size, at => at)
+      .filter(at => errors[at].0 is :chain)
+      .map(at => destination(errors[at..]))
 }
 
 test "a flood behind a chain isn't held as lines" {
