@@ -27,6 +27,10 @@ pub fn Writer.create(path: Path) -> Writer {
 
 // The record is written at once, so it outlives this program if that's killed.
 pub fn Writer.add(edit self, record: Record) {
+  claim if succeeds and record is :end(_) {
+    io.File.sync returned _ and Writer.check_is_in_place returned _
+  }
+
   frame = @chain.encode(record)
   @file.add(frame)
   @bytes_written += frame.size
@@ -46,6 +50,9 @@ fn Writer.check_is_in_place(self) {
 
 // Passes on each record in turn. A flaw is reported once the records before it have been passed on.
 pub fn each_record<E>(path: Path, handle: fn(Record) fails E) {
+  // A log that has no end is never taken for a whole one.
+  claim if succeeds { last next_record returned record and record is :end(_) }
+
   var input = io.reader(path), chain = Chain {}
   _ = input.fill(signature.size)
   if not input.buffered().starts_with(signature) { fail Flaw.not_a_log }

@@ -74,7 +74,7 @@ pub fn Side.new(horizon: Stamp, step_patterns: [Text], patience: Duration?) -> S
 pub fn Side.add(edit self, bytes: [u8], stamp: Stamp) {
   proved require not @is_finished and @horizon.precedes(stamp)
 
-  claim @keeps_promises_of(old self)
+  claim @bytes == old @bytes + bytes and @keeps_promises_of(old self)
 
   if not bytes.is_empty() { @unread.push_back(Piece { bytes, stamp }) }
   @stamps = proof_only(@stamps + [stamp])

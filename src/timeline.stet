@@ -23,6 +23,10 @@ pub type Timeline {
   // However long a line waits, it isn't lost, repeated or moved.
   claim @merger.released
     == @given.map(entry => entry.merged) + @held.items().map(held => held.merged)
+  // Only a line of standard error counts as an error.
+  claim every entry in @given {
+    if entry.role is :error(_) { entry.merged.line.began.stream is :err }
+  }
   // A step's line counts as one, and every other line of standard error as an error.
   claim every entry in @given {
     if entry.merged.is_step { entry.role is :step(_) }
