@@ -37,6 +37,17 @@ test "a diagnostic that spans a boundary is whole, under both steps" {
       """
 }
 
+test "an error whose order with a step wasn't observed is marked, and is under both steps" {
+  var view = ErrorsView(Layout {})
+  expect view.add(:readings([out(0, "cc a.c\n"), err(9_000_000, "x\n")])) + view.finish() == """
+    ---         either from before any step
+    ---         or from step 1: cc a.c
+    err ?     * x
+    ---         ? marks a line whose order with the other stream wasn't observed
+
+    """
+}
+
 test "a build with no errors lists nothing" { expect list([out(0, "cc a.c\n")]) == "" }
 
 // The list for a build that announces three steps, and then writes these lines together.
@@ -70,9 +81,20 @@ test "a template's error is listed under the step that required it, wherever it'
 }
 
 test "so is one that's in a macro, in a header that another step names" {
-  lines = template_error("a.cpp")[..2] + ["pch.h:1:9: error: no match"]
-  commands = "g++ -c a.cpp\ng++ -c pch.h\ncc -c ok.c\n"
+  header = "pch.{each("h", "hh", "hpp", "hxx", "inl", "ipp", "tcc", "tpp")}"
+  lines = template_error("a.cpp")[..2] + ["{header}:1:9: error: no match"]
+  commands = "g++ -c a.cpp\ng++ -c {header}\ncc -c ok.c\n"
   expect list([out(0, commands), err(100_000, lines.join("\n"))]) == step_1 + whole(lines)
+}
+
+test "so is one in a substitution, or in a template that requires itself" {
+  lines: List<Text> = [
+    "b.cpp: In substitution of 'template<class T> void f(T) [with T = S]':",
+    "b.cpp:2:1:   recursively required from 'struct L<1>'",
+    "a.cpp:4:2:   required from here",
+    "b.cpp:7:3: error: no match",
+  ]
+  expect list_cxx(lines) == step_1 + whole(lines)
 }
 
 test "a template's error is placed by timing if no step names the file that required it" {

@@ -1,5 +1,6 @@
 // These tests run the real main on a simulated machine, with logs that they write themselves.
 import server/scenarios { CommandResult, run_command, write_file }
+import ./log_format { Record }
 import ./samples { err, out }
 
 fn with_log(log: [u8], scene: fn()) {
@@ -18,6 +19,27 @@ test "raw prints one stream and nothing else" with scenarios {
     expect run_command("raw log out") == CommandResult { stdout: "a\r\nc" }
     expect run_command("raw log err") == CommandResult { stdout: "\x1b[31mb" }
   })
+}
+
+// An earlier build of this program wrote it.
+const first_format: [u8] = embed "golden/first_format.bin"
+
+test "a log from before terminal modes were recorded is still read" with scenarios {
+  with_log(first_format, () => {
+    expect run_command("raw log out") == CommandResult { stdout: "a\r\n" }
+    expect run_command("raw log err") == CommandResult { stdout: "b" }
+  })
+}
+
+test "raw prints a stream whose terminal was changed, but doesn't vouch for it" with scenarios {
+  batch: Record = :readings([out(1, "hi\r\n\r"), err(1, "oops\r\n")])
+  with_log(
+    samples.encode([samples.start(), :output_mode(:out, :adds_cr), batch, samples.end()]),
+    () => {
+      expect run_command("raw log out") == flawed("hi\n\r", :in_doubt)
+      expect run_command("raw log err") == CommandResult { stdout: "oops\r\n" }
+    },
+  )
 }
 
 test "a log that's cut off anywhere is never taken for a whole one" with scenarios {
@@ -43,6 +65,15 @@ test "what comes before the damage is still printed" with scenarios {
   with_log(log, () => {
     expect run_command("raw log out") == flawed("good", :damaged)
   })
+}
+
+test "a whole record that's missing is damage" with scenarios {
+  var log = samples.log_of([out(1, "a"), out(2, "b")])
+  log.remove_range(
+    samples.encode([samples.start()]).size,
+    samples.encode([samples.start(), :readings([out(1, "a")])]).size,
+  )
+  with_log(log, () => { expect run_command("raw log out") == flawed("", :damaged) })
 }
 
 test "records that the runner would never write count as damage" with scenarios {

@@ -58,6 +58,8 @@ spec fn is_right(row: Row, notes_above: [Text], layout: Layout, only: Stream?) -
 }
 
 pub fn MergedView.new(layout: Layout, only: Stream? = none) -> MergedView {
+  claim result.patience is none
+
   MergedView { layout, only }
 }
 
@@ -71,6 +73,11 @@ pub fn MergedView.is_holding_back(self) -> Bool { @timeline.is_holding_back() }
 
 pub MergedView is View {
   fn add(edit self, record: Record) -> Text {
+    claim if record is :start(start) {
+      @timeline.merger.is_replay() == (@patience is none)
+        and @timeline.margin == start.step_rules.margin
+    }
+
     claim if record is :end(_) { @has_printed_the_rest(old self, result) }
     claim if record is :readings(batch) {
       @timeline.merger.history() == (old @timeline).merger.history() + batch

@@ -15,7 +15,9 @@ test "a piece is only made into lines when those before it have gone" {
 }
 
 test "a chain's note is looked for in the later pieces, and no further" {
-  var side = side_with(["In file included from a.h:1,\n", " from a.c:1:\n", "note: x\n", "y\n"])
+  var pieces: List<Str> = ["In file included from a.h:1,\n"]
+  pieces.grow_by(each(1, 200), " from a.c:1:\n")
+  var side = side_with(pieces + ["note: x\n", "y\n"])
   began = side.next().line.began
   expect side.next_destination(began) is some(:note(_))
   expect side.unread.size == 1

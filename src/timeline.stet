@@ -11,7 +11,7 @@ pub type Role = step(Size) | output | error(Sources)
 
 pub type Timeline {
   pub readonly merger: Merger,
-  margin: Margin,
+  pub readonly margin: Margin,
   pub readonly steps: Steps = Steps.new(),
   // An error line waits here until every step that's near it is known, and a chain's first line
   // until it's known what that leads to. Lines that are further on wait in the merger, as bytes.
