@@ -118,12 +118,7 @@ pub fn Layout.add_notes(self, edit output: Text, notes: [Text]) {
   claim (old output).bytes.is_prefix_of(output.bytes)
     and @are_notes(output.bytes[old output.size..], notes)
 
-  for at, note in notes {
-    invariant (old output).bytes.is_prefix_of(output.bytes)
-    invariant @are_notes(output.bytes[old output.size..], notes[..at])
-
-    @add_note(edit output, note)
-  }
+  for note in notes { @add_note(edit output, note) }
 }
 
 // Prints a line of the runner's own, lined up with the build's text.

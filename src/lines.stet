@@ -100,6 +100,7 @@ pub fn Assembler.add(edit self, piece: [u8], stamp: Stamp) -> List<Line> {
   spec start = @screen()
   var ended = List<Line>(), at = 0
   while at < piece.size {
+    // The assembler keeps in step with the screen.
     invariant 0 <= at <= piece.size and @screen() == start.after(piece[..at])
     invariant all_show(finished(ended), start.lines_of(piece[..at]))
     invariant every line in ended { start.ever_has(line, piece[..at]) }
@@ -108,9 +109,7 @@ pub fn Assembler.add(edit self, piece: [u8], stamp: Stamp) -> List<Line> {
     invariant are_placed(ended, @open_since(), (old self).open_since(), stamp)
 
     size = @advance(piece[at..], stamp, edit ended)
-    proof screen.cut_anywhere(start, piece[..at], [])
     proof screen.cut_anywhere(start, piece[..at], piece[at..][..size])
-    prove piece[..at] + piece[at..][..size] == piece[..at + size]
     at += size
   }
 
@@ -227,9 +226,7 @@ fn pop_character(edit bytes: List<u8>) {
   claim bytes == screen.without_last_character(old bytes)
 
   // These bytes continue a UTF-8 character.
-  while bytes.pop() is some(0x80..=0xbf) {
-    invariant screen.without_last_character(bytes) == screen.without_last_character(old bytes)
-  }
+  while bytes.pop() is some(0x80..=0xbf) {}
 }
 
 // Returns false if the byte can't be part of the sequence, which is then dropped. A line feed never

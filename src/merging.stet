@@ -101,6 +101,7 @@ pub proof fn unmarked_order_is_true(
 
   claim if not a.is_uncertain or not b.is_uncertain { above_written < below_written }
 
+  // Merger's first claim says that their order is known.
   order.known_order_is_true(
     history, read_times, a.line.began, above_written, b.line.began, below_written,
   )

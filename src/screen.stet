@@ -119,10 +119,7 @@ pub proof fn cut_anywhere(screen: Screen, front: [u8], back: [u8]) {
     }
   }
 
-  if back.size > 0 {
-    cut_anywhere(screen, front, back[..back.size - 1])
-    prove (front + back)[..front.size + back.size - 1] == front + back[..back.size - 1]
-  }
+  if back.size > 0 { cut_anywhere(screen, front, back[..back.size - 1]) }
 }
 
 // Text is all added to the line, in the stream's style.

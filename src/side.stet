@@ -147,7 +147,6 @@ pub fn Side.next(edit self) -> Waiting {
 
   next = @waiting.pop_front() else panic("the caller has seen that there's a line")
   prove @waiting.size == old @waiting.size - 1
-  prove every i in 0..@waiting.size { @waiting.items()[i] == (old @waiting).items()[i + 1] }
   @passed_on = proof_only(@passed_on + [next.line])
   @refill()
   next
@@ -160,7 +159,6 @@ pub fn Side.next_destination(edit self, began: Stamp) -> Destination? {
   claim if (old self).is_caught_up() { @is_caught_up() }
 
   while not @chains.has_answer() and @assemble_more() {
-    invariant @keeps_promises_of(old self)
     invariant if (old self).is_caught_up() { @is_caught_up() }
   }
 
@@ -170,9 +168,7 @@ pub fn Side.next_destination(edit self, began: Stamp) -> Destination? {
 fn Side.refill(edit self) {
   claim @keeps_promises_of(old self) and @is_caught_up()
 
-  while not @has_line() and @assemble_more() {
-    invariant @keeps_promises_of(old self)
-  }
+  while not @has_line() and @assemble_more() {}
 }
 
 // Returns false if there's nothing more to make a line of.

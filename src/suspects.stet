@@ -47,17 +47,12 @@ pub fn Suspects.find(edit self, line: Str, steps: Steps, last_step: Size) -> Sus
 
   file = try subject(line)
   while @steps_indexed < last_step {
-    invariant if old @steps_indexed >= last_step { identical(self, old self) }
     invariant if last_step <= steps.count()
         and (old @titles).is_prefix_of(steps.titles[..last_step]) {
       @titles.is_prefix_of(steps.titles[..last_step])
     }
 
     @index(steps.title(@steps_indexed + 1))
-  }
-
-  prove if last_step <= steps.count() and (old @titles).is_prefix_of(steps.titles[..last_step]) {
-    @titles == steps.titles[..last_step]
   }
 
   @for_file(file, last_step)
