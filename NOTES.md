@@ -45,12 +45,15 @@
 - When the build ends, a process that it left behind has 2 s to finish writing. It isn't killed, and
   the log says if it still had a stream open.
 - `run` replaces an earlier log or an empty file. It refuses any other file, and a log that's being
-  written. If the log can't be written, the build is stopped. If the build removes it, the run fails.
+  written. If the log can't be written, the build is stopped. If the build removes it, replaces it
+  or changes its size, the run fails. Bytes that are overwritten in place are found when it's read.
 - The live view is in color by default, even in a pipe. `show` only is on a terminal.
 - A slow reader of the live view slows the build. If the reader goes away, or is stuck when a signal
   comes, the view stops and the log goes on.
 - The live view waits 0.5 s for a line to end. It then prints what there is with `[unfinished]`, and
   later the whole line with `[begun above]`. It also holds an error line for the length of the margin.
+- The live view only knows as much of a slow step's line as it had when it printed `[unfinished]`.
+  If that didn't yet look like a step, the step counts from the line's end. `show` uses the whole line.
 - After a carriage return, new text replaces the whole line, so the views drop a progress bar's
   earlier states, unless they announce a step. `raw` keeps everything.
 - The views keep colors and text styles. They drop other escape sequences and ASCII control
@@ -62,6 +65,8 @@
 - The file of a "required from here" outranks the file that defines the template, and those in the
   include chain above it, even if other steps name them. The error that follows is only taken for
   another job's if it's about another step's file that's neither a header nor the template's.
+- A step that names a file by the same path as the error does outranks one that only shares its name.
+- `--by-step` keeps the error lines' order under each heading. It leaves out blank ones, and steps'.
 - A `--step` wildcard has `*` and `?`, and has to match a whole line of either stream, without its
   colors or the spaces around it. Giving one turns off the usual steps.
 - The merged log names no step for a diagnostic that's clearly before the first one.

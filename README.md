@@ -51,24 +51,52 @@ bytes can't be vouched for. A wrong command line is 2.
 
 ## What's proved
 
-- If two pieces of different streams are given a known order, they were written in that order. This
-  assumes that a read never finds a terminal empty while a written byte is waiting. Turning that
-  into the lines' places and marks is only tested.
-- Among the steps found so far, an error line at a boundary gets the steps on both sides, and one
-  that's away from every boundary gets just one. Every error line with any text, apart from a step's
-  own, is in a diagnostic, which keeps all the steps of its lines. Finding the steps in time, passing on
-  the lines that waited for an include chain, and printing the steps' names are only tested.
-- A run of text in one style has no escape character or line feed, and is printed either plain or
-  with a reset right after it. That it has its own stream's style is only tested.
-- A record decodes to what was encoded, including every byte of a reading. Reading the terminals and
-  the file is only tested.
-- An outcome's exit code is 0 exactly if the build exited with 0. Collecting the outcome is only
-  tested.
+The proofs are about the work between the reads and the printing. The terminals, the files, the
+signals and the command line are only tested. "The merged log" means both `show` and the live view.
 
-Everything else is tested. Generated builds check the lines, the marks, the colors and the
-boundaries against models, and that every view keeps a C++ error with its notes and names its own
-step first. The scripts in test/ use real terminals, signals and compilers, and check the marks
-against the true order. A log's checksums are checked each time that it's read.
+- **Bytes.** A record decodes to what was encoded. `raw` takes from each record exactly what was read
+  of its stream, unless that's in doubt because its terminal was changed. Noticing such a change,
+  undoing it and reporting it are only tested.
+- **Lines.** The merged log prints each stream's finished lines once, in their order and under that
+  stream's name, wherever the reads ended and whatever the other stream wrote. None is lost while it
+  waits, behind an include chain or anything else, and none is left at the end. A run of text is
+  proved to be what was written if it's ASCII, and is otherwise only tested.
+- **Colors.** Each run of text in the merged log has the style that its own stream's earlier bytes
+  set. It has no escape character or line feed, and is printed either plain or with a reset right
+  after it. What each color's code means, when it's read or written, is only tested.
+- **Order.** In the merged log, a line with no `?` is in its true place among the other stream's
+  lines, apart from those that say `[begun above]`. This assumes that a read never finds a terminal
+  empty while a written byte is waiting. That a line is placed by its first character, and not by a
+  later one, is only tested.
+- **Boundaries.** In `show`, an error line at a boundary gets the steps on both sides, even if one is
+  announced after it. In the live view that's only proved of the steps found so far. A line that's
+  away from every boundary gets just one. Every error line with any text, apart from a step's own,
+  is in a diagnostic, which keeps all the steps of its lines. In the merged log, the latest `---`
+  lines above it give those steps by number, with the middle of a long run as a range, unless it's
+  clearly before the first step. Recognizing a step, giving its title, and printing `---` lines that
+  aren't ASCII are only tested.
+- **Templates.** A "required from here" in a file that a step is found to name puts that step first,
+  and no other kind of line displaces it. An error that follows within 1 s joins it, unless that's in
+  another step's source file. A step that names the very same path is found, as long as the lines are
+  looked up in the order of their steps. That order, and matching by a file's name or its object
+  file, are only tested.
+- **Include chains.** An open diagnostic takes a chain that's found to lead to a note, then the rest
+  of the chain, and then the note, unless they're about another step's file. Following a chain is
+  proved for each line. Waiting for the right lines, and giving each chain its own answer, are only
+  tested. So is telling from a line's text what kind it is and which file it's about, for templates
+  too.
+- **Failures.** An outcome's exit code is 0 exactly if the build exited with 0. Reading a log only
+  succeeds if it comes to the log's end. Collecting the outcome, and the exit codes for a bad log, are
+  only tested.
+
+A log's checksums, and the order of its times, are checked each time that it's read. When a build
+ends, `run` checks that the log is still the same file, with the size that was written.
+
+Everything else is tested, including how `--by-step` gathers and prints its list. Generated builds
+check the lines, the marks, the colors and the boundaries against models. They also check that every
+view shows each error line once, names both steps at a boundary, and keeps a C++ error with its notes
+under its own step. The scripts in test/ use real terminals, signals and compilers, and check the
+marks against the true order.
 
 ## Limits
 
@@ -76,8 +104,19 @@ Jobs that write to the same stream at the same time can't be told apart, so thei
 mixed. What counts as a step or a diagnostic is a guess from the text. A diagnostic that's about no
 file that a step names is placed by timing alone, which in a parallel build may be the wrong step.
 
+The runner looks at a terminal's modes each time that it has read from it. If a build turns output
+processing on, writes and turns it off again between two looks, `raw` has the added CRs and doesn't
+warn of them.
+
 On a four-core machine, `run --quiet` records about 140 MB a second, and the views take 30 to 60.
-Their memory grows with the number of steps and the longest line. `--by-step` also holds all the
-diagnostics, and `show` holds whatever one stream writes while the other has a line unfinished. The
-views hold an include chain, and what's written meanwhile, until they know what it leads to, which is
-at most 1 s after its last line. Each of those takes about five times the size of the text.
+Their memory grows with the longest line, and by about 400 bytes for each short step. They also hold:
+
+- An include chain, and what's written meanwhile, until they know what it leads to. That's 1 s after
+  its last line, or the end of an error line that was begun by then. `show` also holds whatever one
+  stream writes while the other has a line unfinished. What waits takes a little more memory than its
+  printed form, which has 12 more bytes on each line, or more in color. Behind a chain, the 39 MB of
+  `seq 5000000` takes `show` 126 MB.
+- The lines that are within the margin after an error, or whose order with it wasn't observed. Each
+  takes about 200 bytes besides its text, so with `--margin 1h` that same log takes 1 GB.
+- For `--by-step`, all the diagnostics, at about three times their printed size, and more if each has
+  a heading of its own. A million steps with a warning each take 1.2 GB.

@@ -90,6 +90,7 @@ pub fn Assembler.preview(edit self) -> Line? {
 
 // Returns the lines that this piece ends.
 pub fn Assembler.add(edit self, piece: [u8], stamp: Stamp) -> List<Line> {
+  // The lines and their styles are what the bytes say, taken one at a time.
   claim @screen() == (old self).screen().after(piece)
   claim all_show(finished(result), (old self).screen().lines_of(piece))
   claim every line in result { (old self).screen().ever_has(line, piece) }

@@ -19,6 +19,7 @@ pub type MergedView {
   has_shown_mark: Bool = false,
   rows: ProofOnly<List<Row>> = proof_only([]),
 }
+  // Every row so far is right, and the notes that aren't repeated are the ones that were printed.
   claim every i in 0..@rows.size {
     is_right(@rows[i], latest_notes(@rows[..i + 1]), @layout, @only)
   }

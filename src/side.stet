@@ -32,6 +32,7 @@ pub type Side {
   // No byte or line is lost, repeated or moved.
   claim @bytes == @assembled + @unread.items().flat_map(piece => piece.bytes)
   claim @made == @passed_on + @waiting.items().map(each => each.line)
+  // The lines are those that this stream's bytes make, with its last one once that's been ended.
   claim (@assembler.screen() == Screen {}.after(@assembled)
       and all_show(finished(@made), Screen {}.lines_of(@assembled)))
     or (@is_finished
