@@ -27,3 +27,7 @@ expect_text code 3
 expect_text stderr 'the live view has stopped'
 seq 50000 > expected
 "$PROGRAM" raw log out | cmp - expected
+
+# A watcher that pauses doesn't cut off a process that the build left to finish writing.
+"$PROGRAM" run -o log sh -c '(sleep 0.1; seq 50000) &' | { sleep 3; cat > live; }
+"$PROGRAM" raw log out | cmp - expected
