@@ -42,8 +42,9 @@
   `dumb`. It doesn't get variables whose names begin with `STET_`.
 - SIGINT, SIGTERM, SIGHUP and SIGQUIT are passed on to the build's process group, and recording goes
   on until the build ends. If the runner is killed outright, so are the build's processes.
-- When the build ends, a process that it left behind has 2 s to finish writing. It isn't killed, and
-  the log says if it still had a stream open.
+- When the build ends, a process that it left behind has 2 s to finish writing. Time spent waiting
+  for the live view's reader doesn't count, unless a signal has come. The process isn't killed, but
+  its later writes fail, and the log says if it still had a stream open.
 - `run` replaces an earlier log or an empty file. It refuses any other file, and a log that's being
   written. If the log can't be written, the build is stopped. If the build removes it, replaces it
   or changes its size, the run fails. Bytes that are overwritten in place are found when it's read.

@@ -25,6 +25,8 @@ type Recorder {
   live: MergedView?,
   stop_requests: List<SignalKind> = [],
   requests_passed_on: Size = 0,
+  // The time spent waiting for the watcher, before any request to stop.
+  held_up_for: Duration = 0s,
 }
 
 // Signals that ask this program to stop are passed on to the build, whose last words are recorded.
@@ -53,10 +55,10 @@ pub fn record(path: Path, start: Start, take live: MergedView?) -> Outcome {
 fn Recorder.follow(edit self, take running: Build, signals: SignalQueue) -> End {
   var deadline: MonotonicTime? = none
   loop {
-    if running.outcome is not none and deadline is none { deadline = Clock.monotonic() + linger }
+    if running.outcome is not none and deadline is none { deadline = @reading_clock() + linger }
 
     // The time is tested before the sweep, so that the last sweep begins after the deadline.
-    time_left = if deadline is some(time) { time - Clock.monotonic() } else { forever }
+    time_left = if deadline is some(time) { time - @reading_clock() } else { forever }
     @add_sweep(edit running, signals) catch e {
       running.abandon()
       fail e
@@ -75,6 +77,9 @@ fn Recorder.follow(edit self, take running: Build, signals: SignalQueue) -> End 
     if received is some(signal) { @stop_requests.push(signal) }
   }
 }
+
+// This stands still while the watcher holds the runner up, since the writers are then held up too.
+fn Recorder.reading_clock(self) -> MonotonicTime { Clock.monotonic() - @held_up_for }
 
 fn Recorder.add_sweep(edit self, edit running: Build, signals: SignalQueue) {
   batch = readings.sweep(stream => running.read(stream))
@@ -98,6 +103,7 @@ fn Recorder.add(edit self, record: Record, signals: SignalQueue) {
 // because its watcher went away, and a watcher that's stuck can't keep it from being stopped.
 fn Recorder.print(edit self, text: Str, signals: SignalQueue) {
   is_stopping = not @stop_requests.is_empty()
+  began = Clock.monotonic()
   (failure, received) = tasks.race(
     () => try_to_print(text),
     () => {
@@ -107,6 +113,7 @@ fn Recorder.print(edit self, text: Str, signals: SignalQueue) {
     },
   )
 
+  if not is_stopping { @held_up_for += Clock.monotonic() - began }
   if received is some(signal) { @stop_requests.push(signal) }
   if failure is some(error) {
     Log.line("apart: the live view has stopped, but the log goes on: {error}")
