@@ -141,3 +141,9 @@ test "so does a chain that leads to nothing" {
   chain = chain_from("lib.h")
   expect list_cxx([error] + chain) == step_1 + whole([error]) + step_3 + whole(chain)
 }
+
+test "an error is listed even if it begins as a step does" {
+  failure: List<Text> = ["==> ERROR: A failure occurred in build().", "    Aborting..."]
+  expect list([out(0, "==> Starting build()...\n"), err(10_000, failure.join("\n"))])
+    == "---         probably from step 1: ==> Starting build()...\n" + whole(failure)
+}
