@@ -75,3 +75,11 @@ test "the user's patterns replace the usual ones, on both streams" {
   expect announces_step(patterns, each(Stream.all), each("+ make", "  stage 2"))
   expect not announces_step(patterns, :out, each("cc -c a.c", "stage 22"))
 }
+
+test "no complaint on standard error is taken for a step, however its line begins" {
+  opening = each("==>", "==> docker:", "[3/10]", "[ 30%] Building a.o...", "Checking app v1.0:")
+  complaint = each("ERROR: no", "Warning: hm", "fatal: no", "a.c:1:1: error: no", "error[E01]: no")
+  expect not announces_step([], :err, "{opening} {complaint}")
+  expect announces_step([], :out, "{opening} {complaint}")
+  expect announces_step([], :err, "{opening} {each("error.c", "-Werror", "app::error::tests")}")
+}
