@@ -68,6 +68,8 @@
   another job's if it's about another step's file that's neither a header nor the template's.
 - A step that names a file by the same path as the error does outranks one that only shares its name.
 - `--by-step` keeps the error lines' order under each heading. It leaves out blank ones, and steps'.
+- A line of standard error that has the word `error:`, `warning:` or `fatal:`, in any case, isn't one
+  of the usual steps.
 - A `--step` wildcard has `*` and `?`, and has to match a whole line of either stream, without its
   colors or the spaces around it. Giving one turns off the usual steps.
 - The merged log names no step for a diagnostic that's clearly before the first one.

@@ -10,10 +10,20 @@ pub fn announces_step(patterns: [Text], stream: Stream, text: Str) -> Bool {
   }
 
   (word, some(rest)) = line.cut(' ') else return false
-  if word == "==>" or has_counter(line) or is_from_cargo(word, rest) { return true }
+  if word == "==>" or has_counter(line) or is_from_cargo(word, rest) {
+    return stream is :out or not is_complaint(line)
+  }
 
   // An error may quote source code that looks like these, so they only count on standard output.
   stream is :out and (is_compiler(word) or labels.has(word) or line.starts_with("> Task :"))
+}
+
+// Some tools begin their errors as they do their steps, as in makepkg's "==> ERROR: ...".
+fn is_complaint(line: Str) -> Bool {
+  line.words().any(word => {
+    label = word.strip_suffix(":") else return false
+    label.cut('[').0.lower_ascii() is "error" | "warning" | "fatal"
+  })
 }
 
 // Ninja's "[3/10]" or CMake's "[ 30%]".
