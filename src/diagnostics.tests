@@ -126,3 +126,27 @@ test "a chain that spans a boundary adds the next step to its diagnostic" {
   expect found.count(part => part?.is_first == true) == 1
   expect found[5]?.blame == blame
 }
+
+test "every line of a template's backtrace stays with its error" {
+  context = each(
+    "in 'constexpr' expansion of 'dv(0)'",
+    "in requirements with 'T t' [with T = S]",
+    "[ skipping 5 instantiation contexts, use -ftemplate-backtrace-limit=0 to disable ]",
+  )
+  text = "a.cpp:4:2:   required from here\nlib.h:3:4:   {context}\nlib.h:2:3: error: no\n"
+  expect shape([err(0, text)]) == "*||"
+}
+
+test "so does the list of the calls that it was inlined from" {
+  scope =
+    each("function 'f'", "static member function 'S::f'", "constructor 'S'", "lambda function")
+  text = "In {scope},\n    inlined from 'g' at a.c:5:4:\nlib.h:2:3: warning: overflow\n"
+  pieces = [out(0, "cc a.c\ncc b.c\n"), err(10_000, text)]
+  expect shape(pieces) == "..*||"
+  expect parts(pieces)[4]?.blame.suspect?.step == 1
+}
+
+test "so does a change that rustc suggests" {
+  change = each("1 + use std::fs;", "12 - f();", "3 ~ }", "2 +")
+  expect shape([err(0, "error: no\nhelp: try this\n  |\n{change}\n  |\n")]) == "*||||"
+}
