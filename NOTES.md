@@ -19,6 +19,9 @@
   defines that diagnostic's template doesn't count.
 - **Is a run of `In file included from` lines one chain?** That's how Clang prints one. Here each
   such line begins a chain, as in GCC's form, so a run of them still parts an error from its note.
+- **Should a note that has a lead-in of its own stay with its error?** g++ may print `In function`
+  or, for a concept, `In substitution of` before a note. Here that begins a new diagnostic. To join
+  them, the live view would have to wait after every such line, as it does after an include chain.
 
 ## Rules that must always hold
 1. I can get each stream back from the log, byte for byte.
@@ -66,6 +69,7 @@
 - The file of a "required from here" outranks the file that defines the template, and those in the
   include chain above it, even if other steps name them. The error that follows is only taken for
   another job's if it's about another step's file that's neither a header nor the template's.
+- A warning that was `inlined from` a call is about the call's file too.
 - A step that names a file by the same path as the error does outranks one that only shares its name.
 - `--by-step` keeps the error lines' order under each heading. It leaves out blank ones, and steps'.
 - A line of standard error that has the word `error:`, `warning:` or `fatal:`, in any case, isn't one

@@ -150,3 +150,8 @@ test "so does a change that rustc suggests" {
   change = each("1 + use std::fs;", "12 - f();", "3 ~ }", "2 +")
   expect shape([err(0, "error: no\nhelp: try this\n  |\n{change}\n  |\n")]) == "*||||"
 }
+
+test "lines that only resemble those are messages of their own" {
+  line = each("2027-01-07 failed", "3 -x", "In that case,", "a.c:1:1: error:   in call to 'f'")
+  expect shape([err(0, "{error}{line}\n{error}")]) == "***"
+}

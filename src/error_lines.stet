@@ -23,11 +23,24 @@ pub fn kind_of(text: Str) -> Kind {
   if is_lead_in(text) { :lead_in(lead_in_of(text)) } else { :headline }
 }
 
-// An indented line, or one of an excerpt, such as "12 | let x" or "^~~".
+// An indented line, or one of an excerpt, such as "^~~".
 fn is_detail(text: Str) -> Bool {
   text.get(0) is some(' ' | '\t' | '^' | '~' | '|')
     or text.starts_with("...")
-    or (text.cut('|') is (number, some(_)) and number.trim().to_u64() is not none)
+    or is_numbered_excerpt(text)
+}
+
+const gutter = ascii_set("0123456789 ")
+
+// "12 | let x", or a change that rustc suggests, such as "12 + use std::fs;".
+fn is_numbered_excerpt(text: [u8]) -> Bool {
+  width = text.skip(0, gutter)
+  if width == 0 { return false }
+  match text[width..] {
+    ['|', ..] => true
+    ['+' | '-' | '~'] | ['+' | '-' | '~', ' ', ..] => text[width - 1] == ' '
+    else => false
+  }
 }
 
 const note_openings: List<Text> = [
@@ -54,8 +67,22 @@ fn is_lead_in(text: Str) -> Bool {
   begins_chain(text)
     or text.starts_with("Traceback (most recent call last)")
     or (text.last_bytes(1) is ":" | "," and scopes.any(scope => text.contains(scope)))
-    or text.contains(":   required ")
-    or text.contains(":   recursively required ")
+    or is_inlined_scope(text)
+    or is_backtrace(text)
+}
+
+// "In function 'f',", which has no file since the calls that it was inlined from come next.
+fn is_inlined_scope(text: Str) -> Bool {
+  text.starts_with("In ")
+    and text.ends_with(",")
+    and text.words().any(word => word is "function" | "function," | "constructor" | "destructor")
+}
+
+// GCC indents how it came to an error, as in "lib.h:4:2:   required from 'f'".
+fn is_backtrace(text: Str) -> Bool {
+  (place, some(message)) = text.cut_text(":   ") else return false
+  openings: [Str] = ["required ", "recursively required ", "in ", "[ skipping "]
+  not place.contains(": ") and openings.any(opening => message.starts_with(opening))
 }
 
 fn lead_in_of(text: Str) -> LeadIn {

@@ -122,6 +122,8 @@ fn base_name(path: Str) -> Str { path.cut_last('/').1 else path }
 fn subject(line: Str) -> Str? {
   if line.cut_text(": *** [").1 is some(rule) { return rule.cut(']').0.words().list().last() }
   if line.strip_prefix("In file included from ") is some(place) { return place.cut(':').0 }
+  if line.starts_with("    inlined from ") { return line.split_text(" at ").last()?.cut(':').0 }
+
   if line.starts_with(" ") { return line.trim().strip_prefix("from ")?.cut(':').0 }
 
   (place, some(message)) = line.cut_text(": ") else return none
