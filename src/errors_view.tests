@@ -147,3 +147,9 @@ test "an error is listed even if it begins as a step does" {
   expect list([out(0, "==> Starting build()...\n"), err(10_000, failure.join("\n"))])
     == "---         probably from step 1: ==> Starting build()...\n" + whole(failure)
 }
+
+test "a template's second error is listed under the step that required it too" {
+  second: List<Text> = ["lib.h:8:3: error: no member"]
+  expect list_cxx(template_error("a.cpp") + second)
+    == step_1 + whole(template_error("a.cpp")) + whole(second)
+}
