@@ -26,7 +26,10 @@ type Place = source | function | header | template(Header, included_by: Header?,
 // How much of an include chain comes before a note.
 type Note = no_chain | short_chain | whole_chain
 
-data Message { job: Job, place: Place, notes: List<Note> }
+// Where a template's next error is. g++ doesn't say again what required it.
+type Sequel = same_file | macro(Header, has_chain: Bool)
+
+data Message { job: Job, place: Place, notes: List<Note>, sequels: List<Sequel> }
 
 fn Message.lines(self) -> List<Text> {
   file = @job.file
@@ -48,6 +51,19 @@ fn Message.lines(self) -> List<Text> {
   }
 
   error + ["    7 |   a < b;"] + @notes.flat_map(note => note.lines(@job))
+}
+
+fn Message.later_errors(self) -> List<List<Text>> {
+  :template(header, _, _) = @place else return []
+  @sequels.map(sequel => sequel.lines(header))
+}
+
+fn Sequel.lines(self, template: Header) -> List<Text> {
+  match self {
+    :same_file => ["{template.file}:8:3: error: no member", "    8 |   a.b;"]
+    :macro(header, false) => ["{header.file}:1:9: warning: unused"]
+    :macro(header, true) => chain(["inner.h"]) + ["{header.file}:1:9: warning: unused"]
+  }
 }
 
 fn Note.lines(self, job: Job) -> List<Text> {
@@ -75,7 +91,9 @@ table Interlude | micros: Int | output: Str {
 
 fn readings_of(messages: [Message], interludes: [Interlude]) -> List<Reading> {
   var pieces: List<Reading> = [out(0, commands)], time = 100_000
-  for index, line in messages.flat_map(message => message.lines()) {
+  for index, line in messages.flat_map(
+    message => message.lines() + message.later_errors().join([])
+  ) {
     interlude = interludes.get(index) else :nothing
     pieces.push(out(time + interlude.micros / 2, interlude.output))
     time += interlude.micros
@@ -87,7 +105,7 @@ fn readings_of(messages: [Message], interludes: [Interlude]) -> List<Reading> {
 
 data Diagnostic { first_step: Int?, lines: List<Text> }
 
-// A message is one diagnostic. But a chain that only names the job's own file stands alone if it
+// Each error is one diagnostic. But a chain that only names the job's own file stands alone if it
 // leads to a template in another step's, since that line looks like another job's.
 fn Message.expected(self) -> List<Diagnostic> {
   var pieces: List<List<Text>> = [@lines()]
@@ -96,7 +114,7 @@ fn Message.expected(self) -> List<Diagnostic> {
     pieces.push(after_chain)
   }
 
-  pieces.map(lines => Diagnostic { first_step: @job.step, lines })
+  (pieces + @later_errors()).map(lines => Diagnostic { first_step: @job.step, lines })
 }
 
 // The diagnostics that a view prints, each with the step that's named first by its last line.

@@ -26,6 +26,11 @@ CXX_CASES = {
         + "".join(f"template<class T> void f{n + 1}(T t) {{ f{n}(t); }}\n" for n in range(15)),
         "void g() { f15(1); }",
     ),
+    "several": (
+        "template<class T> void f(T t) { t.one(); t.two(); [&] { t.three(); int unused; }(); }",
+        "void g() { f(1); }",
+    ),
+    "library": ("#include <variant>", "void g(std::variant<int> v) { std::get<char>(v); }"),
     "inlined": (
         "#include <cstring>",
         """char b[4];
