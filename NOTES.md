@@ -69,6 +69,9 @@
 - The file of a "required from here" outranks the file that defines the template, and those in the
   include chain above it, even if other steps name them. The error that follows is only taken for
   another job's if it's about another step's file that's neither a header nor the template's.
+- Later errors in the template's file or in any header go under the step that required it too. That
+  ends at a new scope such as `In function`, a line about another file, a step on standard error or
+  1 s without a line.
 - A warning that was `inlined from` a call is about the call's file too.
 - A step that names a file by the same path as the error does outranks one that only shares its name.
 - `--by-step` keeps the error lines' order under each heading. It leaves out blank ones, and steps'.

@@ -1,5 +1,6 @@
 // Groups error lines into diagnostics, such as a compiler's message with its excerpt and its notes.
 import ./error_lines { Kind }
+import ./instantiations { Instantiation }
 import ./readings { Micros }
 import ./steps { Sources, Steps }
 import ./suspects { Suspect, Suspects }
@@ -21,6 +22,7 @@ type Diagnostic {
   is_suspect_firm: Bool,
   // The file that defines the template, if a step names it. The error is there, whoever caused it.
   template: Suspect?,
+  instantiation: Instantiation,  // The next diagnostic may be about it too.
 }
 
 // What could continue a diagnostic. It has a headline, which may come after a lead-in such as
@@ -112,7 +114,12 @@ pub fn Grouper.add(edit self, entry: Entry, steps: Steps) -> Part? {
     return none
   }
 
-  suspect = @suspects.find(text, steps, sources.last)
+  named_by = @suspects.find(text, steps, sources.last)
+  var instantiation = @instantiation_at(began.at)
+  instantiation.follow(text, kind, named_by)
+  may_be_later_error = kind is :headline and @open?.expects != :template_error
+  suspect = if may_be_later_error { instantiation.origin_of(text) else named_by } else { named_by }
+
   names_origin = kind is :lead_in(:origin) and suspect is not none
   var part = Part { is_first: true, blame: Blame { sources, suspect } }
   var expects: Expected = :details
@@ -139,9 +146,18 @@ pub fn Grouper.add(edit self, entry: Entry, steps: Steps) -> Part? {
     last_line_at: began.at,
     is_suspect_firm,
     template,
+    instantiation,
   }
 
   part
+}
+
+fn Grouper.instantiation_at(self, at: Micros) -> Instantiation {
+  if @open is some(open) and error_lines.is_soon_after(at, open.last_line_at) {
+    open.instantiation
+  } else {
+    Instantiation.unknown()
+  }
 }
 
 spec fn kind_of(entry: Entry) -> Kind { error_lines.kind_of(entry.merged.line.text()) }

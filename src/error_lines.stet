@@ -7,6 +7,7 @@ pub type LeadIn =
   | inclusion      // "In file included from a.cpp:1:"
   | instantiation  // "lib.h: In instantiation of 'f':"
   | origin         // "a.cpp:4:2:   required from here"
+  | backtrace      // "lib.h:9:2:   required from 'g'"
   | other
 
 // A line that comes after a silence this long begins a new diagnostic, whatever it looks like.
@@ -88,6 +89,7 @@ fn is_backtrace(text: Str) -> Bool {
 fn lead_in_of(text: Str) -> LeadIn {
   if begins_chain(text) { return :inclusion }
   if text.contains(":   required from here") { return :origin }
+  if is_backtrace(text) { return :backtrace }
   is_template = text.contains(": In instantiation of ") or text.contains(": In substitution of ")
   if is_template { :instantiation } else { :other }
 }

@@ -153,3 +153,32 @@ test "a template's second error is listed under the step that required it too" {
   expect list_cxx(template_error("a.cpp") + second)
     == step_1 + whole(template_error("a.cpp")) + whole(second)
 }
+
+test "so is one in a source file that defines the template, or after more of its backtrace" {
+  file = each("b.cpp", "table.inc")
+  first = template_error("a.cpp", defined_in: file)
+  second: List<Text> = ["{file}:9:1:   in 'constexpr' expansion of 'g()'", "{file}:8:3: error: no"]
+  expect list_cxx(first + second) == step_1 + whole(first) + whole(second)
+}
+
+test "an error that can't be the template's isn't" {
+  other: List<Text> = each(
+    ["lib.h: At global scope:", "lib.h:8:3: error: no"],
+    ["In file included from other.cpp:1:", "lib.h:8:3: error: no"],
+    ["other.cpp:8:3: error: no"],
+    ["collect2: error: ld returned 1 exit status"],
+    ["make: *** [Makefile:2: config.h] Error 1"],
+    template_error("other.cpp"),
+  )
+  expect list_cxx(template_error("a.cpp") + other)
+    == step_1 + whole(template_error("a.cpp")) + step_3 + whole(other)
+}
+
+test "nor is one after a silence" {
+  late: List<Text> = ["lib.h:8:3: error: no"]
+  expect list([
+    out(0, "g++ -c a.cpp\ng++ -c b.cpp\ncc -c ok.c\n"),
+    err(100_000, template_error("a.cpp").join("\n") + "\n"),
+    err(1_100_000, late[0]),
+  ]) == step_1 + whole(template_error("a.cpp")) + step_3 + whole(late)
+}

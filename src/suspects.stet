@@ -4,8 +4,12 @@ import ./steps { Steps }
 
 pub data Suspect { step: Size, file: Text }
 
-pub fn Suspect.is_header(self) -> Bool {
-  @file.cut_last('.').1 is some("h" | "hh" | "hpp" | "hxx" | "inl" | "ipp" | "tcc" | "tpp")
+pub fn Suspect.is_header(self) -> Bool { is_header(@file) }
+
+// Those of the C++ library have no extension.
+pub fn is_header(file: Str) -> Bool {
+  extension = base_name(file).cut_last('.').1 else return file.contains("/include/")
+  extension is "h" | "hh" | "hpp" | "hxx" | "inl" | "ipp" | "tcc" | "tpp"
 }
 
 pub type Suspects {
@@ -119,7 +123,7 @@ fn base_name(path: Str) -> Str { path.cut_last('/').1 else path }
 
 // The file that a compiler's or make's message is about. A failed assertion or a linker's message
 // names a source file too, but it isn't from the step that compiled it, so those don't count.
-fn subject(line: Str) -> Str? {
+pub fn subject(line: Str) -> Str? {
   if line.cut_text(": *** [").1 is some(rule) { return rule.cut(']').0.words().list().last() }
   if line.strip_prefix("In file included from ") is some(place) { return place.cut(':').0 }
   if line.starts_with("    inlined from ") { return line.split_text(" at ").last()?.cut(':').0 }
