@@ -55,3 +55,16 @@ test "a step that hadn't begun is never the suspect" {
 test "a test's or a linker's message doesn't blame the step that compiled the file" {
   expect suspect(each("main.c:7: main: Assertion failed.", "main.c:7: undefined reference")) is none
 }
+
+fn suspect_among(titles: [Text], file: Str) -> Size? {
+  var steps = Steps.new(), suspects = Suspects.new()
+  for title in titles {
+    steps.add(title, Stamp { stream: :out, turn: 0, since: 0, at: 0 })
+  }
+
+  suspects.find("{file}:1:1: error: no", steps, titles.size)?.step
+}
+
+test "a file isn't matched with another folder's object file" {
+  expect suspect_among(["CC fs/ext4/inode.o", "CC fs/fat/inode.o"], "fs/ext4/inode.c") == 1
+}
