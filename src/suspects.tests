@@ -68,3 +68,34 @@ fn suspect_among(titles: [Text], file: Str) -> Size? {
 test "a file isn't matched with another folder's object file" {
   expect suspect_among(["CC fs/ext4/inode.o", "CC fs/fat/inode.o"], "fs/ext4/inode.c") == 1
 }
+
+table Folder | path: Str {
+  top        | ""
+  lib        | "lib/"
+  net        | "net/"
+  lib_src    | "lib/src/"
+  net_src    | "net/src/"
+  net_lib    | "net/lib/"
+}
+
+type Tool = make | kbuild | kbuild_elsewhere | object_folder | cmake | cmake_in_each_folder
+
+// How the tool announces a folder's util.c, and what the compiler then calls that file.
+fn Tool.spellings(self, folder: Folder) -> (Text, Text) {
+  stem = "{folder.path}util"
+  match self {
+    :make => ("cc -c {stem}.c -o {stem}.o", "{stem}.c")
+    :kbuild => ("CC {stem}.o", "{stem}.c")
+    :kbuild_elsewhere => ("CC {stem}.o", "../{stem}.c")
+    :object_folder => ("CC build/app/{stem}.o", "app/{stem}.c")
+    :cmake => ("[ 5%] Building C object CMakeFiles/app.dir/{stem}.c.o", "/project/{stem}.c")
+    :cmake_in_each_folder =>
+      ("[ 5%] Building C object {folder.path}CMakeFiles/app.dir/util.c.o", "/project/{stem}.c")
+  }
+}
+
+test "each of several files with one name gets its own step" (tool: Tool, drawn: List<Folder>) {
+  files = Set.of(drawn).keys().map(folder => tool.spellings(folder))
+  titles = files.map(file => copy file.0)
+  for index, file in files { expect suspect_among(titles, file.1) == index + 1 }
+}
