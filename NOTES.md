@@ -74,6 +74,8 @@
   1 s without a line.
 - A warning that was `inlined from` a call is about the call's file too.
 - A step that names a file by the same path as the error does outranks one that only shares its name.
+  Among those, and steps that name its object file, the one that shares the most of its last five
+  folders comes first. Then it's one that gives no other folder, and then the latest.
 - `--by-step` keeps the error lines' order under each heading. It leaves out blank ones, and steps'.
 - A line of standard error that has the word `error:`, `warning:` or `fatal:`, in any case, isn't one
   of the usual steps.

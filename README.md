@@ -109,7 +109,8 @@ processing on, writes and turns it off again between two looks, `raw` has the ad
 warn of them.
 
 On a four-core machine, `run --quiet` records about 140 MB a second, and the views take 30 to 60.
-Their memory grows with the longest line, and by about 400 bytes for each short step. They also hold:
+Their memory grows with the longest line, and by about 400 bytes for each short step, or 1,500 for
+one that names two files six folders deep. They also hold:
 
 - An include chain, and what's written meanwhile, until they know what it leads to. That's 1 s after
   its last line, or the end of an error line that was begun by then. `show` also holds whatever one

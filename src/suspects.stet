@@ -13,15 +13,19 @@ pub fn is_header(file: Str) -> Bool {
 }
 
 pub type Suspects {
-  // The latest step that names each file. Both are needed, since a.c is a path as well as the name
+  // The latest step that names each file. Both are needed, since a.c is a path as well as an ending
   // of lib/a.c.
   by_path: Map<Text, Size> = Map(),
-  by_name: Map<Text, Size> = Map(),
+  by_ending: Map<Text, Mention> = Map(),
   steps_indexed: Size = 0,
   titles: ProofOnly<List<Text>> = proof_only([]),  // Those of the steps that are indexed.
 }
   claim @steps_indexed == @titles.size
   claim every file: Text { (@by_path.get(file) else 0) == latest_to_name(@titles, file) }
+
+// `is_whole` means that the step gave no more folders than the ending has. That outranks a later
+// step that did, since /project/a.c is likelier to be a.c than lib/a.c.
+type Mention { step: Size, is_whole: Bool }
 
 // The last step that has just this path among its words, or 0 if none has.
 spec fn latest_to_name(titles: [Text], file: Str) -> Int {
@@ -85,8 +89,7 @@ pub spec fn Suspects.agrees_with(self, earlier: Suspects, last_step: Size) -> Bo
 }
 
 fn Suspects.for_file(self, file: Str, last_step: Size) -> Suspect? {
-  name = base_name(file)
-  step = try (@by_path.get(file) else @by_name.get(name) else @step_for_object(name))
+  step = try (@by_path.get(file) else @closest_step(file))
   if step <= last_step { Suspect { step, file } } else { none }
 }
 
@@ -107,16 +110,49 @@ fn Suspects.index(edit self, title: Str) {
 
     if word.starts_with("-") or not word.has('.') { continue }
     @by_path[word] = @steps_indexed
-    @by_name[base_name(word)] = @steps_indexed
+    add_endings(edit @by_ending, word, @steps_indexed)
   }
 
   @titles = proof_only(@titles + [title])
 }
 
+fn add_endings(edit by_ending: Map<Text, Mention>, path: Str, step: Size) {
+  for index, ending in endings(path) {
+    mention = Mention { step, is_whole: index == 0 }
+    edit best = by_ending.get_or_insert(ending, mention)
+    if mention.is_whole or not best.is_whole { best = mention }
+  }
+}
+
+// The step that names the file, or its object file, with the most of its folders.
+fn Suspects.closest_step(self, file: Str) -> Size? {
+  for ending in endings(file) {
+    if (@by_ending.get(ending) else @object_of(ending)) is some(mention) { return mention.step }
+  }
+
+  none
+}
+
 // Many builds only print what they're making: a.c.o or a.o, for a.c.
-fn Suspects.step_for_object(self, name: Str) -> Size? {
-  (stem, some("c" | "cc" | "cpp" | "cxx" | "S")) = name.cut_last('.') else return none
-  @by_name.get("{name}.o") else @by_name.get("{stem}.o")
+fn Suspects.object_of(self, source: Str) -> Mention? {
+  (stem, some("c" | "cc" | "cpp" | "cxx" | "S")) = source.cut_last('.') else return none
+  @by_ending.get("{source}.o") else @by_ending.get("{stem}.o")
+}
+
+// Each ending is stored, so without a limit a path would cost the square of its length.
+const max_ending_parts = 6
+
+// Returns fs/fat/inode.o, fat/inode.o and inode.o for the first of those.
+fn endings(path: Str) -> List<Text> {
+  all = path.split('/').filter(part => not is_filler(part))
+  parts = all.last_items(max_ending_parts)
+  List.filled_by(parts.size, first => parts[first..].join("/"))
+}
+
+// These say nothing of where a source file is. CMake puts lib/a.c's object in
+// CMakeFiles/app.dir/lib, or in lib/CMakeFiles/app.dir.
+fn is_filler(part: Str) -> Bool {
+  part is "" | "." | ".." | "CMakeFiles" or part.ends_with(".dir")
 }
 
 fn base_name(path: Str) -> Str { path.cut_last('/').1 else path }
