@@ -32,3 +32,17 @@ record 'stty opost -onlcr olcuc <&1; echo hi'
 expect_in_doubt out 'HI\n'
 record 'stty -echo -icanon <&1; printf "hi\r\n"'
 expect_raw out 'hi\r\n'
+
+# Turning on output processing alone adds no CRs, even if it's off again before the runner looks.
+# The runner is paused meanwhile, so that it can't.
+"$PROGRAM" run -q -o log sh -c '
+  touch ready; until [ -e paused ]; do sleep 0.05; done
+  stty opost <&1; printf "a\nb\r\n\tc"; stty -opost <&1; touch written' &
+wait_for test -e ready
+kill -STOP $!
+wait_for grep -q stopped /proc/$!/status
+touch paused
+wait_for test -e written
+kill -CONT $!
+wait $!
+expect_raw out 'a\nb\r\n\tc'
