@@ -44,9 +44,10 @@ fn Pty.open() -> Pty {
     :failed(cause) => fail Error { message: "can't open a pseudo-terminal: {cause}" }
   }
 
-  // Without this, the terminal would put a carriage return before each line feed.
+  // Without this, the terminal would put a carriage return before each line feed. Either flag
+  // would do, but a build may turn one of them back on.
   var modes = exec.TerminalModes {}
-  modes.set([:opost], false)
+  modes.set([:opost, :onlcr], false)
   if Exec.set_modes(slave, modes) is :failed(cause) {
     fail Error { message: "can't set up a pseudo-terminal: {cause}" }
   }
