@@ -4,8 +4,25 @@
 - **Should `raw` fail if the build changed its terminal's modes?** After `stty sane`, the terminal
   adds a CR to each LF, and only root could prevent that. `raw` takes those CRs out again. But the
   runner can't see at which byte the modes changed, so a CR LF that the build itself wrote just
-  before may lose its CR. Here `raw` prints the stream, warns and exits with 1. A change that's made
-  and undone between two of the runner's looks isn't seen at all, and still breaks rule 1.
+  before may lose its CR. Here `raw` prints the stream, warns and exits with 1.
+- **Are the two unseen breaks of rule 1 worth a helper in C?** A build can turn on both `opost` and
+  `onlcr`, write, and turn them off between two of the runner's looks. It can also discard what the
+  runner hasn't yet read, with `tcflush`. `raw` warns of neither. A terminal's packet mode should
+  report both, but Stet can't turn it on.
+- **Should the views keep error text that a carriage return writes over?** Here they drop it, to
+  hide progress bars. But for a script with CR LF endings, sh's `a.sh: 2: cmd<CR>: not found` is then
+  shown as just `: not found`, which strains rule 9.
+- **Should `raw` fail if a process that was left behind still had a stream open?** Here it exits with
+  0, and only the views say so. Failing would also flag every build that starts a compile server.
+- **Should the log record when its reader held the runner up?** Here a line's time is when it was
+  read. So a pause of 1 s in reading the live view can cut a long diagnostic in two, in `show` as
+  well, and the rest is placed by timing. Mending that needs a record that older builds refuse.
+- **Should an error in a header follow the error before it?** g++ only prints a header's include
+  chain once. Here its later errors are placed by timing, unless a "required from here" covers them.
+- **Should the build be kept from getting a controlling terminal?** If its first process opens one
+  of its terminals for reading, as `sh -c 'stty size < /dev/stdout'` does, it gets one. Processes
+  that it leaves behind then get SIGHUP as it ends, and their output is lost with no warning.
+  Preventing that needs another process between the runner and the build.
 - **How wide is "the boundary between two steps"?** SPEC.md doesn't say. Here a diagnostic is at a
   boundary if it came within 1 ms of a step's line, on either side, or if their order wasn't
   observed. `--margin` changes the 1 ms. A much wider default would put nearly every error at a
@@ -41,6 +58,8 @@
   runner is on a terminal, whose width they then fit. They aren't resized.
 - The build shares the runner's standard input and other open descriptors. It has a session of its
   own with no controlling terminal, so it can't open /dev/tty, and Ctrl-Z only pauses the runner.
+- Nothing is typed on the build's terminals, so a program that reads from one waits.
+- The build's program isn't run by a shell, so a script needs its `#!` line.
 - The build gets `PAGER=cat` and `GIT_PAGER=cat`, and `TERM=xterm-256color` if TERM is unset or
   `dumb`. It doesn't get variables whose names begin with `STET_`.
 - SIGINT, SIGTERM, SIGHUP and SIGQUIT are passed on to the build's process group, and recording goes
@@ -51,6 +70,7 @@
 - `run` replaces an earlier log or an empty file. It refuses any other file, and a log that's being
   written. If the log can't be written, the build is stopped. If the build removes it, replaces it
   or changes its size, the run fails. Bytes that are overwritten in place are found when it's read.
+- Damage to a record's size may be reported as a log that stops early.
 - The live view is in color by default, even in a pipe. `show` only is on a terminal.
 - A slow reader of the live view slows the build. If the reader goes away, or is stuck when a signal
   comes, the view stops and the log goes on.
@@ -59,7 +79,7 @@
 - The live view only knows as much of a slow step's line as it had when it printed `[unfinished]`.
   If that didn't yet look like a step, the step counts from the line's end. `show` uses the whole line.
 - After a carriage return, new text replaces the whole line, so the views drop a progress bar's
-  earlier states, unless they announce a step. `raw` keeps everything.
+  earlier states, unless they announce a step. A backspace erases a character. `raw` keeps everything.
 - The views keep colors and text styles. They drop other escape sequences and ASCII control
   characters but tabs, and show U+FFFD for other unsafe characters and for bytes that aren't UTF-8.
 - A diagnostic ends after 1 s without a line, or at a blank line that no note follows. An include

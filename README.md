@@ -60,14 +60,15 @@ signals and the command line are only tested. "The merged log" means both `show`
 - **Lines.** The merged log prints each stream's finished lines once, in their order and under that
   stream's name, wherever the reads ended and whatever the other stream wrote. None is lost while it
   waits, behind an include chain or anything else, and none is left at the end. A run of text is
-  proved to be what was written if it's ASCII, and is otherwise only tested.
+  proved to be what was written if it's ASCII, and is otherwise only tested. Text that the stream
+  itself erased or wrote over, as after a carriage return, isn't part of a line.
 - **Colors.** Each run of text in the merged log has the style that its own stream's earlier bytes
   set. It has no escape character or line feed, and is printed either plain or with a reset right
   after it. What each color's code means, when it's read or written, is only tested.
 - **Order.** In the merged log, a line with no `?` is in its true place among the other stream's
   lines, apart from those that say `[begun above]`. This assumes that a read never finds a terminal
   empty while a written byte is waiting. That a line is placed by its first character, and not by a
-  later one, is only tested.
+  later one, is only tested. So is that no line gets a `?` without cause.
 - **Boundaries.** In `show`, an error line at a boundary gets the steps on both sides, even if one is
   announced after it. In the live view that's only proved of the steps found so far. A line that's
   away from every boundary gets just one. Every error line with any text, apart from a step's own,
@@ -76,9 +77,10 @@ signals and the command line are only tested. "The merged log" means both `show`
   clearly before the first step. Recognizing a step, giving its title, and printing `---` lines that
   aren't ASCII are only tested.
 - **Templates.** A "required from here" in a file that a step is found to name puts that step first,
-  and no other kind of line displaces it. An error that follows within 1 s joins it, unless that's in
-  another step's source file. A step that names the very same path is found, as long as the lines are
-  looked up in the order of their steps. That order, and matching by a file's name or its object
+  and no other kind of line displaces it. An error that comes next, after any excerpt and within 1 s,
+  joins it, unless that's in another step's source file. That the template's later errors get that
+  step too is only tested. A step that names the very same path is found, as long as the lines are
+  looked up in the order of their steps. That order, and matching by part of a path or by an object
   file, are only tested.
 - **Include chains.** An open diagnostic takes a chain that's found to lead to a note, then the rest
   of the chain, and then the note, unless they're about another step's file. Following a chain is
@@ -104,9 +106,12 @@ Jobs that write to the same stream at the same time can't be told apart, so thei
 mixed. What counts as a step or a diagnostic is a guess from the text. A diagnostic that's about no
 file that a step names is placed by timing alone, which in a parallel build may be the wrong step.
 
-The runner looks at a terminal's modes each time that it has read from it. If a build turns output
-processing on, writes and turns it off again between two looks, `raw` has the added CRs and doesn't
-warn of them.
+A line's time is when the runner read it. Whoever reads the live view can delay that, and a pause of
+1 s can cut a diagnostic in two. `--quiet` avoids it.
+
+The runner looks at a terminal's modes after each batch of reads. If a build turns on `opost` and
+`onlcr`, writes and turns them off again between two looks, `raw` has the added CRs and doesn't warn
+of them. Nor does it warn of bytes that a build discards with `tcflush` before they're read.
 
 On a four-core machine, `run --quiet` records about 140 MB a second, and the views take 30 to 60.
 Their memory grows with the longest line, and by about 400 bytes for each short step, or 1,500 for
