@@ -182,3 +182,23 @@ test "nor is one after a silence" {
     err(1_100_000, late[0]),
   ]) == step_1 + whole(template_error("a.cpp")) + step_3 + whole(late)
 }
+
+test "Clang's form of chain doesn't part an error from its note" {
+  lines: List<Text> = [
+    "a.cpp:3:1: error: no match",
+    "In file included from a.cpp:1:",
+    "In file included from ./x.h:1:",
+    "./y.h:2:6: note: candidate",
+  ]
+  expect list_cxx(lines) == step_1 + whole(lines)
+}
+
+test "Clang's form of chain begins a diagnostic if it leads to an error" {
+  ours: List<Text> = ["a.cpp:3:1: error: no match"]
+  theirs: List<Text> = [
+    "In file included from b.cpp:1:",
+    "In file included from ./x.h:1:",
+    "./y.h:2:6: error: bad",
+  ]
+  expect list_cxx(ours + theirs) == step_1 + whole(ours) + step_2 + whole(theirs)
+}
