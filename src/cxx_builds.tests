@@ -29,16 +29,19 @@ type Note = no_chain | short_chain | whole_chain
 // Where a template's next error is. g++ doesn't say again what required it.
 type Sequel = same_file | macro(Header, has_chain: Bool)
 
-data Message { job: Job, place: Place, notes: List<Note>, sequels: List<Sequel> }
+// How a chain is written. Clang's begins at the source file, and repeats its opening on each line.
+type Form = gcc | clang
+
+data Message { job: Job, form: Form, place: Place, notes: List<Note>, sequels: List<Sequel> }
 
 fn Message.lines(self) -> List<Text> {
   file = @job.file
   error: List<Text> = match @place {
     :source => ["{file}:4:2: error: no match"]
     :function => ["{file}: In function 'void g()':", "{file}:4:2: error: no match"]
-    :header => chain(["lib.h", file]) + ["ops.h:9:1: warning: unused"]
+    :header => @form.chain(["lib.h", file]) + ["ops.h:9:1: warning: unused"]
     :template(header, included_by, error_in) => (if included_by is some(outer) {
-      chain([outer.file, file])
+      @form.chain([outer.file, file])
     } else {
       []
     })
@@ -50,33 +53,37 @@ fn Message.lines(self) -> List<Text> {
       ]
   }
 
-  error + ["    7 |   a < b;"] + @notes.flat_map(note => note.lines(@job))
+  error + ["    7 |   a < b;"] + @notes.flat_map(note => note.lines(@job, @form))
 }
 
 fn Message.later_errors(self) -> List<List<Text>> {
   :template(header, _, _) = @place else return []
-  @sequels.map(sequel => sequel.lines(header))
+  @sequels.map(sequel => sequel.lines(header, @form))
 }
 
-fn Sequel.lines(self, template: Header) -> List<Text> {
+fn Sequel.lines(self, template: Header, form: Form) -> List<Text> {
   match self {
     :same_file => ["{template.file}:8:3: error: no member", "    8 |   a.b;"]
     :macro(header, false) => ["{header.file}:1:9: warning: unused"]
-    :macro(header, true) => chain(["inner.h"]) + ["{header.file}:1:9: warning: unused"]
+    :macro(header, true) => form.chain(["inner.h"]) + ["{header.file}:1:9: warning: unused"]
   }
 }
 
-fn Note.lines(self, job: Job) -> List<Text> {
+fn Note.lines(self, job: Job, form: Form) -> List<Text> {
   lead_in: List<Text> = match self {
     :no_chain => []
-    :short_chain => chain(["lib.h"])
-    :whole_chain => chain(["inner.h", "lib.h", job.file])
+    :short_chain => form.chain(["lib.h"])
+    :whole_chain => form.chain(["inner.h", "lib.h", job.file])
   }
 
   lead_in + ["ops.h:2:5: note: candidate: 'less'", "    2 | bool less();"]
 }
 
-fn chain(files: [Str]) -> List<Text> {
+fn Form.chain(self, files: [Str]) -> List<Text> {
+  if self is :clang {
+    return files.reversed().map(file => "In file included from {file}:1:")
+  }
+
   places = files.map(file => "{file}:1").join(",\n                 from ")
   "In file included from {places}:".lines().map(line => copy line)
 }
@@ -105,11 +112,11 @@ fn readings_of(messages: [Message], interludes: [Interlude]) -> List<Reading> {
 
 data Diagnostic { first_step: Int?, lines: List<Text> }
 
-// Each error is one diagnostic. But a chain that only names the job's own file stands alone if it
+// Each error is one diagnostic. But a chain that names the job's own file first stands alone if it
 // leads to a template in another step's, since that line looks like another job's.
 fn Message.expected(self) -> List<Diagnostic> {
   var pieces: List<List<Text>> = [@lines()]
-  if @place is :template(:precompiled, some(:plain), _) {
+  if @place is :template(:precompiled, some(outer), _) and (outer is :plain or @form is :clang) {
     after_chain = pieces[0].split_off(2)
     pieces.push(after_chain)
   }

@@ -84,9 +84,18 @@ test "waiting for a chain loses no line, and moves none" (written: List<(Stream,
     == written.map(((stream, line, _)) => "{stream} {line.text}")
 }
 
+// Whether this line and the one just before it both say "In file included from".
+fn is_in_run(errors: [(ChainLine, Int)], index: Int) -> Bool {
+  index > 0
+    and errors[index - 1] is (:chain, before)
+    and errors[index] is (:chain, at)
+    and at - before < 1_000_000
+}
+
 // What the chain that these error lines begin with leads to.
 fn destination(errors: [(ChainLine, Int)]) -> Destination {
   for index in 1..errors.size {
+    if is_in_run(errors, index) { continue }
     (line, at) = errors[index]
     if at - errors[index - 1].1 >= 1_000_000 or line is not :link | :note { break }
     if line is :note {
@@ -115,7 +124,7 @@ test "each chain gets its own destination, however the readings are batched" (
   expect found.filter_map(entry => entry.leads_to)
     == List
       .filled_by(errors.size, at => at)
-      .filter(at => errors[at].0 is :chain)
+      .filter(at => errors[at].0 is :chain and not is_in_run(errors, at))
       .map(at => destination(errors[at..]))
 }
 
