@@ -34,8 +34,6 @@
 - **Which file is an include chain about, if steps name several of its files?** Here it's about all
   of them, so any one that's another step's parts it from the diagnostic above. The file that
   defines that diagnostic's template doesn't count.
-- **Is a run of `In file included from` lines one chain?** That's how Clang prints one. Here each
-  such line begins a chain, as in GCC's form, so a run of them still parts an error from its note.
 - **Should a note that has a lead-in of its own stay with its error?** g++ may print `In function`
   or, for a concept, `In substitution of` before a note. Here that begins a new diagnostic. To join
   them, the live view would have to wait after every such line, as it does after an include chain.
@@ -84,6 +82,7 @@
   characters but tabs, and show U+FFFD for other unsafe characters and for bytes that aren't UTF-8.
 - A diagnostic ends after 1 s without a line, or at a blank line that no note follows. An include
   chain counts as a note if one comes right after it, on standard error and within that 1 s.
+- A run of consecutive `In file included from` lines, as Clang prints, is one chain.
 - The live view waits up to 0.5 s from a chain's first line to learn whether it leads to a note, and
   then takes it that it doesn't. Later lines of both streams wait too.
 - The file of a "required from here" outranks the file that defines the template, and those in the

@@ -11,6 +11,10 @@ pub type Chains { ended: Deque<Destination> = Deque(), open: Chain? = none }
 
 type Chain { lines: List<Text>, last_line_at: Micros }
 
+fn Chain.is_continued_by(self, text: Str) -> Bool {
+  @lines.last() is some(previous) and error_lines.continues_chain(text, previous)
+}
+
 // How many chains `next` has yet to answer for.
 spec fn Chains.unanswered(self) -> Int {
   @ended.size + if @open is none { 0 } else { 1 }
@@ -33,7 +37,7 @@ pub fn Chains.add(edit self, line: Line, text: Str, is_step: Bool) -> Bool {
       and line.began.at - before.last_line_at < 1s.micros() {
     if error_lines.kind_of(text) is :note {
       @ended.get(old @ended.size) is some(:note(lines)) and lines == before.lines + [text]
-    } else if error_lines.continues_chain(text) {
+    } else if before.is_continued_by(text) {
       @open is some(after)
         and after.lines == before.lines + [text]
         and after.last_line_at == line.began.at
@@ -43,6 +47,7 @@ pub fn Chains.add(edit self, line: Line, text: Str, is_step: Bool) -> Bool {
   }
 
   @follow(text, line.began.at, is_step)
+  if @open is not none { return false }
   if is_step or line.was_previewed or not error_lines.begins_chain(text) { return false }
   @open = Chain { lines: [text], last_line_at: line.began.at }
   true
@@ -51,9 +56,10 @@ pub fn Chains.add(edit self, line: Line, text: Str, is_step: Bool) -> Bool {
 fn Chains.follow(edit self, text: Str, at: Micros, is_step: Bool) {
   var chain = @open.take() else return
   is_unbroken = not is_step and error_lines.is_soon_after(at, chain.last_line_at)
+  is_link = chain.is_continued_by(text)
   chain.lines.push(text)
   chain.last_line_at = at
-  if is_unbroken and error_lines.continues_chain(text) {
+  if is_unbroken and is_link {
     @open = chain
   } else if is_unbroken and error_lines.kind_of(text) is :note {
     @ended.push_back(:note(take chain.lines))

@@ -18,6 +18,7 @@ type Diagnostic {
   blame: Blame,
   expects: Expected,
   last_line_at: Micros,
+  last_kind: Kind,
   // False while the suspect only rests on files that another job may have included.
   is_suspect_firm: Bool,
   // The file that defines the template, if a step names it. The error is there, whoever caused it.
@@ -86,7 +87,12 @@ pub fn Grouper.add(edit self, entry: Entry, steps: Steps) -> Part? {
   claim if result is some(part) and old @open is some(before) and before.is_open_at(entry) {
     is_its_note = kind_of(entry) is :note and not before.is_another_steps(@suspect_of(entry))
     is_its_detail = kind_of(entry) is :detail and before.expects is not :notes
-    if is_its_note or is_its_detail or @is_chain_of(before, entry) { not part.is_first }
+    is_its_link = kind_of(entry) is :lead_in(:inclusion)
+      and before.last_kind is :lead_in(:inclusion)
+      and before.expects is :headline
+    if is_its_note or is_its_detail or is_its_link or @is_chain_of(before, entry) {
+      not part.is_first
+    }
   }
 
   claim if result is not none {
@@ -94,6 +100,8 @@ pub fn Grouper.add(edit self, entry: Entry, steps: Steps) -> Part? {
       and (after.expects is not :notes
         or (kind_of(entry) is :detail and (old @open)?.expects == :notes))
       and after.last_line_at == entry.merged.line.began.at
+      and after.last_kind == kind_of(entry)
+      and if kind_of(entry) is :lead_in(:inclusion) { after.expects is :headline }
   }
 
   claim if entry.merged.line.began.stream is :out and entry.role is not :error(_) {
@@ -144,6 +152,7 @@ pub fn Grouper.add(edit self, entry: Entry, steps: Steps) -> Part? {
     blame: part.blame,
     expects,
     last_line_at: began.at,
+    last_kind: kind,
     is_suspect_firm,
     template,
     instantiation,
@@ -218,6 +227,7 @@ fn Diagnostic.takes(self, kind: Kind, at: Micros, suspect: Suspect?) -> Bool {
   // In a parallel build, another job's message may come between a lead-in and its headline.
   is_another_jobs = match kind {
     :detail => false
+    :lead_in(:inclusion) if @last_kind is :lead_in(:inclusion) => false  // They're one chain.
     :headline if @expects is :template_error and suspect?.is_header() == true => false
     :lead_in(:origin) => @is_suspect_firm and @is_at_odds_with(suspect)
     else => @is_at_odds_with(suspect) and suspect != @template

@@ -98,6 +98,13 @@ test "a chain only continues a diagnostic if a note comes right after it" {
   expect shape([err(0, "{error}{chain}==> next: note: x\n{note}")]) == "**|.*"
 }
 
+test "a run of 'In file included from' lines is one chain, whichever steps name its files" {
+  run = "In file included from a.c:1:\nIn file included from b.c:1:\n"
+  steps = out(0, "cc a.c\ncc b.c\n")
+  expect shape([steps, err(10_000, "{run}b.h:1:1: error: no\n")]) == "..*||"
+  expect shape([steps, err(10_000, "{error}{run}{note}")]) == "..**||"
+}
+
 test "a chain and its note continue a diagnostic just when the note alone would" {
   expect shape([err(0, error), err(999_999, chain + note)]) == "*|||"
   expect shape([err(0, error), err(1_000_000, chain + note)]) == "**||"

@@ -58,7 +58,12 @@ fn is_note(text: Str) -> Bool {
 
 pub fn begins_chain(text: Str) -> Bool { text.starts_with("In file included from ") }
 
-pub fn continues_chain(text: Str) -> Bool {
+// GCC indents a chain's later lines, and Clang begins each as it does the first.
+pub fn continues_chain(text: Str, previous: Str) -> Bool {
+  is_indented_link(text) or (begins_chain(text) and begins_chain(previous))
+}
+
+fn is_indented_link(text: Str) -> Bool {
   is_detail(text) and text.trim_start().starts_with("from ")
 }
 
