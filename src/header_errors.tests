@@ -1,0 +1,81 @@
+// Checks which steps every view names for errors in headers, whose chains g++ only prints once.
+import ./errors_view { ErrorsView }
+import ./layout { Layout }
+import ./merged_view { MergedView }
+import ./readings { Reading }
+import ./replay { View }
+import ./samples { err, out }
+
+// A build that announces three steps, and then writes these pieces. Their times count from then.
+fn build_with(pieces: [Reading]) -> List<Reading> {
+  var all: List<Reading> = [
+    out(0, "g++ -c a.cpp\n"),
+    out(100_000, "g++ -c b.cpp\n"),
+    out(200_000, "cc -c ok.c\n"),
+  ]
+  for piece in pieces { all.push(Reading { ..piece, at: 300_000 + piece.at }) }
+  samples.observed(all)
+}
+
+// For each diagnostic that a view prints, the steps that are named above its last line.
+fn steps_named<V: View>(take view: V, all: [Reading]) -> List<List<Int>> {
+  var output = view.add(samples.start())
+  for reading in all { output.add(view.add(:readings([reading]))) }
+  output.add(view.finish())
+
+  var found = List<List<Int>>(), steps = List<Int>()
+  for line in output.lines()[1..] {
+    margin = line[..layout.margin_width]
+    text = line[layout.margin_width..]
+    if margin.starts_with("---") {
+      if not text.starts_with("or from ") { steps.clear() }
+      steps.push(text.words().get(3)?.trim_chars(ascii_set(",:")).to_int() else panic("no step"))
+    } else if margin.has('*') {
+      found.push(steps)
+    } else if margin.starts_with("err") {
+      found[found.size - 1] = steps
+    }
+  }
+
+  found
+}
+
+fn expect_steps(pieces: [Reading], expected: List<List<Int>>) {
+  all = build_with(pieces)
+  expect steps_named(MergedView(Layout {}), all) == expected
+  expect steps_named(MergedView(Layout {}, only: :err), all) == expected
+  expect steps_named(MergedView.live(Layout {}), all) == expected
+  expect steps_named(ErrorsView(Layout {}), all).sorted() == expected.sorted()
+}
+
+const from_a = "In file included from a.cpp:2:\n"
+const from_b = "In file included from b.cpp:1:\n"
+const one = "h.h:1:9: error: one\n"
+const two = "h.h:2:9: error: two\n"
+
+test "a header's later error is under the step of the latest chain that led to it" {
+  text = "{from_a}{one}{two}{from_b}{one}{two}"
+  expect_steps([err(0, text)], [[1, 3], [1, 3], [2, 3], [2, 3]])
+}
+
+test "a shortened chain passes its step on to its own files" {
+  text = """
+    In file included from h.h:1,
+                     from a.cpp:2:
+    g.h:1:9: error: one
+    In file included from h.h:2:
+    k.def:1:9: error: two
+    k.def:2:9: error: three
+    h.h:3:9: error: four
+    """
+  expect_steps([err(0, text)], [[1, 3], [1, 3], [1, 3], [1, 3]])
+}
+
+test "a chain outlasts another job's error, and says nothing of other headers" {
+  text = "{from_a}{one}b.cpp:1:1: error: other\n{two}z.h:1:1: error: new\n"
+  expect_steps([err(0, text)], [[1, 3], [2, 3], [1, 3], [3]])
+}
+
+test "a chain is forgotten after a silence" {
+  expect_steps([err(0, from_a + one), err(each(1_000_000, 1_500_000), two)], [[1, 3], [3]])
+}
