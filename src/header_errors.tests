@@ -32,7 +32,7 @@ fn steps_named<V: View>(take view: V, all: [Reading]) -> List<List<Int>> {
       steps.push(text.words().get(3)?.trim_chars(ascii_set(",:")).to_int() else panic("no step"))
     } else if margin.has('*') {
       found.push(steps)
-    } else if margin.starts_with("err") {
+    } else if margin.starts_with("err") and not text.is_blank() {
       found[found.size - 1] = steps
     }
   }
@@ -78,4 +78,69 @@ test "a chain outlasts another job's error, and says nothing of other headers" {
 
 test "a chain is forgotten after a silence" {
   expect_steps([err(0, from_a + one), err(each(1_000_000, 1_500_000), two)], [[1, 3], [3]])
+}
+
+table Job | step: Int | file: Str {
+  a       | 1         | "a.cpp"
+  b       | 2         | "b.cpp"
+}
+
+// Both jobs include all of these.
+table Header | path: Str | includer: Header? {
+  outer      | "h.h"     | none
+  inner      | "g.h"     | :outer
+  list       | "k.def"   | :inner
+  namesake   | "lib/h.h" | none
+  library    | "vector"  | :namesake
+  source     | "part.c"  | :library
+}
+
+// What comes before a message. None is a whole second without a line.
+table Interlude | micros: Int | text: Str {
+  nothing       | 0           | ""
+  blank         | 999_999     | "\n"
+  other_job     | 600_000     | "ok.c:1:1: warning: unused\n"
+}
+
+data Message { after: Interlude, header: Header, is_in_function: Bool, note_in: Header? }
+
+// As g++ does, this stops at the first header whose inclusion it has already reported.
+fn chain_to(header: Header, job: Job, edit reported: Set<Header>) -> Text {
+  var places = List<Text>(), next: Header? = header
+  while next is some(included) and not reported.has(included) {
+    reported.add(included)
+    next = included.includer
+    places.push("{next?.path else job.file}:1")
+  }
+
+  if places.is_empty() { "" } else { "In file included from {places.join(",\n      from ")}:\n" }
+}
+
+fn Message.text(self, job: Job, edit reported: Set<Header>) -> Text {
+  var text = chain_to(@header, job, edit reported)
+  if @is_in_function { text.add("{@header.path}: In function 'f':\n") }
+  text.add("{@header.path}:1:9: error: no\n    1 | x\n")
+  if @note_in is some(header) {
+    text.add("{chain_to(header, job, edit reported)}{header.path}:2:5: note: here\n")
+  }
+
+  text
+}
+
+test "every error in a header is under the job that reported it" (
+  runs: List<(Job, List<Message>)>,
+) {
+  var pieces = List<Reading>(), truth = List<List<Int>>(), time = 0
+  for (job, messages) in runs {
+    var reported = Set<Header>()
+    for message in messages {
+      pieces.push(err(time + message.after.micros, message.after.text))
+      if message.after is :other_job { truth.push([3]) }
+      time += 2 * message.after.micros
+      pieces.push(err(time, message.text(job, edit reported)))
+      truth.push([job.step, 3])
+    }
+  }
+
+  expect_steps(pieces, truth)
 }

@@ -30,6 +30,9 @@ CXX_CASES = {
         "template<class T> void f(T t) { t.one(); t.two(); [&] { t.three(); int unused; }(); }",
         "void g() { f(1); }",
     ),
+    "header": ("int a = one;\nint b = two;\nvoid f() { three(); }\nint c = four;", ""),
+    "shortened": ("int a = one;\n#define size_t 0\n#include <alloca.h>\nint b = two;", ""),
+    "noted": ("void f(int);\nstatic int unused;", "int g = f();"),
     "library": ("#include <variant>", "void g(std::variant<int> v) { std::get<char>(v); }"),
     "inlined": (
         "#include <cstring>",
