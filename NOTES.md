@@ -1,6 +1,10 @@
 # Notes
 
 ## Open questions
+- **Should a whole chain from a file that no step names take an earlier chain's step?** Say that
+  a.cpp's chain led to h.h, and then other.cpp's does. By the rule as it was given, other.cpp's first
+  error in h.h names a.cpp's step first. Here its chain doesn't pass that on, since it isn't
+  shortened, so its later errors are placed by timing.
 - **Should `raw` fail if the build changed its terminal's modes?** After `stty sane`, the terminal
   adds a CR to each LF, and only root could prevent that. `raw` takes those CRs out again. But the
   runner can't see at which byte the modes changed, so a CR LF that the build itself wrote just
@@ -17,8 +21,6 @@
 - **Should the log record when its reader held the runner up?** Here a line's time is when it was
   read. So a pause of 1 s in reading the live view can cut a long diagnostic in two, in `show` as
   well, and the rest is placed by timing. Mending that needs a record that older builds refuse.
-- **Should an error in a header follow the error before it?** g++ only prints a header's include
-  chain once. Here its later errors are placed by timing, unless a "required from here" covers them.
 - **Should the build be kept from getting a controlling terminal?** If its first process opens one
   of its terminals for reading, as `sh -c 'stty size < /dev/stdout'` does, it gets one. Processes
   that it leaves behind then get SIGHUP as it ends, and their output is lost with no warning.
@@ -50,6 +52,8 @@
 8. An include chain between an error and its note doesn't part them, unless the diagnostic has ended
    or it and the chain are about files of different steps.
 9. Every error line is shown, in its order.
+10. An error in a header that a remembered chain ties to a step is listed under that step first,
+    unless the error's own files or a "required from here" give it another.
 
 ## Other rules
 - The build's terminals don't turn LF into CR LF. They have 24 rows, and 200 columns unless the
@@ -91,6 +95,14 @@
 - Later errors in the template's file or in any header go under the step that required it too. That
   ends at a new scope such as `In function`, a line about another file, a step on standard error or
   1 s without a line.
+- If no file ties a diagnostic to a step, it gets that of the latest earlier chain that passed
+  through or led to one of its files. The path must be the same, but it may have any ending. If that
+  chain has no step, timing alone decides. The rules for "required from here" outrank this.
+- A note's file only counts for that if none of the diagnostic's files above it is remembered.
+- A chain leads to the next error or note, and to any scope such as `h.h: In function` on the way. It
+  has its diagnostic's step. If that came from an earlier chain, only a shortened chain passes it on,
+  which is one whose outermost file is a header or is remembered.
+- Chains are forgotten once standard error has had no line for 1 s. Blank lines and steps count.
 - A warning that was `inlined from` a call is about the call's file too.
 - A step that names a file by the same path as the error does outranks one that only shares its name.
   Among those, and steps that name its object file, the one that shares the most of its last five

@@ -33,7 +33,10 @@ Linux. `stet build` writes the program to tmp/main, which you can install as `ap
   that it was "required from here" in. The merged log names the step at the line that reveals it.
 - An include chain (`In file included from ...`) that leads to a note stays with the diagnostic
   above it, unless that has ended or they're about files of different steps. The live view waits up
-  to 0.5 s for the note.
+  to 0.5 s for the note. GCC's form of chain and Clang's both count.
+- g++ only prints a header's chain once. So if no file ties a diagnostic to a step, the step of the
+  latest chain that came to one of its files comes first. Chains are forgotten once standard error
+  has had no line for 1 s.
 
 Steps are recognized for make's compiler commands, CMake, Ninja, Kbuild, Automake, Cargo and Gradle,
 and in lines that begin with `==>`. For other builds, give one or more wildcards to `run` or `show`:
@@ -87,6 +90,9 @@ signals and the command line are only tested. "The merged log" means both `show`
   proved for each line. Waiting for the right lines, and giving each chain its own answer, are only
   tested. So is telling from a line's text what kind it is and which file it's about, for templates
   too.
+- **Headers.** An earlier chain never changes the steps that timing gives, or displaces one that a
+  diagnostic's own files gave it. An error with no lead-in and no such step gets the one that's
+  remembered for its file. What's remembered and forgotten, and errors with a lead-in, are only tested.
 - **Failures.** An outcome's exit code is 0 exactly if the build exited with 0. Reading a log only
   succeeds if it comes to the log's end. Collecting the outcome, and the exit codes for a bad log, are
   only tested.
@@ -104,7 +110,9 @@ marks against the true order.
 
 Jobs that write to the same stream at the same time can't be told apart, so their diagnostics may be
 mixed. What counts as a step or a diagnostic is a guess from the text. A diagnostic that's about no
-file that a step names is placed by timing alone, which in a parallel build may be the wrong step.
+file that a step or a remembered chain names is placed by timing alone, which in a parallel build may
+be the wrong step. A header's later errors follow the latest chain, which can still be wrong when two
+jobs fail in one header at once.
 
 A line's time is when the runner read it. Whoever reads the live view can delay that, and a pause of
 1 s can cut a diagnostic in two. `--quiet` avoids it.

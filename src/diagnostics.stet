@@ -1,5 +1,6 @@
 // Groups error lines into diagnostics, such as a compiler's message with its excerpt and its notes.
 import ./error_lines { Kind }
+import ./inclusions { Inclusions }
 import ./instantiations { Instantiation }
 import ./readings { Micros }
 import ./steps { Sources, Steps }
@@ -12,9 +13,14 @@ pub data Blame { sources: Sources, suspect: Suspect? = none }
 // A line's place in a diagnostic. `blame` covers the diagnostic's lines so far.
 pub data Part { is_first: Bool, blame: Blame }
 
-pub type Grouper { suspects: Suspects = Suspects.new(), open: Diagnostic? = none }
+pub type Grouper {
+  suspects: Suspects = Suspects.new(),
+  inclusions: Inclusions = Inclusions.new(),
+  open: Diagnostic? = none,
+}
 
 type Diagnostic {
+  // This leaves out an earlier chain's step, which is too weak a reason to part lines.
   blame: Blame,
   expects: Expected,
   last_line_at: Micros,
@@ -48,7 +54,21 @@ pub fn Grouper.add(edit self, entry: Entry, steps: Steps) -> Part? {
     old @open is some(before) and part.blame.sources.covers(before.blame.sources)
   }
 
-  claim if result is some(part) { @open is some(after) and after.blame == part.blame }
+  // An earlier chain never changes the steps that timing gives, or displaces a suspect.
+  claim if result is some(part) {
+    @open is some(after)
+      and after.blame.sources == part.blame.sources
+      and if after.blame.suspect is not none { after.blame == part.blame }
+  }
+
+  // An error that has no lead-in and no suspect gets the step that's remembered for its file.
+  claim if result is some(part)
+      and part.is_first
+      and kind_of(entry) is :headline
+      and @open?.blame.suspect is none
+      and suspects.subject(entry.merged.line.text()) is some(file) {
+    part.blame.suspect == @inclusions.remembered_for(file)
+  }
 
   // A "required from here" in a file that a step names makes that step the suspect.
   claim if result is some(part)
@@ -109,6 +129,7 @@ pub fn Grouper.add(edit self, entry: Entry, steps: Steps) -> Part? {
   }
 
   began = entry.merged.line.began
+  if began.stream is :err { @inclusions.forget_after_silence(entry.merged.line) }
   :error(sources) = entry.role else {
     if began.stream is :err { @open = none }
     return none
@@ -158,6 +179,8 @@ pub fn Grouper.add(edit self, entry: Entry, steps: Steps) -> Part? {
     instantiation,
   }
 
+  if part.is_first { @inclusions.begin_diagnostic() }
+  part.blame.suspect = @inclusions.follow(entry.merged.line, text, kind, part.blame.suspect)
   part
 }
 

@@ -63,7 +63,7 @@ pub fn continues_chain(text: Str, previous: Str) -> Bool {
   is_indented_link(text) or (begins_chain(text) and begins_chain(previous))
 }
 
-fn is_indented_link(text: Str) -> Bool {
+pub fn is_indented_link(text: Str) -> Bool {
   is_detail(text) and text.trim_start().starts_with("from ")
 }
 

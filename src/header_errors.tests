@@ -80,6 +80,78 @@ test "a chain is forgotten after a silence" {
   expect_steps([err(0, from_a + one), err(each(1_000_000, 1_500_000), two)], [[1, 3], [3]])
 }
 
+test "any line of standard error keeps a chain in mind, but none of standard output does" {
+  line = each("\n", "==> next\n")
+  last_step = if line == "\n" { 3 } else { 4 }
+  first = err(0, from_a + one)
+  expect_steps([first, err(999_999, line), err(1_999_998, two)], [[1, 3], [1, last_step]])
+  expect_steps([first, out(999_999, line), err(1_999_998, two)], [[1, 3], [last_step]])
+}
+
+test "the path has to be the same" {
+  expect_steps([err(0, from_a + one + each("./", "lib/", "h") + two)], [[1, 3], [3]])
+}
+
+test "among a diagnostic's files the latest chain wins, even if it has no step" {
+  (source, steps) = each(("b.cpp", copy [2, 3][..]), ("other.cpp", copy [3][..]))
+  (through, to) = each(("h.h", "g.h"), ("g.h", "h.h"))
+  later = "In file included from {source}:1:\ng.h:1:1: error: no\n"
+  both = "In file included from {through}:5:\n{to}:9:1: error: no\n"
+  expect_steps([err(0, from_a + one + later + both + two)], [[1, 3], steps, steps, steps])
+}
+
+test "a whole chain from a file that no step names has no step to pass on" {
+  chain = each(
+    "In file included from other.cpp:1:\n",
+    "In file included from x.h:1,\n from other.cpp:1:\n",
+    "In file included from other.cpp:1:\nIn file included from x.h:1:\n",
+  )
+  text = "{from_a}{one}{chain}{one}{two}other.cpp:2:1: error: no\n"
+  expect_steps([err(0, text)], [[1, 3], [1, 3], [3], [3]])
+}
+
+test "all the files of Clang's form of chain are remembered" {
+  text = "{from_a}In file included from x.h:1:\n{one}{two}x.h:2:1: error: no\n"
+  expect_steps([err(0, text)], [[1, 3], [1, 3], [1, 3]])
+}
+
+test "a chain leads to its error, past any other lead-in" {
+  lead_in = each("a.cpp: In function 'f':", "a.cpp:3:2:   in 'constexpr' expansion of 'f()'")
+  expect_steps([err(0, "{from_a}{lead_in}\n{one}{two}")], [[1, 3], [1, 3]])
+}
+
+test "a note's file only counts if the error's isn't remembered" {
+  chains = "{from_a}{one}{from_b}g.h:1:1: error: no\n"
+  note = "g.h:2:1: note: here\n"
+  text = "{chains}{two}{note}z.h:1:1: error: no\n{note}"
+  expect_steps([err(0, text)], [[1, 3], [2, 3], [1, 3], [2, 3]])
+}
+
+const required_by_b = "h.h: In instantiation of 'f':\nb.cpp:4:2:   required from here\n"
+
+test "a 'required from here' outranks a chain, for the template's later errors too" {
+  expect_steps([err(0, from_a + one + required_by_b + one + two)], [[1, 3], [2, 3], [2, 3]])
+}
+
+test "an earlier chain's step isn't named above a lead-in that goes on to give its own" {
+  lead_in = each(required_by_b, "In file included from h.h:1,\n from b.cpp:1:\n")
+  var view = MergedView(Layout {})
+  output = view.add(:readings(build_with([err(0, from_a + one + lead_in + two)]))) + view.finish()
+  expect output.contains("{one}---         probably from step 3")
+}
+
+test "a header's later error at a boundary still names both steps" {
+  pieces = [err(0, from_a + one), err(10_000, two), out(10_500, "cc -c next.c\n")]
+  expect_steps(pieces, [[1, 3], [1, 3, 4]])
+}
+
+test "the live view follows a chain wherever its writer pauses" {
+  text = "{from_a}In file included from x.hpp:1:\n{one}{two}x.h:1:1: error: no\n"
+  cut = each(0..text.size)
+  all = build_with([err(0, text[..cut]), out(550_000), err(600_000, text[cut..])])
+  expect steps_named(MergedView.live(Layout {}), all) == [[1, 3], [1, 3], [3]]
+}
+
 table Job | step: Int | file: Str {
   a       | 1         | "a.cpp"
   b       | 2         | "b.cpp"
