@@ -132,3 +132,21 @@ test "a reader can group the errors by step, and change what counts as one" with
     expect run_command("show log {each("--margin=-1ms", "--by-step --only out")}").exit_code == 2
   })
 }
+
+test "a carriage return inside an error hides none of it" with scenarios {
+  first = "a.sh: 2: mkae\r"
+  rest = ": not found\nno target 'all\r'.\n10%\r50%\rdone\r\n"
+  with_log(samples.log_of(samples.observed([err(0, first), err(100_000, rest)])), () => {
+    stdout = """
+      ---         1970-01-01T00:00:00.000Z: make -k
+      err       * a.sh: 2: mkae^M: not found
+      err       * no target 'all^M'.
+      err       * done
+      ---         exited with 0 after 2.500s
+
+      """
+    expect run_command("show log") == CommandResult { stdout }
+    expect run_command("show log --by-step") == CommandResult { stdout }
+    expect run_command("raw log err") == CommandResult { stdout: first + rest }
+  })
+}
