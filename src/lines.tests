@@ -60,6 +60,7 @@ test "a line begins with its first character" {
 
 table Token | text: Str {
   letter    | "a"
+  colon     | ":"
   wide      | "€"
   line_feed | "\n"
   back      | "\r"
@@ -76,4 +77,13 @@ test "where the pieces end makes no difference" (tokens: List<Token>, noise: Lis
   whole = assemble([input]).map(line => (line.spans, line.ending))
   pieces = input.chunks(1 + size % 4).list()
   expect assemble(pieces).map(line => (line.spans, line.ending)) == whole
+}
+
+test "a carriage return before a colon or a quote hides nothing, whatever came before" (
+  tokens: List<Token>,
+) {
+  before = tokens.map(token => token.text).join("") + "word"
+  for next in [":", "'", "\""] {
+    expect shown("{before}\r{next}") == shown("{before}^M{next}")
+  }
 }

@@ -122,6 +122,16 @@ pub proof fn cut_anywhere(screen: Screen, front: [u8], back: [u8]) {
   if back.size > 0 { cut_anywhere(screen, front, back[..back.size - 1]) }
 }
 
+// A carriage return just before a colon or a straight quote never hides the text before it.
+pub proof fn quoted_return_hides_nothing(screen: Screen, next: u8) {
+  require next is ':' | '\'' | '"'
+  require screen.mode is not :string  // Both bytes would be part of a title or a link's address.
+
+  claim if screen.line is some(line) and line.size > 0 {
+    screen.after_byte('\r').after_byte(next).line == extended(line, screen.style, ['^', 'M', next])
+  }
+}
+
 // Text is all added to the line, in the stream's style.
 pub proof fn text_is_kept(screen: Screen, text: [u8]) {
   require text.size > 0 and screen.in_sequence(text[0]) is none
