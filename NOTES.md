@@ -13,9 +13,6 @@
   `onlcr`, write, and turn them off between two of the runner's looks. It can also discard what the
   runner hasn't yet read, with `tcflush`. `raw` warns of neither. A terminal's packet mode should
   report both, but Stet can't turn it on.
-- **Should the views keep error text that a carriage return writes over?** Here they drop it, to
-  hide progress bars. But for a script with CR LF endings, sh's `a.sh: 2: cmd<CR>: not found` is then
-  shown as just `: not found`, which strains rule 9.
 - **Should `raw` fail if a process that was left behind still had a stream open?** Here it exits with
   0, and only the views say so. Failing would also flag every build that starts a compile server.
 - **Should the log record when its reader held the runner up?** Here a line's time is when it was
@@ -54,6 +51,7 @@
 9. Every error line is shown, in its order.
 10. An error in a header that a remembered chain ties to a step is listed under that step first,
     unless the error's own files or a "required from here" give it another.
+11. A carriage return just before a colon or a straight quote never hides the text before it.
 
 ## Other rules
 - The build's terminals don't turn LF into CR LF. They have 24 rows, and 200 columns unless the
@@ -82,6 +80,8 @@
   If that didn't yet look like a step, the step counts from the line's end. `show` uses the whole line.
 - After a carriage return, new text replaces the whole line, so the views drop a progress bar's
   earlier states, unless they announce a step. A backspace erases a character. `raw` keeps everything.
+- But in either stream, a carriage return whose very next byte is `:`, `'` or `"` replaces nothing
+  and shows as `^M`, if the line has text. That holds across reads, and after another carriage return.
 - The views keep colors and text styles. They drop other escape sequences and ASCII control
   characters but tabs, and show U+FFFD for other unsafe characters and for bytes that aren't UTF-8.
 - A diagnostic ends after 1 s without a line, or at a blank line that no note follows. An include

@@ -64,7 +64,9 @@ signals and the command line are only tested. "The merged log" means both `show`
   stream's name, wherever the reads ended and whatever the other stream wrote. None is lost while it
   waits, behind an include chain or anything else, and none is left at the end. A run of text is
   proved to be what was written if it's ASCII, and is otherwise only tested. Text that the stream
-  itself erased or wrote over, as after a carriage return, isn't part of a line.
+  itself erased or wrote over, as after a carriage return, isn't part of a line. A carriage return
+  just before a colon or a straight quote keeps the line's text and adds `^M`, unless both are inside
+  a window title or a link's address, which is dropped.
 - **Colors.** Each run of text in the merged log has the style that its own stream's earlier bytes
   set. It has no escape character or line feed, and is printed either plain or with a reset right
   after it. What each color's code means, when it's read or written, is only tested.
@@ -113,6 +115,11 @@ mixed. What counts as a step or a diagnostic is a guess from the text. A diagnos
 file that a step or a remembered chain names is placed by timing alone, which in a parallel build may
 be the wrong step. A header's later errors follow the latest chain, which can still be wrong when two
 jobs fail in one header at once.
+
+A carriage return just before `:`, `'` or `"`, on a line that has text, is shown as `^M`, as in
+`a.sh: 2: mkae^M: not found`. After any other, new text replaces the line, as a progress bar's does.
+So one can still hide part of an error, if a space, a curly quote or a color code comes next. `raw`
+has the exact bytes.
 
 A line's time is when the runner read it. Whoever reads the live view can delay that, and a pause of
 1 s can cut a diagnostic in two. `--quiet` avoids it.

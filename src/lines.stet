@@ -42,6 +42,7 @@ pub type Assembler {
   parameters: List<u8> = [],  // Those of the control sequence that's being read.
   draft: Draft? = none,
   is_at_left_edge: Bool = false,  // The cursor went back, so more text would replace the draft.
+  is_after_return: Bool = false,  // The last byte was a carriage return.
 }
 
 // Which part of an escape sequence comes next. A `string` is a title or a link's address.
@@ -63,6 +64,7 @@ pub spec fn Assembler.screen(self) -> Screen {
     parameters: @parameters,
     line: if @draft is some(draft) { draft.stretches() } else { none },
     is_at_left_edge: @is_at_left_edge,
+    is_after_return: @is_after_return,
   }
 }
 
@@ -179,14 +181,30 @@ fn Draft.line(self, ending: Ending, now: Stamp) -> Line {
 fn Assembler.write(edit self, text: [u8], stamp: Stamp, edit ended: List<Line>) {
   claim @screen() == (old self).screen().with_text(text) and finished(ended) == finished(old ended)
 
-  if @is_at_left_edge { @erase(stamp, edit ended) }
+  shows_return = @is_after_return_in_name(text)
+  if @is_at_left_edge and not shows_return { @erase(stamp, edit ended) }
   @is_at_left_edge = false
+  @is_after_return = false
   if @draft is none { @draft = Draft { began: stamp } }
   edit draft = @draft else panic("it was just made")
-  if edit draft.runs.last() is some(run) and run.style == @style {
+  if shows_return { draft.add(@style, "^M") }
+  draft.add(@style, text)
+}
+
+// A name from a file with CR LF endings keeps its CR, as in sh's "mkae\r: not found". A progress
+// bar seldom begins with a colon or a quote.
+fn Assembler.is_after_return_in_name(self, text: [u8]) -> Bool {
+  @is_after_return
+    and text.first() is some(':' | '\'' | '"')
+    and @draft is some(draft)
+    and not draft.runs.is_empty()
+}
+
+fn Draft.add(edit self, style: Style, text: [u8]) {
+  if edit @runs.last() is some(run) and run.style == style {
     run.bytes.extend(text)
   } else {
-    draft.runs.push(Run { style: @style, bytes: text })
+    @runs.push(Run { style, bytes: text })
   }
 }
 
@@ -204,6 +222,7 @@ fn Assembler.obey(edit self, control: u8, stamp: Stamp, edit ended: List<Line>) 
     ended == old ended
   }
 
+  @is_after_return = control == '\r'
   if control == '\n' {
     ended.push(@finish(stamp) else Line { began: stamp, spans: [] })
   } else if control == '\r' {

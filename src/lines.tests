@@ -37,6 +37,20 @@ test "a line that's redrawn ends up as it was last drawn" {
     == [("one", :redrawn), ("two", :finished)]
 }
 
+test "a carriage return is only shown if the line has text, and the very next byte calls for it" {
+  expect shown("{each("", "\x1b[m", "a\x08", "a\r\x1b[K")}\r: b") == ": b\n"
+  expect shown("a\r{each("\x1b[m", "\x00", "\x08")}: b") == ": b\n"
+  expect shown("a\x1b[G: b") == ": b\n"
+  expect shown("a\r’ b") == "’ b\n"
+  expect shown("a\r\n: b") == "a\n: b\n"
+  expect shown("a\x1b]0;title\r:\x07: b") == "a: b\n"
+}
+
+test "a carriage return that's shown keeps the line so far, until a later one redraws it" {
+  expect shown("a\r\r: 'b\r'") == "a^M: 'b^M'\n"
+  expect shown("a\r: b\rc") == "c\n"
+}
+
 test "other sequences and control characters are dropped" {
   other = each(
     "\x1b[2J\x1b[3A",

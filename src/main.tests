@@ -146,7 +146,10 @@ test "a carriage return inside an error hides none of it" with scenarios {
 
       """
     expect run_command("show log") == CommandResult { stdout }
-    expect run_command("show log --by-step") == CommandResult { stdout }
+    expect run_command("show log --by-step") == CommandResult {
+      stdout: stdout.replace("-k\n", "-k\n---         probably from before any step\n"),
+    }
+
     expect run_command("raw log err") == CommandResult { stdout: first + rest }
   })
 }

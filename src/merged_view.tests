@@ -168,6 +168,14 @@ test "a status line that has had a preview isn't printed again when it's redrawn
   expect show_live(all) == "out      1> [1/2] a [unfinished]\nout      2> [2/2] b\n"
 }
 
+test "a live view shows a carriage return whose colon comes after a preview, in either stream" {
+  stream = each(Stream.all)
+  first = Reading { stream, at: 0, bytes: "mkae\r".bytes }
+  rest = Reading { stream, at: 700_000, bytes: ": not found\n".bytes }
+  all = samples.observed([first, out(600_000), rest, out(800_000)])
+  expect show_live(all).ends_with("| mkae^M: not found [begun above]\n")
+}
+
 test "a stream that never pauses doesn't keep the other's lines from being seen" {
   expect show_live([err(0, "oops\n"), out(1, "\x1b[m"), out(501_000, "\x1b[m")])
     == "err ?     * oops\n"

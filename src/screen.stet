@@ -12,6 +12,7 @@ pub spec data Screen {
   parameters: List<u8> = [],
   line: List<Stretch>? = none,
   is_at_left_edge: Bool = false,
+  is_after_return: Bool = false,  // The last byte was a carriage return.
 }
 
 // A whole stream's lines. The last needs no line feed.
@@ -74,6 +75,10 @@ pub spec fn is_text(byte: u8) -> Bool { byte == '\t' or (byte >= ' ' and byte !=
 
 pub spec fn Screen.in_text(self, byte: u8) -> Screen {
   if is_text(byte) { return @with_text([byte]) }
+  Screen { ..self, is_after_return: byte == '\r' }.after_control(byte)
+}
+
+spec fn Screen.after_control(self, byte: u8) -> Screen {
   if byte == '\n' { return Screen { ..self, line: none } }
   if byte == '\r' { return Screen { ..self, is_at_left_edge: true } }
   if byte == escape { return Screen { ..self, mode: :escape } }
@@ -85,8 +90,14 @@ pub spec fn Screen.in_text(self, byte: u8) -> Screen {
 }
 
 pub spec fn Screen.with_text(self, text: [u8]) -> Screen {
-  line = if @is_at_left_edge { [] } else { @line else [] }
-  Screen { ..self, line: extended(line, @style, text), is_at_left_edge: false }
+  before = @line else []
+  line = if @is_after_return and before.size > 0 and text.first() is some(':' | '\'' | '"') {
+    extended(before, @style, ['^', 'M'] + text)
+  } else {
+    extended(if @is_at_left_edge { [] } else { before }, @style, text)
+  }
+
+  Screen { ..self, line, is_at_left_edge: false, is_after_return: false }
 }
 
 pub spec fn extended(line: [Stretch], style: Style, text: [u8]) -> [Stretch] {
