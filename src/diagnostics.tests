@@ -105,6 +105,11 @@ test "a run of 'In file included from' lines is one chain, whichever steps name 
   expect shape([steps, err(10_000, "{error}{run}{note}")]) == "..**||"
 }
 
+test "a note ends a chain, even if it begins as a link does" {
+  link = "In file included from a.h:1:"
+  expect shape([err(0, "{error}{link}\n{link} note: here\n")]) == "*||"
+}
+
 test "a chain and its note continue a diagnostic just when the note alone would" {
   expect shape([err(0, error), err(999_999, chain + note)]) == "*|||"
   expect shape([err(0, error), err(1_000_000, chain + note)]) == "**||"

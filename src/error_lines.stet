@@ -60,7 +60,7 @@ pub fn begins_chain(text: Str) -> Bool { text.starts_with("In file included from
 
 // GCC indents a chain's later lines, and Clang begins each as it does the first.
 pub fn continues_chain(text: Str, previous: Str) -> Bool {
-  is_indented_link(text) or (begins_chain(text) and begins_chain(previous))
+  is_indented_link(text) or (begins_chain(previous) and kind_of(text) is :lead_in(:inclusion))
 }
 
 pub fn is_indented_link(text: Str) -> Bool {
