@@ -46,6 +46,14 @@ expect_raw out 'late\n'
 expect_exit 0 record sh -c 'sleep 60 & echo $! > server'
 kill "$(cat server)"
 
+# If one was cut off, `raw` says so, but doesn't fail.
+expect_exit 0 record sh -c '(echo a; sleep 3; echo b) &'
+expect_raw out 'a\n' 2> stderr
+expect_text stderr 'a process was left running'
+expect_exit 0 record sh -c '(echo a; sleep 0.1; echo b) &'
+expect_raw out 'a\nb\n' 2> stderr
+test ! -s stderr
+
 # A file that isn't a log is never replaced, and nor is the log of a build that's running.
 expect_exit 125 "$PROGRAM" run -o input touch ran
 expect_text input typed
