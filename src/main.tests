@@ -1,6 +1,6 @@
 // These tests run the real main on a simulated machine, with logs that they write themselves.
 import server/scenarios { CommandResult, run_command, write_file }
-import ./log_format { Record }
+import ./log_format { End, Record }
 import ./samples { err, out }
 
 fn with_log(log: [u8], scene: fn()) {
@@ -151,5 +151,29 @@ test "a carriage return inside an error hides none of it" with scenarios {
     }
 
     expect run_command("raw log err") == CommandResult { stdout: first + rest }
+  })
+}
+
+test "every reader says if a process was left running, and nothing else changes" with scenarios {
+  warning = "a process was left running, and any more that it writes isn't logged\n"
+  outcome: Outcome = each(:exited(0), :exited(2), :killed(9))
+  mode: Record = :output_mode(each(Stream.all), :adds_cr)
+  records = [samples.start(), mode, :readings([out(1, "a\n"), err(2, "b")])]
+  end = End { outcome, at: 2_000_000 }
+  command =
+    each("raw log out", "raw log err", "show log", "show log --only out", "show log --by-step")
+  with_log(samples.encode(records + [:end(end)]), () => {
+    whole = run_command(command)
+    expect not (whole.stdout + whole.stderr).contains(warning)
+
+    write_file("log", samples.encode(records + [:end(End { ..end, was_still_open: true })]))
+    cut_off = run_command(command)
+    if command.starts_with("raw") {
+      expect cut_off == CommandResult { ..whole, stderr: "apart: log: {warning}{whole.stderr}" }
+    } else {
+      expect cut_off.stdout.count(warning) == 1
+      expect whole
+        == CommandResult { ..cut_off, stdout: cut_off.stdout.replace("---         {warning}", "") }
+    }
   })
 }
