@@ -13,8 +13,6 @@
   `onlcr`, write, and turn them off between two of the runner's looks. It can also discard what the
   runner hasn't yet read, with `tcflush`. `raw` warns of neither. A terminal's packet mode should
   report both, but Stet can't turn it on.
-- **Should `raw` fail if a process that was left behind still had a stream open?** Here it exits with
-  0, and only the views say so. Failing would also flag every build that starts a compile server.
 - **Should the log record when its reader held the runner up?** Here a line's time is when it was
   read. So a pause of 1 s in reading the live view can cut a long diagnostic in two, in `show` as
   well, and the rest is placed by timing. Mending that needs a record that older builds refuse.
@@ -66,7 +64,8 @@
   on until the build ends. If the runner is killed outright, so are the build's processes.
 - When the build ends, a process that it left behind has 2 s to finish writing. Time spent waiting
   for the live view's reader doesn't count, unless a signal has come. The process isn't killed, but
-  its later writes fail, and the log says if it still had a stream open.
+  its later writes fail, and the log says if it still had a stream open. The views then say that a
+  process was left running, and so does `raw`, for either stream.
 - `run` replaces an earlier log or an empty file. It refuses any other file, and a log that's being
   written. If the log can't be written, the build is stopped. If the build removes it, replaces it
   or changes its size, the run fails. Bytes that are overwritten in place are found when it's read.

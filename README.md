@@ -50,7 +50,8 @@ can't be run. 125 means that the runner failed, as when the log can't be written
 exit with 1 if the log is unfinished or damaged, after printing what's good, and with 2 if it can't
 be read. `raw` also exits with 1, after printing the stream, if the build turned on its terminal's
 output processing, as `stty sane` does. The CRs that the terminal added are taken out, but the
-bytes can't be vouched for. A wrong command line is 2.
+bytes can't be vouched for. If the build left a process running, so that a stream may be short, `raw`
+says so on its standard error, which doesn't change its exit code. A wrong command line is 2.
 
 ## What's proved
 

@@ -15,6 +15,8 @@ pub data Layout { uses_color: Bool = false, shows_times: Bool = false }
 // The columns before a line's text, if times aren't shown.
 pub const margin_width = 12
 
+pub const left_running = "a process was left running, and any more that it writes isn't logged"
+
 const faint = Style { foreground: :bright(0) }
 const red = Style { foreground: :basic(1) }
 const yellow = Style { foreground: :basic(3) }
@@ -140,9 +142,7 @@ pub fn Layout.add_start(self, edit output: Text, start: Start) {
 }
 
 pub fn Layout.add_end(self, edit output: Text, end: End) {
-  if end.was_still_open {
-    @add_note(edit output, "a process was left running, and any more that it writes isn't logged")
-  }
+  if end.was_still_open { @add_note(edit output, left_running) }
 
   took = "after {(end.at * 1us).float_seconds().to_fixed(3)}s"
   @add_note(edit output, match end.outcome {

@@ -1,6 +1,7 @@
 // The command line, and the exit codes.
 import cli
 import io
+import system
 import terminal
 import ./build
 import ./errors_view { ErrorsView }
@@ -117,6 +118,12 @@ fn print_view(log: Path, options: Show) {
   }
 }
 
+fn print_raw(log: cli.File, stream: Stream) {
+  replay.print_raw(log.path(), stream, warning => {
+    Log.line("apart: {log}: {system.unquoted_line(warning)}")
+  })
+}
+
 // Runs a command that reads a log, and returns its exit code.
 fn read_log(log: cli.File, command: fn() fails Flaw | io.Error) -> u8 {
   command() catch e {
@@ -135,6 +142,6 @@ fn main() -> u8 {
   match command {
     :run(options) => run_build(options)
     :show(log, options) => read_log(log, () => print_view(log.path(), options))
-    :raw(log, stream) => read_log(log, () => replay.print_raw(log.path(), stream))
+    :raw(log, stream) => read_log(log, () => print_raw(log, stream))
   }
 }

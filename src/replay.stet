@@ -1,5 +1,6 @@
 // The commands that read a log.
 import io
+import ./layout
 import ./log_file { Flaw }
 import ./log_format { Record }
 import ./raw_stream { RawStream }
@@ -35,12 +36,18 @@ pub fn print_view<V: View>(log: Path, overrides: Overrides, take view: V) {
   })
 }
 
-pub fn print_raw(log: Path, stream: Stream) {
-  var raw = RawStream(stream)
+pub fn print_raw(log: Path, stream: Stream, warn: fn(Str)) {
+  var raw = RawStream(stream), was_still_open = false
   io.with_stdout(print => {
-    log_file.each_record(log, record => print(raw.add(record)))
+    log_file.each_record(log, record => {
+      print(raw.add(record))
+      if record is :end(end) { was_still_open = end.was_still_open }
+    })
+
     print(raw.rest())
   })
 
+  // This isn't a failure, since many good builds start a compile server.
+  if was_still_open { warn(layout.left_running) }
   if raw.is_in_doubt { fail Flaw.in_doubt }
 }
