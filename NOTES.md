@@ -101,6 +101,8 @@
 - A chain leads to the next error or note, and to any scope such as `h.h: In function` on the way. It
   has its diagnostic's step. If that came from an earlier chain, only a shortened chain passes it on,
   which is one whose outermost file is a header or is remembered.
+- An earlier chain's step isn't named at a lead-in that ends with a comma, or in a template's
+  backtrace, since the lines that follow may give the diagnostic a step of its own.
 - Chains are forgotten once standard error has had no line for 1 s. Blank lines and steps count.
 - A warning that was `inlined from` a call is about the call's file too.
 - A step that names a file by the same path as the error does outranks one that only shares its name.

@@ -106,8 +106,8 @@ ends, `run` checks that the log is still the same file, with the size that was w
 Everything else is tested, including how `--by-step` gathers and prints its list. Generated builds
 check the lines, the marks, the colors and the boundaries against models. They also check that every
 view shows each error line once, names both steps at a boundary, and keeps a C++ error with its notes
-under its own step. The scripts in test/ use real terminals, signals and compilers, and check the
-marks against the true order.
+under its own step, even in a header whose chain was shortened or left out. The scripts in test/ use
+real terminals, signals and compilers, and check the marks against the true order.
 
 ## Limits
 
@@ -138,6 +138,8 @@ one that names two files six folders deep. They also hold:
   stream writes while the other has a line unfinished. What waits takes a little more memory than its
   printed form, which has 12 more bytes on each line, or more in color. Behind a chain, the 39 MB of
   `seq 5000000` takes `show` 126 MB.
+- The files of every chain since standard error's last silence of 1 s, at about 110 bytes for each
+  short path, however often it comes up.
 - The lines that are within the margin after an error, or whose order with it wasn't observed. Each
   takes about 200 bytes besides its text, so with `--margin 1h` that same log takes 1 GB.
 - For `--by-step`, all the diagnostics, at about three times their printed size, and more if each has
