@@ -5,35 +5,6 @@
   a.cpp's chain led to h.h, and then other.cpp's does. By the rule as it was given, other.cpp's first
   error in h.h names a.cpp's step first. Here its chain doesn't pass that on, since it isn't
   shortened, so its later errors are placed by timing.
-- **Should `raw` fail if the build changed its terminal's modes?** After `stty sane`, the terminal
-  adds a CR to each LF, and only root could prevent that. `raw` takes those CRs out again. But the
-  runner can't see at which byte the modes changed, so a CR LF that the build itself wrote just
-  before may lose its CR. Here `raw` prints the stream, warns and exits with 1.
-- **Are the two unseen breaks of rule 1 worth a helper in C?** A build can turn on both `opost` and
-  `onlcr`, write, and turn them off between two of the runner's looks. It can also discard what the
-  runner hasn't yet read, with `tcflush`. `raw` warns of neither. A terminal's packet mode should
-  report both, but Stet can't turn it on.
-- **Should the log record when its reader held the runner up?** Here a line's time is when it was
-  read. So a pause of 1 s in reading the live view can cut a long diagnostic in two, in `show` as
-  well, and the rest is placed by timing. Mending that needs a record that older builds refuse.
-- **Should the build be kept from getting a controlling terminal?** If its first process opens one
-  of its terminals for reading, as `sh -c 'stty size < /dev/stdout'` does, it gets one. Processes
-  that it leaves behind then get SIGHUP as it ends, and their output is lost with no warning.
-  Preventing that needs another process between the runner and the build.
-- **How wide is "the boundary between two steps"?** SPEC.md doesn't say. Here a diagnostic is at a
-  boundary if it came within 1 ms of a step's line, on either side, or if their order wasn't
-  observed. `--margin` changes the 1 ms. A much wider default would put nearly every error at a
-  boundary, since a compiler exits a few milliseconds after it complains.
-- **What is a step?** SPEC.md doesn't say. Here it's a line that announces one, such as make's echo
-  of a compiler command. `--step` describes other builds.
-- **What is a diagnostic?** Here it's only ever text on standard error. A tool that moves its
-  children's errors to standard output, as Ninja does, has already lost what this program keeps.
-- **Which file is an include chain about, if steps name several of its files?** Here it's about all
-  of them, so any one that's another step's parts it from the diagnostic above. The file that
-  defines that diagnostic's template doesn't count.
-- **Should a note that has a lead-in of its own stay with its error?** g++ may print `In function`
-  or, for a concept, `In substitution of` before a note. Here that begins a new diagnostic. To join
-  them, the live view would have to wait after every such line, as it does after an include chain.
 
 ## Rules that must always hold
 1. I can get each stream back from the log, byte for byte.
@@ -52,6 +23,10 @@
 11. A carriage return just before a colon or a straight quote never hides the text before it.
 
 ## Other rules
+- A step is a line that announces one, such as make's echo of a compiler command.
+- A diagnostic is only ever text on standard error.
+- A diagnostic is at a boundary if it came within 1 ms (`--margin`) of a step's line, on either side,
+  or if their order wasn't observed.
 - The build's terminals don't turn LF into CR LF. They have 24 rows, and 200 columns unless the
   runner is on a terminal, whose width they then fit. They aren't resized.
 - The build shares the runner's standard input and other open descriptors. It has a session of its
@@ -85,6 +60,8 @@
   characters but tabs, and show U+FFFD for other unsafe characters and for bytes that aren't UTF-8.
 - A diagnostic ends after 1 s without a line, or at a blank line that no note follows. An include
   chain counts as a note if one comes right after it, on standard error and within that 1 s.
+- An include chain is about all of its files, so any one that's another step's parts it from the
+  diagnostic above. The file that defines that diagnostic's template doesn't count.
 - A run of consecutive `In file included from` lines, as Clang prints, is one chain.
 - The live view waits up to 0.5 s from a chain's first line to learn whether it leads to a note, and
   then takes it that it doesn't. Later lines of both streams wait too.

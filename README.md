@@ -117,17 +117,28 @@ file that a step or a remembered chain names is placed by timing alone, which in
 be the wrong step. A header's later errors follow the latest chain, which can still be wrong when two
 jobs fail in one header at once.
 
+A tool that moves its children's errors to standard output, as Ninja does, has already lost what this
+program keeps. A note that has a lead-in of its own, such as g++'s `In function` or `In substitution
+of`, begins a new diagnostic.
+
 A carriage return just before `:`, `'` or `"`, on a line that has text, is shown as `^M`, as in
 `a.sh: 2: mkae^M: not found`. After any other, new text replaces the line, as a progress bar's does.
 So one can still hide part of an error, if a space, a curly quote or a color code comes next. `raw`
 has the exact bytes.
 
 A line's time is when the runner read it. Whoever reads the live view can delay that, and a pause of
-1 s can cut a diagnostic in two. `--quiet` avoids it.
+1 s can cut a diagnostic in two, or have earlier chains forgotten, in `show` as well. The rest is then
+placed by timing. `--quiet` avoids it.
 
 The runner looks at a terminal's modes after each batch of reads. If a build turns on `opost` and
 `onlcr`, writes and turns them off again between two looks, `raw` has the added CRs and doesn't warn
-of them. Nor does it warn of bytes that a build discards with `tcflush` before they're read.
+of them. Nor does it warn of bytes that a build discards with `tcflush` before they're read. When it
+does see a change, it can't tell at which byte, so a CR LF that the build itself wrote just before may
+lose its CR.
+
+If the build's first process opens one of its terminals for reading, as `sh -c 'stty size <
+/dev/stdout'` does, that becomes its controlling terminal. Processes that it leaves behind then get
+SIGHUP as it ends, and their output is lost with no warning.
 
 On a four-core machine, `run --quiet` records about 140 MB a second, and the views take 30 to 60.
 Their memory grows with the longest line, and by about 400 bytes for each short step, or 1,500 for
