@@ -77,7 +77,8 @@
 - A note's file only counts for that if none of the diagnostic's files above it is remembered.
 - A chain leads to the next error or note, and to any scope such as `h.h: In function` on the way. It
   has its diagnostic's step. If that came from an earlier chain, only a shortened chain passes it on,
-  which is one whose outermost file is a header or is remembered.
+  which is one whose outermost file is a header or is remembered. A diagnostic's first chain decides
+  that for its others.
 - An earlier chain's step isn't named at a lead-in that ends with a comma, or in a template's
   backtrace, since the lines that follow may give the diagnostic a step of its own.
 - Chains are forgotten once standard error has had no line for 1 s. Blank lines and steps count.

@@ -110,6 +110,15 @@ test "a whole chain from a file that no step names has no step to pass on" {
   expect_steps([err(0, text)], [[1, 3], [1, 3], [3], [3]])
 }
 
+test "a note's chain doesn't change whether its error's chain passes a step on" {
+  (outermost, steps) = each(("h.h", copy [1, 3][..]), ("other.cpp", copy [3][..]))
+  file = each("g.h", "vector")
+  error = "{file}:1:9: error: no\n"
+  chain = "In file included from h.h:1,\n from {outermost}:1:\n"
+  note = "In file included from {file}:1:\nx.h:2:5: note: here\n"
+  expect_steps([err(0, from_a + one + chain + error + note + error)], [[1, 3], [1, 3], steps])
+}
+
 test "all the files of Clang's form of chain are remembered" {
   text = "{from_a}In file included from x.h:1:\n{one}{two}x.h:2:1: error: no\n"
   expect_steps([err(0, text)], [[1, 3], [1, 3], [1, 3]])

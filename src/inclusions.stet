@@ -18,8 +18,9 @@ type Diagnostic {
   number: Int,
   included: Set<Text> = Set(),  // The files that its chains passed through or led to.
   is_in_chain: Bool = false,    // A chain has yet to come to its error or its note.
-  is_shortened: Bool = false,   // Its chain stops before the file that's being compiled.
-  earlier: Chain? = none,       // The latest that came to one of its files.
+  has_ended_chain: Bool = false,
+  is_shortened: Bool = false,  // Its first chain stops before the file that's being compiled.
+  earlier: Chain? = none,      // The latest that came to one of its files.
   suspect: Suspect? = none,
   is_tied: Bool = false,  // The suspect is its own, and not an earlier chain's.
 }
@@ -51,9 +52,9 @@ pub fn Inclusions.follow(edit self, line: Line, text: Str, kind: Kind, tie: Susp
 
   is_link =
     kind is :lead_in(:inclusion) or (@open.is_in_chain and error_lines.is_indented_link(text))
-  is_whole = line.ending is not :unfinished  // A preview may stop in the middle of a link's path.
-  if tie is none and (is_whole or not is_link) { @look_up(text, kind) }
-  if is_whole and (is_link or @open.is_in_chain) { @extend_chain(text, kind, is_link) }
+  is_preview = line.ending is :unfinished  // It may stop in the middle of a link's path.
+  if tie is none and not (is_preview and is_link) { @look_up(text, kind) }
+  if not is_preview and (is_link or @open.is_in_chain) { @extend_chain(text, kind, is_link) }
 
   @open.is_tied = tie is not none
   if @open.is_tied or not promises_more_files(text, kind) {
@@ -76,11 +77,15 @@ fn Inclusions.extend_chain(edit self, text: Str, kind: Kind, is_link: Bool) {
   if file_of(text, kind) is some(file) {
     // GCC's chains end with their outermost file, and Clang's begin with it.
     is_outermost = is_link and (kind is :detail or not @open.is_in_chain)
-    if is_outermost { @open.is_shortened = is_header(file) or @latest.has(file) }
+    if is_outermost and not @open.has_ended_chain {
+      @open.is_shortened = is_header(file) or @latest.has(file)
+    }
+
     if is_link or kind is not :detail | :lead_in(:origin) { @open.included.add(file) }
   }
 
   @open.is_in_chain = kind is not :headline | :note
+  if not @open.is_in_chain { @open.has_ended_chain = true }
 }
 
 // The next lines may tie the diagnostic to a step, so it's too soon to name an earlier chain's.
