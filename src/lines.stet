@@ -103,7 +103,7 @@ pub fn Assembler.add(edit self, piece: [u8], stamp: Stamp) -> List<Line> {
   spec start = @screen()
   var ended = List<Line>(), at = 0
   while at < piece.size {
-    // The assembler keeps in step with the screen.
+    // The assembler keeps in step with the screen, and has ended the same lines.
     invariant 0 <= at <= piece.size and @screen() == start.after(piece[..at])
     invariant all_show(finished(ended), start.lines_of(piece[..at]))
     invariant every line in ended { start.ever_has(line, piece[..at]) }
@@ -136,7 +136,6 @@ fn Assembler.advance(edit self, bytes: [u8], stamp: Stamp, edit ended: List<Line
     finished(ended) == finished(old ended) and start.lines_of(bytes[..result]) == []
   }
 
-  prove start.after(bytes[..1]) == start.after_byte(bytes[0])
   if @mode is not :text and @continue_sequence(bytes[0], stamp, edit ended) { return 1 }
 
   @mode = :text
