@@ -1,10 +1,7 @@
 # Notes
 
 ## Open questions
-- **Should a whole chain from a file that no step names take an earlier chain's step?** Say that
-  a.cpp's chain led to h.h, and then other.cpp's does. By the rule as it was given, other.cpp's first
-  error in h.h names a.cpp's step first. Here its chain doesn't pass that on, since it isn't
-  shortened, so its later errors are placed by timing.
+None.
 
 ## Rules that must always hold
 1. I can get each stream back from the log, byte for byte.
@@ -17,10 +14,13 @@
    first.
 8. An include chain between an error and its note doesn't part them, unless the diagnostic has ended
    or it and the chain are about files of different steps.
-9. Every error line is shown, in its order.
+9. Every error line is shown, in its order. `summary` folds lines, and has rules 12 and 13 instead.
 10. An error in a header that a remembered chain ties to a step is listed under that step first,
     unless the error's own files or a "required from here" give it another.
 11. A carriage return just before a colon or a straight quote never hides the text before it.
+12. `summary` counts every diagnostic that `show` has exactly once, in exactly one entry.
+13. Folding never loses a step: an entry names every step that any of its diagnostics may be from.
+14. `summary` only exits with 0 for a whole log of a build that succeeded.
 
 ## Other rules
 - A step is a line that announces one, such as make's echo of a compiler command.
@@ -92,3 +92,17 @@
 - A `--step` wildcard has `*` and `?`, and has to match a whole line of either stream, without its
   colors or the spaces around it. Giving one turns off the usual steps.
 - The merged log names no step for a diagnostic that's clearly before the first one.
+- A diagnostic's message is its first line that isn't a lead-in, a note, an excerpt or indented, or
+  else its first line. The message alone decides its severity, and colors never count.
+- For severity, words are parted by spaces and tabs, so a `[code]` has none in it. `--error`,
+  `--warning` and `--other` match the whole message, without the spaces around it.
+- `summary` folds diagnostics that have the same message, and the same lines after it apart from
+  include chains. Lines above the message don't count, so only the first one's traceback or "required
+  from here" is shown. An indented `from` line only counts as a chain's if it continues one.
+- `summary` gives a diagnostic the steps that `--by-step` does. It explains `?` if it prints one, and
+  its numbers have no commas.
+- In `summary --json`, a file ends at the first `:LINE:`, so it may have other colons. After `-->`
+  it may have spaces too. A line number that doesn't fit in 63 bits makes both null.
+- In `summary --json`, `left_running` is false if the log isn't whole, `command` is empty if the log
+  stops before it, and bytes of the command that aren't UTF-8 are U+FFFD.
+- `summary` prints nothing on standard output for a log that it can't read, even with `--json`.

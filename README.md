@@ -115,7 +115,9 @@ Jobs that write to the same stream at the same time can't be told apart, so thei
 mixed. What counts as a step or a diagnostic is a guess from the text. A diagnostic that's about no
 file that a step or a remembered chain names is placed by timing alone, which in a parallel build may
 be the wrong step. A header's later errors follow the latest chain, which can still be wrong when two
-jobs fail in one header at once.
+jobs fail in one header at once. If a file that no step names has a whole chain to a header that an
+earlier chain led to, its first error there names the earlier chain's step first, and its later ones
+are placed by timing.
 
 A tool that moves its children's errors to standard output, as Ninja does, has already lost what this
 program keeps. A note that has a lead-in of its own, such as g++'s `In function` or `In substitution
