@@ -13,11 +13,13 @@ import ./readings { Stream }
 import ./recorder
 import ./replay
 import ./steps { Margin, StepRules }
+import ./summary { Summary }
 
 // Runs a build with its output and its errors on separate terminals, and logs both.
 type Apart =
   | run(Run)                            // run a build, and log it
   | show(log: cli.File, Show)           // print the merged log
+  | summary(log: cli.File, SumUp)       // count and list the errors and warnings
   | raw(log: cli.File, stream: Stream)  // print the exact bytes of one stream, out or err
 
 data Run {
@@ -40,12 +42,24 @@ data Show {
   margin: Margin?,      // use this margin in place of the run's
 } where not by_step or only != :out, "--by-step only lists errors"
 
+data SumUp {
+  color: When = :auto,  // when to use color
+  times: Bool,          // show when each line began, in seconds from the start
+  steps: List<Text>,    // use this wildcard for steps, in place of the run's
+  margin: Margin?,      // use this margin in place of the run's
+}
+
 type When = auto | on | off
 
 Apart is cli.Cli
 
 Show is cli.Cli {
   only as "--only STREAM"
+  color as "--color WHEN"
+  steps as "--step PATTERN"
+}
+
+SumUp is cli.Cli {
   color as "--color WHEN"
   steps as "--step PATTERN"
 }
@@ -137,11 +151,23 @@ fn read_log(log: cli.File, command: fn() fails Flaw | io.Error) -> u8 {
   0
 }
 
+const build_failed: u8 = 3
+
+fn sum_up(log: cli.File, options: SumUp) -> u8 {
+  layout = Layout { uses_color: uses_color(options.color), shows_times: options.times }
+  overrides = replay.Overrides { patterns: options.steps, margin: options.margin }
+  var summary = Summary(layout)
+  code = read_log(log, () => replay.print_summary(log.path(), overrides, edit summary))
+  if code != 0 { return code }
+  if summary.is_success() { 0 } else { build_failed }
+}
+
 fn main() -> u8 {
   command = cli.read<Apart>("apart") catch e { return cli.report(e) }
   match command {
     :run(options) => run_build(options)
     :show(log, options) => read_log(log, () => print_view(log.path(), options))
+    :summary(log, options) => sum_up(log, options)
     :raw(log, stream) => read_log(log, () => print_raw(log, stream))
   }
 }

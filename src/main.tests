@@ -160,8 +160,14 @@ test "every reader says if a process was left running, and nothing else changes"
   mode: Record = :output_mode(each(Stream.all), :adds_cr)
   records = [samples.start(), mode, :readings([out(1, "a\n"), err(2, "b")])]
   end = End { outcome, at: 2_000_000 }
-  command =
-    each("raw log out", "raw log err", "show log", "show log --only out", "show log --by-step")
+  command = each(
+    "raw log out",
+    "raw log err",
+    "show log",
+    "show log --only out",
+    "show log --by-step",
+    "summary log",
+  )
   with_log(samples.encode(records + [:end(end)]), () => {
     whole = run_command(command)
     expect not (whole.stdout + whole.stderr).contains(warning)
@@ -175,5 +181,85 @@ test "every reader says if a process was left running, and nothing else changes"
       expect whole
         == CommandResult { ..cut_off, stdout: cut_off.stdout.replace("---         {warning}", "") }
     }
+  })
+}
+
+// The log of a build that announces three steps, and then writes these errors.
+fn three_steps(errors: [u8], outcome: Outcome = :exited(2)) -> List<u8> {
+  all = samples.observed([
+    out(0, "cc -c -o a.o a.c\n"),
+    out(100_000, "cc -c -o b.o b.c\n"),
+    out(200_000, "cc -c -o c.o c.c\n"),
+    err(300_000, errors),
+  ])
+  samples.encode([samples.start(), :readings(all), samples.end(outcome)])
+}
+
+fn totals_of(command: Str) -> Text {
+  run_command(command).stdout.lines()[1].trim_prefix("---").trim()
+}
+
+const many_tools = """
+  error.c:1:1: warning: #warning error: soon
+  error[E0308]: mismatched types
+   --> a.rs:4:9
+  n.c:1:10: fatal error: nope.h: No such file or directory
+  /usr/bin/ld: m.o: in function `main':
+  m.c:(.text+0x5): undefined reference to `nope'
+  t.py:1: DeprecationWarning: old
+  Traceback (most recent call last):
+    File "t.py", line 2, in <module>
+  KeyError: 'a'
+  make: [Makefile:12: i] Error 1 (ignored)
+
+  """
+
+test "summary tells many tools' errors from their warnings" with scenarios {
+  with_log(three_steps(many_tools), () => {
+    expect totals_of("summary log") == "4 errors, 2 warnings, 1 other"
+    expect totals_of("summary log --step *") == "0 errors, 0 warnings, 0 others"
+  })
+}
+
+test "summary of a silent build has just the totals" with scenarios {
+  with_log(samples.log_of([]), () => {
+    stdout = """
+      ---         1970-01-01T00:00:00.000Z: make -k
+      ---         0 errors, 0 warnings, 0 others
+      ---         exited with 0 after 2.500s
+
+      """
+    expect run_command("summary log") == CommandResult { stdout }
+  })
+}
+
+test "summary's exit code goes by the build's outcome, and not by its errors" with scenarios {
+  failure: Outcome = each(:exited(1), :exited(255), :killed(9), :not_found, :not_runnable)
+  with_log(three_steps("", failure), () => {
+    expect run_command("summary log").exit_code == 3
+    write_file("log", three_steps("error: no\n", :exited(0)))
+    expect run_command("summary log").exit_code == 0
+  })
+}
+
+const warns_twice = "a.c:1:1: warning: old\na.c:1:1: warning: old\ncache: 3 hits\n"
+
+test "summary sums up the good part of a log that isn't whole, and exits with 1" with scenarios {
+  whole = three_steps(warns_twice, each(:exited(0), :exited(2)))
+  with_log(whole[..whole.size - 1], () => {
+    cut_off = run_command("summary log")
+    expect cut_off == flawed(cut_off.stdout, :unfinished) and not cut_off.stdout.contains("exited")
+    expect totals_of("summary log") == "0 errors, 2 warnings, 1 other"
+
+    write_file("log", concat([whole, "x"]))
+    expect run_command("summary log") == flawed(cut_off.stdout, :damaged)
+  })
+}
+
+test "summary prints nothing for a log that it can't read" with scenarios {
+  with_log("something else entirely", () => {
+    expect run_command("summary log") == flawed("", :not_a_log, 2)
+    expect run_command("summary other")
+      == CommandResult { exit_code: 2, stderr: "apart: \"other\": no such file or folder\n" }
   })
 }

@@ -6,6 +6,8 @@ import ./log_format { Record }
 import ./raw_stream { RawStream }
 import ./readings { Stream }
 import ./steps { Margin }
+import ./summary { Summary }
+import ./summary_text
 
 pub trait View {
   // Returns whatever can be printed now that this record is known.
@@ -35,6 +37,19 @@ pub fn print_view<V: View>(log: Path, overrides: Overrides, take view: V) {
     }
   })
 }
+
+// A log that's unfinished or damaged is summed up as far as it's good, and then the call fails.
+pub fn print_summary(log: Path, overrides: Overrides, edit summary: Summary) {
+  log_file.each_record(log, record => summary.add(overrides.apply(record))) catch Flaw(flaw) {
+    summary.finish()
+    if flaw is not :not_a_log { write_summary(summary) }
+    fail flaw
+  }
+
+  write_summary(summary)
+}
+
+fn write_summary(summary: Summary) { io.with_stdout(print => summary_text.write(summary, print)) }
 
 pub fn print_raw(log: Path, stream: Stream, warn: fn(Str)) {
   var raw = RawStream(stream), was_still_open = false

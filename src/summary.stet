@@ -1,0 +1,61 @@
+// Sums up a log: its diagnostics, and how the build began and ended.
+import ./diagnostics { Grouper }
+import ./layout { Layout }
+import ./log_format { End, Record, Start }
+import ./steps { StepRules }
+import ./tally { Diagnostic, Tally }
+import ./timeline { Timeline }
+
+pub type Summary {
+  pub readonly layout: Layout,
+  pub readonly start: Start? = none,
+  pub readonly end: End? = none,  // Only a whole log has one.
+  pub readonly tally: Tally = Tally.new(),
+  timeline: Timeline = Timeline(StepRules {}),
+  grouper: Grouper = Grouper.new(),
+  open: Diagnostic? = none,  // It's only counted once the next one begins.
+}
+
+pub fn Summary.new(layout: Layout) -> Summary { Summary { layout } }
+
+// Whether the log is whole, and the build exited with 0.
+pub fn Summary.is_success(self) -> Bool { @end is some(end) and end.outcome is :exited(0) }
+
+pub fn Summary.add(edit self, record: Record) {
+  match record {
+    :start(start) => {
+      @timeline = Timeline(start.step_rules)
+      @start = start
+    }
+    :readings(batch) => {
+      @timeline.add(batch)
+      @collect_ready_lines()
+    }
+    :output_mode(_, _) => {}
+    :end(end) => {
+      @finish()
+      @end = end
+    }
+  }
+}
+
+// Counts whatever was held back. It's called in place of the `end` of a log that has none.
+pub fn Summary.finish(edit self) {
+  @timeline.finish()
+  @collect_ready_lines()
+  @count_open_diagnostic()
+}
+
+fn Summary.collect_ready_lines(edit self) {
+  while @timeline.next() is some(entry) {
+    part = @grouper.add(entry, @timeline.steps) else continue
+    if part.is_first { @count_open_diagnostic() }
+    var diagnostic = @open.take() else Diagnostic { lines: [] }
+    diagnostic.lines.push(entry.merged.line.text())
+    @open = diagnostic
+  }
+}
+
+fn Summary.count_open_diagnostic(edit self) {
+  if @open.take() is some(diagnostic) { @tally.add(diagnostic) }
+}
