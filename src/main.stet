@@ -12,6 +12,7 @@ import ./merged_view { MergedView }
 import ./readings { Stream }
 import ./recorder
 import ./replay
+import ./severities { SeverityRules }
 import ./steps { Margin, StepRules }
 import ./summary { Summary }
 
@@ -43,12 +44,17 @@ data Show {
 } where not by_step or only != :out, "--by-step only lists errors"
 
 data SumUp {
-  color: When = :auto,  // when to use color
-  times: Bool,          // show when each line began, in seconds from the start
-  steps: List<Text>,    // use this wildcard for steps, in place of the run's
-  margin: Margin?,      // use this margin in place of the run's
+  max_warnings: Limit?,  // exit with 4 if there are more warnings than this
+  errors: List<Text>,    // a wildcard for messages that are errors, such as '*.go:*'
+  warnings: List<Text>,  // a wildcard for messages that are warnings
+  others: List<Text>,    // a wildcard for messages that are neither
+  color: When = :auto,   // when to use color
+  times: Bool,           // show when each line began, in seconds from the start
+  steps: List<Text>,     // use this wildcard for steps, in place of the run's
+  margin: Margin?,       // use this margin in place of the run's
 }
 
+type Limit = Int where it >= 0, "can't be negative"
 type When = auto | on | off
 
 Apart is cli.Cli
@@ -60,6 +66,10 @@ Show is cli.Cli {
 }
 
 SumUp is cli.Cli {
+  max_warnings as "--max-warnings N"
+  errors as "--error PATTERN"
+  warnings as "--warning PATTERN"
+  others as "--other PATTERN"
   color as "--color WHEN"
   steps as "--step PATTERN"
 }
@@ -152,14 +162,26 @@ fn read_log(log: cli.File, command: fn() fails Flaw | io.Error) -> u8 {
 }
 
 const build_failed: u8 = 3
+const too_many_warnings: u8 = 4
 
 fn sum_up(log: cli.File, options: SumUp) -> u8 {
   layout = Layout { uses_color: uses_color(options.color), shows_times: options.times }
   overrides = replay.Overrides { patterns: options.steps, margin: options.margin }
-  var summary = Summary(layout)
+  rules = SeverityRules {
+    errors: options.errors,
+    warnings: options.warnings,
+    others: options.others,
+  }
+
+  var summary = Summary(layout, rules)
   code = read_log(log, () => replay.print_summary(log.path(), overrides, edit summary))
   if code != 0 { return code }
-  if summary.is_success() { 0 } else { build_failed }
+  if not summary.is_success() { return build_failed }
+
+  warnings = summary.tally.total(:warning)
+  limit = options.max_warnings else return 0
+  if warnings <= limit { return 0 }
+  io.report(too_many_warnings, "apart: too many warnings: {warnings}, and the limit is {limit}")
 }
 
 fn main() -> u8 {

@@ -237,8 +237,11 @@ test "summary's exit code goes by the build's outcome, and not by its errors" wi
   failure: Outcome = each(:exited(1), :exited(255), :killed(9), :not_found, :not_runnable)
   with_log(three_steps("", failure), () => {
     expect run_command("summary log").exit_code == 3
+    write_file("log", three_steps(warns_twice, failure))
+    expect run_command("summary log --max-warnings 0").exit_code == 3
     write_file("log", three_steps("error: no\n", :exited(0)))
     expect run_command("summary log").exit_code == 0
+    expect run_command("summary log --max-warnings 0").exit_code == 0
   })
 }
 
@@ -250,6 +253,7 @@ test "summary sums up the good part of a log that isn't whole, and exits with 1"
     cut_off = run_command("summary log")
     expect cut_off == flawed(cut_off.stdout, :unfinished) and not cut_off.stdout.contains("exited")
     expect totals_of("summary log") == "0 errors, 2 warnings, 1 other"
+    expect run_command("summary log --max-warnings 0") == cut_off
 
     write_file("log", concat([whole, "x"]))
     expect run_command("summary log") == flawed(cut_off.stdout, :damaged)
@@ -261,5 +265,32 @@ test "summary prints nothing for a log that it can't read" with scenarios {
     expect run_command("summary log") == flawed("", :not_a_log, 2)
     expect run_command("summary other")
       == CommandResult { exit_code: 2, stderr: "apart: \"other\": no such file or folder\n" }
+  })
+}
+
+test "summary exits with 4 if there are more warnings than are allowed" with scenarios {
+  with_log(three_steps(warns_twice, :exited(0)), () => {
+    allowed = run_command("summary log")
+    expect allowed == CommandResult { stdout: allowed.stdout }
+    expect totals_of("summary log") == "0 errors, 2 warnings, 1 other"
+    expect run_command("summary log --max-warnings 2") == allowed
+    expect run_command("summary log --max-warnings 1") == CommandResult {
+      exit_code: 4,
+      stdout: allowed.stdout,
+      stderr: "apart: too many warnings: 2, and the limit is 1\n",
+    }
+
+    expect run_command("summary log --max-warnings {each("-1", "x", "1.5")}").exit_code == 2
+  })
+}
+
+test "a reader's wildcards decide a message's severity" with scenarios {
+  errors = "./g.go:2:14: declared and not used: x\nwarning: 1 warning emitted\n"
+  with_log(three_steps(errors), () => {
+    expect totals_of("summary log") == "0 errors, 1 warning, 1 other"
+    expect totals_of("summary log --warning x --warning *.go:*") == "0 errors, 2 warnings, 0 others"
+
+    options = each("--error *.go:* --other 'warning: * emitted'", "--other * --error *.go:*")
+    expect totals_of("summary log {options}") == "1 error, 0 warnings, 1 other"
   })
 }

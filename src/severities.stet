@@ -1,9 +1,27 @@
 // Guesses from a diagnostic's message how serious it is.
+import glob
 
 // `summary` lists them in this order.
 pub type Severity = error | warning | other
 
-pub fn severity_of(message: Str) -> Severity {
+// The reader's wildcards, which outrank the guess.
+pub data SeverityRules {
+  errors: List<Text> = [],
+  warnings: List<Text> = [],
+  others: List<Text> = [],
+}
+
+pub fn SeverityRules.severity_of(self, message: Str) -> Severity {
+  if matches_any(@errors, message) { return :error }
+  if matches_any(@warnings, message) { return :warning }
+  if matches_any(@others, message) { :other } else { guess(message) }
+}
+
+fn matches_any(patterns: [Text], message: Str) -> Bool {
+  patterns.any(pattern => glob.matches_wildcard(pattern, message.trim()))
+}
+
+fn guess(message: Str) -> Severity {
   for word in message.words() {
     if label_of(word) is some(severity) { return severity }
   }
@@ -28,19 +46,19 @@ fn without_code(label: Str) -> Str {
 test "a word that ends in a label decides, in any case and with any code" {
   prefix = each("", "a.c:1:1: ", "a.c:1:1:", "java.io.IO", "tool[3]:", "x\t")
   rest = each(":", ": no", "[E0308]: no", "[-Wx]:\tno")
-  expect severity_of(prefix + each("error", "Exception", "FATAL") + rest) == :error
-  expect severity_of(prefix + each("warning", "Warning") + rest) == :warning
+  expect guess(prefix + each("error", "Exception", "FATAL") + rest) == :error
+  expect guess(prefix + each("warning", "Warning") + rest) == :warning
 }
 
 test "the first such word decides" {
-  expect severity_of("error.c:1:1: warning: #warning error: soon") == :warning
-  expect severity_of("a.c:1:1: error: #error warning: soon") == :error
-  expect severity_of("make: *** Warning: undefined reference to x") == :warning
+  expect guess("error.c:1:1: warning: #warning error: soon") == :warning
+  expect guess("a.c:1:1: error: #error warning: soon") == :error
+  expect guess("make: *** Warning: undefined reference to x") == :warning
 }
 
 test "make's and the linker's failures are errors" {
-  expect severity_of("make: *** [Makefile:3: b.o] Error 1") == :error
-  expect severity_of("m.c:(.text+0x5): undefined reference to `nope'") == :error
+  expect guess("make: *** [Makefile:3: b.o] Error 1") == :error
+  expect guess("m.c:(.text+0x5): undefined reference to `nope'") == :error
 }
 
 test "anything else is an other" {
@@ -54,5 +72,13 @@ test "anything else is an other" {
     "*** no",
     ":",
   )
-  expect severity_of(message) == :other
+  expect guess(message) == :other
+}
+
+test "wildcards are tried in order, on the whole message without the spaces around it" {
+  rules = SeverityRules { errors: ["x", "a?"], warnings: ["a*"], others: ["a*", "error: ?"] }
+  expect rules.severity_of(each("x", "ab", "  ab ")) == :error
+  expect rules.severity_of("abc") == :warning
+  expect rules.severity_of(each("error: 1", "xx", "X")) == :other
+  expect rules.severity_of("error: 12") == :error
 }

@@ -2,6 +2,7 @@
 import ./diagnostics { Grouper }
 import ./layout { Layout }
 import ./log_format { End, Record, Start }
+import ./severities { SeverityRules }
 import ./steps { StepRules }
 import ./tally { Diagnostic, Tally }
 import ./timeline { Timeline }
@@ -10,13 +11,15 @@ pub type Summary {
   pub readonly layout: Layout,
   pub readonly start: Start? = none,
   pub readonly end: End? = none,  // Only a whole log has one.
-  pub readonly tally: Tally = Tally.new(),
+  pub readonly tally: Tally,
   timeline: Timeline = Timeline(StepRules {}),
   grouper: Grouper = Grouper.new(),
   open: Diagnostic? = none,  // It's only counted once the next one begins.
 }
 
-pub fn Summary.new(layout: Layout) -> Summary { Summary { layout } }
+pub fn Summary.new(layout: Layout, rules: SeverityRules) -> Summary {
+  Summary { layout, tally: Tally(rules) }
+}
 
 // Whether the log is whole, and the build exited with 0.
 pub fn Summary.is_success(self) -> Bool { @end is some(end) and end.outcome is :exited(0) }
