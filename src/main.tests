@@ -253,6 +253,7 @@ test "summary sums up the good part of a log that isn't whole, and exits with 1"
     cut_off = run_command("summary log")
     expect cut_off == flawed(cut_off.stdout, :unfinished) and not cut_off.stdout.contains("exited")
     expect totals_of("summary log") == "0 errors, 2 warnings, 1 other"
+    expect cut_off.stdout.ends_with("err       * cache: 3 hits\n")
     expect run_command("summary log --max-warnings 0") == cut_off
 
     write_file("log", concat([whole, "x"]))
@@ -273,6 +274,7 @@ test "summary exits with 4 if there are more warnings than are allowed" with sce
     allowed = run_command("summary log")
     expect allowed == CommandResult { stdout: allowed.stdout }
     expect totals_of("summary log") == "0 errors, 2 warnings, 1 other"
+    expect allowed.stdout.contains("warning, 2 times") and not allowed.stdout.contains("cache")
     expect run_command("summary log --max-warnings 2") == allowed
     expect run_command("summary log --max-warnings 1") == CommandResult {
       exit_code: 4,
@@ -292,5 +294,14 @@ test "a reader's wildcards decide a message's severity" with scenarios {
 
     options = each("--error *.go:* --other 'warning: * emitted'", "--other * --error *.go:*")
     expect totals_of("summary log {options}") == "1 error, 0 warnings, 1 other"
+  })
+}
+
+test "summary is in color only if it's asked, and colors don't hide a severity" with scenarios {
+  with_log(three_steps("a.c: \x1b[35mwarn\x1b[1ming\x1b[m: old\n"), () => {
+    expect totals_of("summary log") == "0 errors, 1 warning, 0 others"
+    expect not run_command("summary log").stdout.contains("\x1b")
+    expect run_command("summary log --color on").stdout.contains("\x1b[0;35mwarn\x1b[0m")
+    expect run_command("summary log --times").stdout.contains("err     0.300000     * a.c: warning")
   })
 }

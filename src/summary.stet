@@ -12,9 +12,10 @@ pub type Summary {
   pub readonly start: Start? = none,
   pub readonly end: End? = none,  // Only a whole log has one.
   pub readonly tally: Tally,
-  timeline: Timeline = Timeline(StepRules {}),
+  pub readonly timeline: Timeline = Timeline(StepRules {}),
   grouper: Grouper = Grouper.new(),
-  open: Diagnostic? = none,  // It's only counted once the next one begins.
+  // A diagnostic's blame can widen with each line, so it's only counted once the next one begins.
+  open: Diagnostic? = none,
 }
 
 pub fn Summary.new(layout: Layout, rules: SeverityRules) -> Summary {
@@ -53,8 +54,11 @@ fn Summary.collect_ready_lines(edit self) {
   while @timeline.next() is some(entry) {
     part = @grouper.add(entry, @timeline.steps) else continue
     if part.is_first { @count_open_diagnostic() }
-    var diagnostic = @open.take() else Diagnostic { lines: [] }
+    var diagnostic = @open.take() else Diagnostic { blame: part.blame }
+    diagnostic.blame = part.blame
     diagnostic.lines.push(entry.merged.line.text())
+    @layout.add_line(edit diagnostic.printed, entry, part)
+    if entry.merged.is_uncertain { diagnostic.has_mark = true }
     @open = diagnostic
   }
 }

@@ -1,6 +1,8 @@
 // Prints a summary for people to read.
+import ./blame_notes
 import ./severities { Severity }
 import ./summary { Summary }
+import ./tally { Entry }
 
 pub fn write<E>(summary: Summary, print: fn([u8]) fails E) {
   layout = summary.layout
@@ -10,9 +12,28 @@ pub fn write<E>(summary: Summary, print: fn([u8]) fails E) {
   layout.add_notes(edit opening, [totals.join(", ")])
   print(opening)
 
+  var has_shown_mark = false
+  summary.tally.each_entry(entry => {
+    // If the build failed, the cause may be among the others.
+    if entry.severity is :other and summary.is_success() { return }
+    print(text_of(entry, summary))
+    if entry.first.has_mark { has_shown_mark = true }
+  })
+
   var closing = ""
+  if has_shown_mark { layout.add_legend(edit closing) }
   if summary.end is some(end) { layout.add_end(edit closing, end) }
   print(closing)
+}
+
+fn text_of(entry: Entry, summary: Summary) -> Text {
+  layout = summary.layout
+  times = if entry.count == 1 { "once" } else { "{entry.count} times" }
+  var text = ""
+  layout.add_notes(edit text, ["{entry.severity.name}, {times}"])
+  layout.add_notes(edit text, blame_notes.describe(entry.first.blame, summary.timeline.steps))
+  text.add(entry.first.printed)
+  text
 }
 
 // `with_noun` would put commas in the number, and those part the totals.

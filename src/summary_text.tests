@@ -1,0 +1,71 @@
+import ./layout { Layout }
+import ./readings { Reading }
+import ./samples { err, out }
+import ./severities { SeverityRules }
+
+// The text for a log that has no start and no end.
+fn text_for(all: [Reading], layout: Layout = Layout {}) -> Text {
+  var summed = Summary(layout, SeverityRules {}), text = ""
+  summed.add(:readings(all))
+  summed.finish()
+  write(summed, piece => text.add(piece.utf8_lossy()))
+  text
+}
+
+test "errors come first, then warnings and then others, each in order of first appearance" {
+  expect text_for([err(0, "z\nwarning: b\nerror: y\nwarning: a\nerror: x\nerror: x\nz\n")]) == """
+    ---         3 errors, 2 warnings, 2 others
+    ---         error, once
+    ---         probably from before any step
+    err       * error: y
+    ---         error, 2 times
+    ---         probably from before any step
+    err       * error: x
+    ---         warning, once
+    ---         probably from before any step
+    err       * warning: b
+    ---         warning, once
+    ---         probably from before any step
+    err       * warning: a
+    ---         other, 2 times
+    ---         probably from before any step
+    err       * z
+
+    """
+}
+
+test "repeats have the same lines after their message, in any color" {
+  message = "error[E0308]: mismatched types"
+  last = each("{message}", "\x1b[31m{message}\x1b[m")
+  errors = "{message}\n --> a.rs:4:9\n{message}\n --> a.rs:7:9\n{last}\n --> a.rs:4:9\n"
+  expect text_for([err(0, errors)]) == """
+    ---         3 errors, 0 warnings, 0 others
+    ---         error, 2 times
+    ---         probably from before any step
+    err       * error[E0308]: mismatched types
+    err       |  --> a.rs:4:9
+    ---         error, once
+    ---         probably from before any step
+    err       * error[E0308]: mismatched types
+    err       |  --> a.rs:7:9
+
+    """
+}
+
+test "large numbers have no commas" {
+  expect text_for([err(0, "x\n".repeat(1000))])
+    .starts_with("---         0 errors, 0 warnings, 1000 others\n---         other, 1000 times\n")
+}
+
+test "times and marks are shown, and a mark is explained if it's printed" {
+  unordered = [out(1_000_000, "chatter\n"), err(1_500_000, "x\n")]
+  expect text_for(unordered, Layout { shows_times: true }) == """
+    ---                    0 errors, 0 warnings, 1 other
+    ---                    other, once
+    ---                    probably from before any step
+    err ?   1.500000     * x
+    ---                    ? marks a line whose order with the other stream wasn't observed
+
+    """
+  expect not text_for(samples.observed([err(0, "x\n")]) + unordered).has('?')
+}
