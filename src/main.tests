@@ -305,3 +305,71 @@ test "summary is in color only if it's asked, and colors don't hide a severity" 
     expect run_command("summary log --times").stdout.contains("err     0.300000     * a.c: warning")
   })
 }
+
+const header_warning = """
+  In file included from a.c:1:
+  h.h:1:5: warning: unused
+  b.c:3:1: error: no match
+  In file included from b.c:1:
+  h.h:1:5: warning: unused
+  make: *** [Makefile:3: b.o] Error 1
+  cache: 3 hits
+
+  """
+
+test "summary lists a header's warning once, after the errors, with all its steps" with scenarios {
+  with_log(three_steps(header_warning), () => {
+    stdout = """
+      ---         1970-01-01T00:00:00.000Z: make -k
+      ---         2 errors, 2 warnings, 1 other
+      ---         error, once
+      ---         probably from step 2, which names b.c: cc -c -o b.o b.c
+      ---         or from step 3: cc -c -o c.o c.c
+      err       * b.c:3:1: error: no match
+      ---         error, once
+      ---         probably from step 2, which names b.o: cc -c -o b.o b.c
+      ---         or from step 3: cc -c -o c.o c.c
+      err       * make: *** [Makefile:3: b.o] Error 1
+      ---         warning, 2 times
+      ---         probably from step 1, which names a.c: cc -c -o a.o a.c
+      ---         or from step 3: cc -c -o c.o c.c
+      err       * In file included from a.c:1:
+      err       | h.h:1:5: warning: unused
+      ---         also from step 2
+      ---         other, once
+      ---         probably from step 3: cc -c -o c.o c.c
+      err       * cache: 3 hits
+      ---         exited with 2 after 2.500s
+
+      """
+    expect run_command(each("summary log", "summary log --max-warnings 0"))
+      == CommandResult { exit_code: 3, stdout }
+  })
+}
+
+fn warns_at_a_boundary() -> List<u8> {
+  samples.log_of(samples.observed([
+    out(0, "==> one\n"),
+    err(1_000_000, "lint: warning: slow\n"),
+    out(1_050_000, "==> two\n"),
+    out(2_050_000, "==> three\n"),
+    err(3_050_000, "lint: warning: slow\n"),
+  ]))
+}
+
+test "an entry names both steps at a boundary, and then its repeat's" with scenarios {
+  with_log(warns_at_a_boundary(), () => {
+    stdout = """
+      ---         1970-01-01T00:00:00.000Z: make -k
+      ---         0 errors, 2 warnings, 0 others
+      ---         warning, 2 times
+      ---         either from step 1: ==> one
+      ---         or from step 2: ==> two
+      err       * lint: warning: slow
+      ---         also from step 3
+      ---         exited with 0 after 2.500s
+
+      """
+    expect run_command("summary log --margin 300ms") == CommandResult { stdout }
+  })
+}

@@ -1,6 +1,7 @@
 // Prints a summary for people to read.
 import ./blame_notes
 import ./severities { Severity }
+import ./step_sets { Run }
 import ./summary { Summary }
 import ./tally { Entry }
 
@@ -33,7 +34,22 @@ fn text_of(entry: Entry, summary: Summary) -> Text {
   layout.add_notes(edit text, ["{entry.severity.name}, {times}"])
   layout.add_notes(edit text, blame_notes.describe(entry.first.blame, summary.timeline.steps))
   text.add(entry.first.printed)
+  further = entry.further_steps()
+  if not further.is_empty() { layout.add_notes(edit text, [also_from(further)]) }
   text
+}
+
+fn also_from(runs: [Run]) -> Text {
+  noun = if runs is [only] and only.first == only.last { "step" } else { "steps" }
+  "also from {noun} {runs.map(run => numbers_of(run)).join(", ")}"
+}
+
+fn numbers_of(run: Run) -> Text {
+  match run.last - run.first {
+    0 => "{run.first}"
+    1 => "{run.first}, {run.last}"
+    else => "{run.first} to {run.last}"
+  }
 }
 
 // `with_noun` would put commas in the number, and those part the totals.

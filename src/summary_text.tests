@@ -69,3 +69,22 @@ test "times and marks are shown, and a mark is explained if it's printed" {
     """
   expect not text_for(samples.observed([err(0, "x\n")]) + unordered).has('?')
 }
+
+// The last line for a build of ten steps, of which the first and these have the same warning.
+fn last_line_for(repeats: [Int]) -> Text {
+  var pieces = List<Reading>()
+  for step in 1..=10 {
+    pieces.push(out(step * 20_000, "==> step\n"))
+    if step == 1 or repeats.has(step) { pieces.push(err(step * 20_000 + 10_000, "warning: x\n")) }
+  }
+
+  text_for(samples.observed(pieces)).lines().last()?.trim_prefix("---").trim() else ""
+}
+
+test "the repeats' further steps come last, with a range for three or more" {
+  expect last_line_for([]) == "err       * warning: x"
+  expect last_line_for([2]) == "also from step 2"
+  expect last_line_for([2, 3]) == "also from steps 2, 3"
+  expect last_line_for([2, 3, 4]) == "also from steps 2 to 4"
+  expect last_line_for([2, 5, 6, 7, 8, 9]) == "also from steps 2, 5 to 9"
+}

@@ -2,6 +2,7 @@
 import ./diagnostics { Blame }
 import ./messages
 import ./severities { Severity, SeverityRules }
+import ./step_sets { Run, StepSet }
 
 // `lines` are its plain text, and `printed` is how a view shows them.
 pub data Diagnostic {
@@ -11,7 +12,33 @@ pub data Diagnostic {
   has_mark: Bool = false,
 }
 
-pub data Entry { first: Diagnostic, severity: Severity, count: Int = 0 }
+pub type Entry {
+  pub readonly first: Diagnostic,
+  pub readonly severity: Severity,
+  pub readonly count: Int = 0,
+  likely: StepSet = StepSet.new(),  // The steps that its diagnostics are "probably from".
+  timed: StepSet = StepSet.new(),   // The steps that they may be from, by their timing.
+}
+
+fn Entry.add(edit self, blame: Blame) {
+  @count += 1
+  @timed.add(timed_steps(blame))
+  if likely_step(blame) is some(step) { @likely.add(Run.of(step)) }
+}
+
+fn timed_steps(blame: Blame) -> Run { Run { first: blame.sources.first, last: blame.sources.last } }
+
+fn likely_step(blame: Blame) -> Size? {
+  if blame.suspect is some(suspect) { return suspect.step }
+  if blame.sources.first == blame.sources.last { blame.sources.first } else { none }
+}
+
+// The steps that the repeats may be from, and the first diagnostic can't be.
+pub fn Entry.further_steps(self) -> List<Run> {
+  var further = @timed.union(@likely).without(timed_steps(@first.blame))
+  if @first.blame.suspect is some(suspect) { further = further.without(Run.of(suspect.step)) }
+  further.ascending_runs()
+}
 
 pub type Tally {
   rules: SeverityRules,
@@ -27,7 +54,7 @@ pub fn Tally.add(edit self, diagnostic: Diagnostic) {
     @entries[gist] = Entry { first: diagnostic, severity }
   }
 
-  @entries[gist].count += 1
+  @entries[gist].add(diagnostic.blame)
 }
 
 pub fn Tally.total(self, severity: Severity) -> Int {
