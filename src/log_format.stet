@@ -28,6 +28,18 @@ pub data End { outcome: Outcome, at: Micros, was_still_open: Bool = false }
 pub type Outcome = exited(u8) | killed(Signal) | not_found | not_runnable
 pub type Signal = u8 where 1 <= it <= 127
 
+// What `run` exits with.
+pub fn Outcome.exit_code(self) -> u8 {
+  claim (result == 0) == (self is :exited(0))
+
+  match self {
+    :exited(code) => code
+    :killed(signal) => 128 + signal
+    :not_runnable => 126
+    :not_found => 127
+  }
+}
+
 // The checksum of the records that have been written, or read, so far.
 pub data Chain { checksum: u32 = 0 }
 

@@ -7,7 +7,7 @@ import ./build
 import ./errors_view { ErrorsView }
 import ./layout { Layout }
 import ./log_file { Flaw }
-import ./log_format { Outcome, Start }
+import ./log_format { Start }
 import ./merged_view { MergedView }
 import ./readings { Stream }
 import ./recorder
@@ -44,6 +44,7 @@ data Show {
 } where not by_step or only != :out, "--by-step only lists errors"
 
 data SumUp {
+  json: Bool,            // print one JSON object, for scripts
   max_warnings: Limit?,  // exit with 4 if there are more warnings than this
   errors: List<Text>,    // a wildcard for messages that are errors, such as '*.go:*'
   warnings: List<Text>,  // a wildcard for messages that are warnings
@@ -87,17 +88,6 @@ Run is cli.Cli {
 // env.
 const runner_failed: u8 = 125
 
-fn exit_code(outcome: Outcome) -> u8 {
-  claim (result == 0) == (outcome is :exited(0))
-
-  match outcome {
-    :exited(code) => code
-    :killed(signal) => 128 + signal
-    :not_runnable => 126
-    :not_found => 127
-  }
-}
-
 fn run_build(options: Run) -> u8 {
   program = options.program.text()
   start = Start {
@@ -116,7 +106,7 @@ fn run_build(options: Run) -> u8 {
     }
   }
 
-  code = exit_code(outcome)
+  code = outcome.exit_code()
   match outcome {
     :not_found => io.report(code, "apart: can't find {program}")
     :not_runnable => io.report(code, "apart: can't run {program}")
@@ -174,7 +164,8 @@ fn sum_up(log: cli.File, options: SumUp) -> u8 {
   }
 
   var summary = Summary(layout, rules)
-  code = read_log(log, () => replay.print_summary(log.path(), overrides, edit summary))
+  form: replay.Form = if options.json { :json } else { :text }
+  code = read_log(log, () => replay.print_summary(log.path(), overrides, edit summary, form))
   if code != 0 { return code }
   if not summary.is_success() { return build_failed }
 

@@ -1,6 +1,8 @@
 // These tests run the real main on a simulated machine, with logs that they write themselves.
+import json
+import system
 import server/scenarios { CommandResult, run_command, write_file }
-import ./log_format { End, Record }
+import ./log_format { End, Outcome, Record }
 import ./samples { err, out }
 
 fn with_log(log: [u8], scene: fn()) {
@@ -263,7 +265,7 @@ test "summary sums up the good part of a log that isn't whole, and exits with 1"
 
 test "summary prints nothing for a log that it can't read" with scenarios {
   with_log("something else entirely", () => {
-    expect run_command("summary log") == flawed("", :not_a_log, 2)
+    expect run_command(each("summary log", "summary log --json")) == flawed("", :not_a_log, 2)
     expect run_command("summary other")
       == CommandResult { exit_code: 2, stderr: "apart: \"other\": no such file or folder\n" }
   })
@@ -371,5 +373,103 @@ test "an entry names both steps at a boundary, and then its repeat's" with scena
 
       """
     expect run_command("summary log --margin 300ms") == CommandResult { stdout }
+  })
+}
+
+// Checks that `summary --json` prints one valid object, and exits as it does with text.
+fn json_for(options: Str = "") -> json.Doc {
+  result = run_command("summary log --json --color on --times {options}")
+  expect result == CommandResult { ..run_command("summary log {options}"), stdout: result.stdout }
+  json.parse(result.stdout)
+}
+
+test "summary's JSON has the build, the totals and every entry" with scenarios {
+  with_log(three_steps(header_warning), () => {
+    expected = """
+      \{"command": ["make", "-k"],
+       "steps": ["cc -c -o a.o a.c", "cc -c -o b.o b.c", "cc -c -o c.o c.c"],
+       "complete": true, "left_running": false, "exit": 2,
+       "errors": 2, "warnings": 2, "others": 1, "entries": [
+        \{"severity": "error", "count": 1, "message": "b.c:3:1: error: no match",
+         "lines": ["b.c:3:1: error: no match"],
+         "file": "b.c", "line": 3, "likely": [2], "possible": [3]},
+        \{"severity": "error", "count": 1, "message": "make: *** [Makefile:3: b.o] Error 1",
+         "lines": ["make: *** [Makefile:3: b.o] Error 1"],
+         "file": null, "line": null, "likely": [2], "possible": [3]},
+        \{"severity": "warning", "count": 2, "message": "h.h:1:5: warning: unused",
+         "lines": ["In file included from a.c:1:", "h.h:1:5: warning: unused"],
+         "file": "h.h", "line": 1, "likely": [1, 2], "possible": [3]},
+        \{"severity": "other", "count": 1, "message": "cache: 3 hits", "lines": ["cache: 3 hits"],
+         "file": null, "line": null, "likely": [3], "possible": []}]}
+      """
+    expect json_for().json() == json.parse(expected).json()
+  })
+}
+
+// One field of each entry, as JSON.
+fn column(summed: json.Doc, name: Str) -> List<Text> {
+  summed.at("entries").items().map(entry => entry.at(name).json())
+}
+
+test "summary's JSON gives each tool's message, and rustc's locations" with scenarios {
+  with_log(three_steps(many_tools), () => {
+    lines = many_tools.lines()
+    expect column(json_for(), "message") == [1, 3, 5, 9, 0, 6, 10].map(at => json.quote(lines[at]))
+
+    message = "error[E0308]: mismatched types"
+    last = each("{message}", "\x1b[31m{message}\x1b[m")
+    errors = "{message}\n --> a.rs:4:9\n{message}\n --> a.rs:7:9\n{last}\n --> a.rs:4:9\n"
+    write_file("log", three_steps(errors))
+    expect column(json_for(), "count") == ["2", "1"] and column(json_for(), "line") == ["4", "7"]
+    expect column(json_for(), "file") == [`"a.rs"`, `"a.rs"`]
+  })
+}
+
+test "in summary's JSON, neither step at a boundary is likely" with scenarios {
+  with_log(warns_at_a_boundary(), () => {
+    summed = json_for("--margin 300ms")
+    expect column(summed, "count") == ["2"]
+    expect column(summed, "likely") == ["[3]"] and column(summed, "possible") == ["[1,2]"]
+  })
+}
+
+test "summary's JSON is valid wherever the log is cut off, and never says it's whole"
+    with scenarios {
+  whole = three_steps(warns_twice, :exited(0))
+  with_log(whole, () => {
+    entries = json_for("--max-warnings 1").at("entries").json()
+    expect column(json_for(), "severity") == [`"warning"`, `"other"`]
+    for size in "apart log 1\n".size..whole.size {
+      write_file("log", whole[..size])
+      result = run_command("summary log --json")
+      expect result == flawed(result.stdout, :unfinished)
+      summed = json.parse(result.stdout)
+      expect not summed.at("complete").bool() and summed.at("exit").json() == "null"
+      if size == whole.size - 1 { expect summed.at("entries").json() == entries }
+    }
+  })
+}
+
+test "summary's JSON says how the build ended" with scenarios {
+  (outcome, code): (Outcome, Int) =
+    each((:exited(0), 0), (:killed(9), 137), (:not_runnable, 126), (:not_found, 127))
+  end = End { outcome, at: 0, was_still_open: each(false, true) }
+  with_log(samples.encode([samples.start(), :end(end)]), () => {
+    summed = json_for()
+    expect summed.at("exit").int() == code and summed.at("complete").bool()
+    expect summed.at("left_running").bool() == end.was_still_open
+    expect summed.at("steps").json() == "[]" and summed.at("entries").json() == "[]"
+  })
+}
+
+test "summary's JSON is valid whatever bytes the build and its command have" with scenarios {
+  start = Start { command: [system.decode_file_name(['"', 0xff, '\n'])], time: Moment.epoch() }
+  batch: Record = :readings([err(0, concat([`error: "a\b" `, [u8(0xff)]]))])
+  with_log(samples.encode([:start(start), batch, samples.end()]), () => {
+    summed = json_for()
+    expect run_command("summary log").exit_code == 0
+    expect summed.at("command").item(0).text() == "\"\u{fffd}\n"
+    expect summed.at("entries").item(0).at("message").text() == "error: \"a\\b\" \u{fffd}"
+    expect column(summed, "likely") == ["[0]"]
   })
 }

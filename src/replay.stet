@@ -7,6 +7,7 @@ import ./raw_stream { RawStream }
 import ./readings { Stream }
 import ./steps { Margin }
 import ./summary { Summary }
+import ./summary_json
 import ./summary_text
 
 pub trait View {
@@ -38,18 +39,25 @@ pub fn print_view<V: View>(log: Path, overrides: Overrides, take view: V) {
   })
 }
 
+pub type Form = text | json
+
 // A log that's unfinished or damaged is summed up as far as it's good, and then the call fails.
-pub fn print_summary(log: Path, overrides: Overrides, edit summary: Summary) {
+pub fn print_summary(log: Path, overrides: Overrides, edit summary: Summary, form: Form) {
   log_file.each_record(log, record => summary.add(overrides.apply(record))) catch Flaw(flaw) {
     summary.finish()
-    if flaw is not :not_a_log { write_summary(summary) }
+    if flaw is not :not_a_log { write_summary(summary, form) }
     fail flaw
   }
 
-  write_summary(summary)
+  write_summary(summary, form)
 }
 
-fn write_summary(summary: Summary) { io.with_stdout(print => summary_text.write(summary, print)) }
+fn write_summary(summary: Summary, form: Form) {
+  io.with_stdout(print => match form {
+    :text => summary_text.write(summary, print)
+    :json => summary_json.write(summary, print)
+  })
+}
 
 pub fn print_raw(log: Path, stream: Stream, warn: fn(Str)) {
   var raw = RawStream(stream), was_still_open = false

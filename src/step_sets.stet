@@ -33,6 +33,15 @@ pub fn StepSet.without(self, hole: Run) -> StepSet {
   rest
 }
 
+pub fn StepSet.ascending(self) -> List<Size> {
+  var all = List<Size>()
+  for run in @ascending_runs() {
+    for step in run.first..=run.last { all.push(step) }
+  }
+
+  all
+}
+
 // Returns the fewest runs that have these steps, in order.
 pub fn StepSet.ascending_runs(self) -> List<Run> {
   var sorted = StepSet {}

@@ -33,6 +33,14 @@ fn likely_step(blame: Blame) -> Size? {
   if blame.sources.first == blame.sources.last { blame.sources.first } else { none }
 }
 
+pub fn Entry.likely_steps(self) -> List<Size> { @likely.ascending() }
+
+// The steps that its diagnostics may be from, apart from the likely ones.
+pub fn Entry.possible_steps(self) -> List<Size> {
+  likely = Set.of(@likely_steps())
+  @timed.ascending().filter(step => not likely.has(step))
+}
+
 // The steps that the repeats may be from, and the first diagnostic can't be.
 pub fn Entry.further_steps(self) -> List<Run> {
   var further = @timed.union(@likely).without(timed_steps(@first.blame))
