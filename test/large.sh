@@ -12,10 +12,19 @@ mv stdout live
 
 "$PROGRAM" show log > merged
 "$PROGRAM" show log --by-step > grouped
+"$PROGRAM" summary log > summed
 sed -n 's/^out[^>]*> //p' merged | cmp - steps
-for view in live merged grouped; do
+for view in live merged grouped summed; do
   [ "$(grep -c '^err.*warning: unused\( \[begun above\]\)\?$' $view)" = 200000 ] || fail "$view lost lines"
 done
+
+# One warning that any of 200,000 steps may have given, 200,000 times.
+sed 's/file[0-9]*\.c/h.h/' warnings > repeats
+expect_exit 0 "$PROGRAM" run -o log --quiet sh -c 'cat steps & cat repeats >&2; wait'
+expect_exit 4 "$PROGRAM" summary log --margin 1h --max-warnings 199999 --json
+expect_text stdout '"count":200000,'
+expect_text stdout "\"possible\":[0,1,2,"
+expect_text stdout ',199999,200000]}]}'
 
 # Five million lines that wait behind an include chain.
 expect_exit 0 "$PROGRAM" run -o log --quiet sh -c '

@@ -1,0 +1,45 @@
+#!/usr/bin/env python3
+# Sums up real builds, and reads the JSON as a farm's script would.
+import json
+import os
+import shutil
+import subprocess
+import sys
+from pathlib import Path
+
+PROGRAM = os.environ["PROGRAM"]
+
+
+def summary_of(*build):
+    subprocess.run([PROGRAM, "run", "-q", "-o", "log", *build], stderr=subprocess.DEVNULL)
+    result = subprocess.run([PROGRAM, "summary", "log", "--json"], stdout=subprocess.PIPE)
+    return result.returncode, json.loads(result.stdout.decode())
+
+
+code, summed = summary_of("true")
+assert (code, summed["exit"], summed["steps"], summed["entries"]) == (0, 0, [], []), summed
+
+code, summed = summary_of("no-such-program")
+assert (code, summed["exit"]) == (3, 127), summed
+
+code, summed = summary_of("sh", "-c", 'printf %s "$0" >&2', b'error: "a\\b" \xff')
+[entry] = summed["entries"]
+assert code == 0 and entry["likely"] == [0], summed
+assert entry["message"] == summed["command"][3] == 'error: "a\\b" \ufffd', summed
+
+if not shutil.which("make") or not shutil.which("gcc"):
+    Path(os.environ["SKIP_FILE"]).write_text("the rest needs make and gcc")
+    sys.exit()
+
+# Forty files include a header that has a warning, and the ninth has an error.
+STEPS = list(range(1, 41))
+Path("h.h").write_text("#warning old\n")
+for step in STEPS:
+    Path(f"f{step}.c").write_text(f'#include "h.h"\nint f = {"missing" if step == 9 else 0};\n')
+Path("Makefile").write_text(f"all: {' '.join(f'f{step}.o' for step in STEPS)}\n")
+
+code, summed = summary_of("env", "LC_ALL=C", "MAKEFLAGS=", "make", "-k", "CC=gcc")
+assert (code, summed["exit"], summed["errors"], summed["warnings"]) == (3, 2, 2, 40), summed
+error, _, warning = summed["entries"][:3]
+assert (error["file"], error["line"], error["likely"]) == ("f9.c", 2, [9]), error
+assert (warning["file"], warning["count"], warning["likely"]) == ("h.h", 40, STEPS), warning
