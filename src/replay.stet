@@ -43,6 +43,10 @@ pub type Form = text | json
 
 // A log that's unfinished or damaged is summed up as far as it's good, and then the call fails.
 pub fn print_summary(log: Path, overrides: Overrides, edit summary: Summary, form: Form) {
+  claim if succeeds {
+    last log_file.next_record returned record and record is :end(end) and summary.end == end
+  }
+
   log_file.each_record(log, record => summary.add(overrides.apply(record))) catch Flaw(flaw) {
     summary.finish()
     if flaw is not :not_a_log { write_summary(summary, form) }

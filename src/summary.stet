@@ -26,6 +26,8 @@ pub fn Summary.new(layout: Layout, rules: SeverityRules) -> Summary {
 pub fn Summary.is_success(self) -> Bool { @end is some(end) and end.outcome is :exited(0) }
 
 pub fn Summary.add(edit self, record: Record) {
+  claim @end == if record is :end(end) { end } else { old @end }
+
   match record {
     :start(start) => {
       @timeline = Timeline(start.step_rules)
