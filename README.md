@@ -8,6 +8,7 @@ Linux. `stet build` writes the program to tmp/main, which you can install as `ap
     apart show build.log               # shows it again, with --times if you like
     apart show build.log --only err    # just one stream
     apart show build.log --by-step     # just the diagnostics, grouped by step
+    apart summary build.log            # errors first and repeats folded, or with --json
     apart raw build.log err            # one stream's exact bytes
 
 ## Reading the merged log
@@ -43,6 +44,54 @@ and in lines that begin with `==>`. For other builds, give one or more wildcards
 
     apart run -o build.log --step 'stage *' sh -c 'echo stage one; sleep 1; echo oops >&2'
 
+## Summing up
+
+`summary` has the same diagnostics and steps as `show`, and takes its `--step`, `--margin`, `--color`
+and `--times`. It gives the totals, which count every repeat, and then the errors, the warnings and
+the others, each in order of first appearance. The text leaves out the others if the log is whole and
+the build exited with 0.
+
+    ---         1 error, 40 warnings, 0 others
+    ---         error, once
+    ---         probably from step 9: cc -c parse.c
+    err       * parse.c:2:10: error: 'cont' undeclared
+    ---         warning, 40 times
+    ---         probably from step 1: cc -c main.c
+    err       * In file included from main.c:1:
+    err       | util.h:1:5: warning: unused
+    ---         also from steps 2 to 40
+
+A diagnostic's message is its first line that isn't a lead-in, a note, an excerpt or indented, or
+else its first line. Diagnostics fold into one entry if they have the same message, and the same
+lines after it apart from include chains. Only the first is printed. Colors never count.
+
+**Severity is a guess** from the message. The first of these that applies decides:
+
+1. It matches an `--error`, `--warning` or `--other` wildcard, tried in that order. Each can be
+   repeated, and matches as `--step` does.
+2. It has a word that ends in `error:`, `exception:` or `fatal:` (an error) or `warning:` (a warning),
+   in any case, ignoring a `[code]` before the colon. The first such word decides.
+3. It has `: *** ` or `undefined reference to`: an error.
+4. Otherwise it's an other.
+
+A tool's own tally counts too, so rustc's `warning: 1 warning emitted` is one more warning. To leave
+that out, and count Go's errors, which have no label:
+
+    apart summary build.log --other 'warning: * emitted' --error '*.go:*' --max-warnings 10
+
+`--json` prints one object instead, on one line and never in color:
+
+- `command` is a list of words, and `steps` has the steps' whole titles, in order.
+- `complete` says whether the log is whole, and `left_running` whether a process was left running.
+  `exit` is `run`'s code for the build's outcome, or null if the log isn't whole.
+- `errors`, `warnings` and `others` are the totals, and `entries` always has every entry.
+- An entry has its `severity` (`error`, `warning` or `other`), `count` and `message`, and its first
+  diagnostic's plain text as a list of `lines`.
+- Its `file` and `line` come from a message that begins `FILE:LINE:`, with no space in that, or else
+  from a `--> FILE:LINE` right below it. Otherwise they're null.
+- Its `likely` has the steps that any of its diagnostics is "probably from", and `possible` has any
+  others that they may be from. Both ascend. Steps count from 1, and 0 is before any step.
+
 ## Exit codes
 
 `run` exits as the build did, with 128 + N for signal N, 127 if the program is missing and 126 if it
@@ -52,6 +101,14 @@ be read. `raw` also exits with 1, after printing the stream, if the build turned
 output processing, as `stty sane` does. The CRs that the terminal added are taken out, but the
 bytes can't be vouched for. If the build left a process running, so that a stream may be short, `raw`
 says so on its standard error, which doesn't change its exit code. A wrong command line is 2.
+
+`summary` exits with the first of these that applies:
+
+- 2 for a wrong command line, or a log that can't be read.
+- 1 if the log is unfinished or damaged, after summing up its good part, in valid JSON if asked.
+- 3 if the build didn't exit with 0.
+- 4 if there are more warnings than `--max-warnings N` allows. Standard error gives both numbers.
+- Otherwise 0, even if there are errors.
 
 ## What's proved
 
@@ -98,7 +155,14 @@ signals and the command line are only tested. "The merged log" means both `show`
   remembered for its file. What's remembered and forgotten, and errors with a lead-in, are only tested.
 - **Failures.** An outcome's exit code is 0 exactly if the build exited with 0. Reading a log only
   succeeds if it comes to the log's end. Collecting the outcome, and the exit codes for a bad log, are
-  only tested.
+  only tested. `summary` only exits with 0 if it read the log's end, and that says that the build
+  exited with 0. Which code it gives otherwise, and when, is only tested.
+- **Folding.** Each diagnostic that `summary` has gathered is counted once, in one entry, and the
+  three totals add up to their number. The entry keeps every step that the diagnostic may be from.
+  The lists for `likely` and `possible` have just the entry's steps between them, with none in both,
+  and the one for `also from` has just those that its first diagnostic can't be from. Gathering the
+  same diagnostics as `show`, telling which are repeats, their severities, files and lines, which
+  steps are likely, and printing the text and the JSON are only tested.
 
 A log's checksums, and the order of its times, are checked each time that it's read. When a build
 ends, `run` checks that the log is still the same file, with the size that was written.
@@ -106,8 +170,9 @@ ends, `run` checks that the log is still the same file, with the size that was w
 Everything else is tested, including how `--by-step` gathers and prints its list. Generated builds
 check the lines, the marks, the colors and the boundaries against models. They also check that every
 view shows each error line once, names both steps at a boundary, and keeps a C++ error with its notes
-under its own step, even in a header whose chain was shortened or left out. The scripts in test/ use
-real terminals, signals and compilers, and check the marks against the true order.
+under its own step, even in a header whose chain was shortened or left out. Both forms of `summary`
+are compared with a model that folds what `--by-step` prints. The scripts in test/ use real terminals,
+signals and compilers, and check the marks against the true order.
 
 ## Limits
 
@@ -157,3 +222,9 @@ one that names two files six folders deep. They also hold:
   takes about 200 bytes besides its text, so with `--margin 1h` that same log takes 1 GB.
 - For `--by-step`, all the diagnostics, at about three times their printed size, and more if each has
   a heading of its own. A million steps with a warning each take 1.2 GB.
+- For `summary`, the first diagnostic of each entry. A million steps with a different warning each
+  take 0.8 GB, and with five million repeats of one, 0.3 GB.
+
+`summary --json` lists each of an entry's possible steps, where the text gives a range. So it's large
+if many different diagnostics are each at the boundaries of many steps. When 200,000 of each were
+written at once, with no work between them, it came to 41 GB.
