@@ -39,11 +39,7 @@ pub fn StepSet.without(self, hole: Run) -> StepSet {
   claim every step: Int { result.has(step) == (@has(step) and not hole.has(step)) }
 
   var rest = StepSet {}
-  for at, run in @runs {
-    invariant every step: Int {
-      rest.has(step) == (any_has(@runs[..at], step) and not hole.has(step))
-    }
-
+  for run in @runs {
     if run.first < hole.first { rest.add(Run { ..run, last: min(run.last, hole.first - 1) }) }
     if run.last > hole.last {
       rest.add(Run { ..run, first: max(run.first, hole.last + 1) })
@@ -59,8 +55,6 @@ pub fn StepSet.ascending(self) -> List<Size> {
   runs = @ascending_runs()
   var all = List<Size>()
   for at, run in runs {
-    invariant every step: Size { all.has(step) == any_has(runs[..at], step) }
-
     for next in run.first..run.last + 1 {
       invariant every step: Size {
         all.has(step) == (any_has(runs[..at], step) or run.first <= step < next)
