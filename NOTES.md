@@ -1,7 +1,10 @@
 # Notes
 
 ## Open questions
-None.
+- **Do rules 7 and 10 only apply to the diagnostic that an entry of `summary` prints?** They're taken
+  that way, since the ticket folds whatever the lead-ins are. So if a.cpp and then b.cpp require one
+  template and get the same error, a.cpp's step heads the entry, and b.cpp's is in `also from`, unless
+  the heading has it already. The JSON has both as `likely`.
 
 ## Rules that must always hold
 1. I can get each stream back from the log, byte for byte.

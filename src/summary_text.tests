@@ -88,3 +88,18 @@ test "the repeats' further steps come last, with a range for three or more" {
   expect last_line_for([2, 3, 4]) == "also from steps 2 to 4"
   expect last_line_for([2, 5, 6, 7, 8, 9]) == "also from steps 2, 5 to 9"
 }
+
+test "a template's error folds whichever file required it, and keeps both steps" {
+  errors = ["a.cpp", "b.cpp"].map(file => "{file}:4:2:   required from here\nt.h:7:3: error: no\n")
+  steps = "g++ -c a.cpp\ng++ -c b.cpp\ncc -c ok.c\n"
+  expect text_for(samples.observed([out(0, steps), err(100_000, errors.join(""))])) == """
+    ---         2 errors, 0 warnings, 0 others
+    ---         error, 2 times
+    ---         probably from step 1, which names a.cpp: g++ -c a.cpp
+    ---         or from step 3: cc -c ok.c
+    err       * a.cpp:4:2:   required from here
+    err       | t.h:7:3: error: no
+    ---         also from step 2
+
+    """
+}
