@@ -1,10 +1,10 @@
 # Notes
 
 ## Open questions
-- **Do rules 7 and 10 only apply to the diagnostic that an entry of `summary` prints?** They're taken
-  that way, since the ticket folds whatever the lead-ins are. So if a.cpp and then b.cpp require one
-  template and get the same error, a.cpp's step heads the entry, and b.cpp's is in `also from`, unless
-  the heading has it already. The JSON has both as `likely`.
+- **Has a build failed if it times out, catches SIGTERM and exits with 0?** `run`'s exit code and the
+  JSON's `exit` give how it ended, as the ticket says, so they're 0, and a farm that looks at nothing
+  else takes it for a good build. The ticket doesn't give `summary`'s code. It's 3, by rules 6 and 14,
+  since a build that was cut short hasn't succeeded. Should `run` fail there too?
 
 ## Rules that must always hold
 1. I can get each stream back from the log, byte for byte.
@@ -23,7 +23,10 @@
 11. A carriage return just before a colon or a straight quote never hides the text before it.
 12. `summary` counts every diagnostic that `show` has exactly once, in exactly one entry.
 13. Folding never loses a step: an entry names every step that any of its diagnostics may be from.
-14. `summary` only exits with 0 for a whole log of a build that succeeded.
+14. `summary` only exits with 0 for a whole log of a build that succeeded. One that timed out didn't.
+15. A build that ends within its limit is never stopped by it, or said to have timed out.
+16. A build can't escape its limit by ignoring SIGTERM, by staying silent or by writing without pause.
+17. Logs from before `--timeout` still read as they did, with `timed_out` false.
 
 ## Other rules
 - A step is a line that announces one, such as make's echo of a compiler command.
@@ -40,17 +43,20 @@
   `dumb`. It doesn't get variables whose names begin with `STET_`.
 - SIGINT, SIGTERM, SIGHUP and SIGQUIT are passed on to the build's process group, and recording goes
   on until the build ends. If the runner is killed outright, so are the build's processes.
+- A build that's still running at its `--timeout` gets SIGTERM, and SIGKILL 2 s later, each sent to
+  its process group. The live view's reader delays neither. Once the build has ended, there's no limit.
+- The `timed out` line comes after any about a process left running, and rounds the limit to 1 ms.
 - When the build ends, a process that it left behind has 2 s to finish writing. Time spent waiting
-  for the live view's reader doesn't count, unless a signal has come. The process isn't killed, but
-  its later writes fail, and the log says if it still had a stream open. The views then say that a
-  process was left running, and so does `raw`, for either stream.
+  for the live view's reader doesn't count, unless a signal has come or the build timed out. The
+  process isn't killed, but its later writes fail, and the log says if it still had a stream open. The
+  views then say that a process was left running, and so does `raw`, for either stream.
 - `run` replaces an earlier log or an empty file. It refuses any other file, and a log that's being
   written. If the log can't be written, the build is stopped. If the build removes it, replaces it
   or changes its size, the run fails. Bytes that are overwritten in place are found when it's read.
 - Damage to a record's size may be reported as a log that stops early.
 - The live view is in color by default, even in a pipe. `show` only is on a terminal.
 - A slow reader of the live view slows the build. If the reader goes away, or is stuck when a signal
-  comes, the view stops and the log goes on.
+  comes or the build times out, the view stops and the log goes on.
 - The live view waits 0.5 s for a line to end. It then prints what there is with `[unfinished]`, and
   later the whole line with `[begun above]`. It also holds an error line for the length of the margin.
 - The live view only knows as much of a slow step's line as it had when it printed `[unfinished]`.
@@ -102,10 +108,12 @@
 - `summary` folds diagnostics that have the same message, and the same lines after it apart from
   include chains. Lines above the message don't count, so only the first one's traceback or "required
   from here" is shown. An indented `from` line only counts as a chain's if it continues one.
+- Only the diagnostic that an entry of `summary` prints decides its heading, under rules 7 and 10 too.
+  Its repeats' steps are in `also from`, and the JSON has them all.
 - `summary` gives a diagnostic the steps that `--by-step` does. It explains `?` if it prints one, and
   its numbers have no commas.
 - In `summary --json`, a file ends at the first `:LINE:`, so it may have other colons. After `-->`
   it may have spaces too. A line number that doesn't fit in 63 bits makes both null.
-- In `summary --json`, `left_running` is false if the log isn't whole, `command` is empty if the log
-  stops before it, and bytes of the command that aren't UTF-8 are U+FFFD.
+- In `summary --json`, `left_running` and `timed_out` are false if the log isn't whole, `command` is
+  empty if the log stops before it, and bytes of the command that aren't UTF-8 are U+FFFD.
 - `summary` prints nothing on standard output for a log that it can't read, even with `--json`.
