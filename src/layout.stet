@@ -143,8 +143,9 @@ pub fn Layout.add_start(self, edit output: Text, start: Start) {
 
 pub fn Layout.add_end(self, edit output: Text, end: End) {
   if end.was_still_open { @add_note(edit output, left_running) }
+  if end.exceeded_limit is some(limit) { @add_note(edit output, timed_out(limit)) }
 
-  took = "after {(end.at * 1us).float_seconds().to_fixed(3)}s"
+  took = "after {rounded_seconds(end.at * 1us)}"
   @add_note(edit output, match end.outcome {
     :exited(code) => "exited with {code} {took}"
     :killed(number) => "killed by {signal_name(number)} {took}"
@@ -152,6 +153,10 @@ pub fn Layout.add_end(self, edit output: Text, end: End) {
     :not_runnable => "the program couldn't be run"
   })
 }
+
+pub fn timed_out(limit: Duration) -> Text { "timed out: the limit was {rounded_seconds(limit)}" }
+
+fn rounded_seconds(time: Duration) -> Text { "{time.float_seconds().to_fixed(3)}s" }
 
 fn signal_name(number: Int) -> Text {
   signal = unix.SignalKind.of_number(number) else return "signal {number}"

@@ -22,8 +22,14 @@ pub Record is Bytes { is_saved = true }
 
 pub data Start { command: List<Text>, time: Moment, step_rules: StepRules = StepRules {} }
 
-// `was_still_open` means that a process that the build left behind still had a stream open.
-pub data End { outcome: Outcome, at: Micros, was_still_open: Bool = false }
+pub data End {
+  outcome: Outcome,
+  at: Micros,
+  was_still_open: Bool = false,  // A process that the build left behind still had a stream open.
+  exceeded_limit: TimeLimit? = none,  // Only a build that timed out has one.
+}
+
+pub type TimeLimit = Duration where it > 0s, "must be more than zero"
 
 pub type Outcome = exited(u8) | killed(Signal) | not_found | not_runnable
 pub type Signal = u8 where 1 <= it <= 127

@@ -388,7 +388,7 @@ test "summary's JSON has the build, the totals and every entry" with scenarios {
     expected = """
       \{"command": ["make", "-k"],
        "steps": ["cc -c -o a.o a.c", "cc -c -o b.o b.c", "cc -c -o c.o c.c"],
-       "complete": true, "left_running": false, "exit": 2,
+       "complete": true, "left_running": false, "timed_out": false, "exit": 2,
        "errors": 2, "warnings": 2, "others": 1, "entries": [
         \{"severity": "error", "count": 1, "message": "b.c:3:1: error: no match",
          "lines": ["b.c:3:1: error: no match"],
@@ -471,5 +471,48 @@ test "summary's JSON is valid whatever bytes the build and its command have" wit
     expect summed.at("command").item(0).text() == "\"\u{fffd}\n"
     expect summed.at("entries").item(0).at("message").text() == "error: \"a\\b\" \u{fffd}"
     expect column(summed, "likely") == ["[0]"]
+  })
+}
+
+// The log of a build that hung, and was stopped at its limit of 1 s.
+fn timed_out(outcome: Outcome) -> List<u8> {
+  all = samples.observed([out(0, "==> one\n"), err(100_000, "stuck\n")])
+  end = End { outcome, at: 1_001_000, exceeded_limit: 1s }
+  samples.encode([samples.start(), :readings(all), :end(end)])
+}
+
+test "every view says that a build timed out, just above its closing line" with scenarios {
+  closing = """
+    ---         timed out: the limit was 1.000s
+    ---         killed by SIGTERM after 1.001s
+
+    """
+  (command, exit_code): (Text, u8) = each(
+    ("show log", 0),
+    ("show log --only out", 0),
+    ("show log --only err", 0),
+    ("show log --by-step", 0),
+    ("summary log", 3),
+  )
+  with_log(timed_out(:killed(15)), () => {
+    result = run_command(command)
+    expect result == CommandResult { exit_code, stdout: result.stdout }
+    expect result.stdout.ends_with(closing) and result.stdout.count("timed out") == 1
+  })
+}
+
+test "summary's JSON says that a build timed out, and raw doesn't" with scenarios {
+  with_log(timed_out(:killed(15)), () => {
+    summed = json_for()
+    expect summed.at("complete").bool() and summed.at("timed_out").bool()
+    expect summed.at("exit").int() == 143
+    expect run_command("raw log err") == CommandResult { stdout: "stuck\n" }
+  })
+}
+
+test "a log from before there were time limits isn't said to have timed out" with scenarios {
+  with_log(first_format, () => {
+    expect json_for().at("complete").bool() and not json_for().at("timed_out").bool()
+    expect not run_command(each("show log", "summary log")).stdout.contains("timed out")
   })
 }

@@ -69,6 +69,12 @@ test "the last line says how the build ended" {
   expect ending(End { outcome: :exited(0), at: 0, was_still_open: true }).contains("left running")
 }
 
+test "a timeout is given just above that, even if a process was left running" {
+  end = End { outcome: :exited(7), at: 260_000, was_still_open: true, exceeded_limit: 250ms }
+  expect ending(end)
+    == "{layout.left_running}\ntimed out: the limit was 0.250s\nexited with 7 after 0.260s\n"
+}
+
 // Each stream writes a letter that nothing else prints, and has colors of its own.
 type Act = letter | line_feed | color(u8) | reset
 

@@ -11,6 +11,7 @@ data Overview {
   steps: List<Text>,
   complete: Bool,
   left_running: Bool,
+  timed_out: Bool,
   exit: u8?,
   errors: Int,
   warnings: Int,
@@ -52,6 +53,7 @@ fn overview_of(summary: Summary) -> Overview {
     steps: summary.timeline.steps.titles,
     complete: summary.end is not none,
     left_running: summary.end?.was_still_open == true,
+    timed_out: summary.end?.exceeded_limit is not none,
     exit: summary.end?.outcome.exit_code(),
     errors: summary.tally.total(:error),
     warnings: summary.tally.total(:warning),
