@@ -156,9 +156,12 @@ const too_many_warnings: u8 = 4
 
 fn sum_up(log: cli.File, options: SumUp) -> u8 {
   // It only exits with 0 if the log was read to its end, and that says that the build exited
-  // with 0.
+  // with 0 and didn't time out.
   claim if result == 0 {
-    last log_file.next_record returned record and record is :end(end) and end.outcome is :exited(0)
+    last log_file.next_record returned record
+      and record is :end(end)
+      and end.outcome is :exited(0)
+      and end.exceeded_limit is none
   }
 
   layout = Layout { uses_color: uses_color(options.color), shows_times: options.times }

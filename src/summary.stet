@@ -22,8 +22,10 @@ pub fn Summary.new(layout: Layout, rules: SeverityRules) -> Summary {
   Summary { layout, tally: Tally(rules) }
 }
 
-// Whether the log is whole, and the build exited with 0.
-pub fn Summary.is_success(self) -> Bool { @end is some(end) and end.outcome is :exited(0) }
+// Whether the log is whole, and the build exited with 0 within its limit.
+pub fn Summary.is_success(self) -> Bool {
+  @end is some(end) and end.outcome is :exited(0) and end.exceeded_limit is none
+}
 
 pub fn Summary.add(edit self, record: Record) {
   claim @end == if record is :end(end) { end } else { old @end }
