@@ -127,13 +127,22 @@ pub fn Build.changed_mode(edit self, stream: Stream) -> OutputMode? {
   if replace(edit pty.mode, mode) == mode { none } else { mode }
 }
 
-// Signals the build's whole process group, as a terminal does at Ctrl-C.
 pub fn Build.signal(self, signal: SignalKind) {
-  if @outcome is not none { return }
+  if @outcome is none { @group().signal(signal) }
+}
 
+// The build's process group, which one task can stop while another reads the build.
+pub data Group { leader: exec.ChildId }
+
+pub fn Build.group(self) -> Group { Group { leader: @child.id() } }
+
+pub fn Group.has_ended(self) -> Bool { Exec.has_ended(@leader) }
+
+// Signals the whole group, as a terminal does at Ctrl-C.
+pub fn Group.signal(self, signal: SignalKind) {
   // These only fail if the build has just ended. One that's paused can't act until it's continued.
-  _ = Exec.signal(@child, signal, true)
-  _ = Exec.signal(@child, :cont, true)
+  _ = Exec.signal(@leader, signal, true)
+  _ = Exec.signal(@leader, :cont, true)
 }
 
 // Stops the build, and gives it a moment to remove the files that it was halfway through.

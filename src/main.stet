@@ -7,7 +7,7 @@ import ./build
 import ./errors_view { ErrorsView }
 import ./layout { Layout }
 import ./log_file { Flaw }
-import ./log_format { Start }
+import ./log_format { Start, TimeLimit }
 import ./merged_view { MergedView }
 import ./readings { Stream }
 import ./recorder
@@ -27,6 +27,7 @@ data Run {
   log: cli.File,  // where to write the log
   steps: List<Text>,  // a wildcard for the lines that announce steps, such as '==> *'
   margin: Margin = steps.default_margin,  // how near a step's line counts as its boundary
+  timeout: TimeLimit?,  // stop the build if it runs for longer than this
   quiet: Bool,  // don't print the merged log while the build runs
   color: When = :on,  // when to use color
   times: Bool,  // show when each line began, in seconds from the start
@@ -98,7 +99,7 @@ fn run_build(options: Run) -> u8 {
 
   layout = Layout { uses_color: uses_color(options.color), shows_times: options.times }
   live = if options.quiet { none } else { MergedView.live(layout) }
-  outcome = recorder.record(options.log.path(), start, live) catch e {
+  outcome = recorder.record(options.log.path(), start, options.timeout, live) catch e {
     return match e {
       Flaw(flaw) => io.report(runner_failed, "apart: won't replace {options.log}: {flaw.message}")
       io.Error(error) => io.report(runner_failed, "apart: can't write the log: {error}")

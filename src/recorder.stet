@@ -1,14 +1,17 @@
 // The loop that runs a build and saves what it writes.
 import io
 import sockets { SignalQueue }
+import system
 import tasks
 import unix { SignalKind }
 import ./build { Build }
+import ./layout
 import ./log_file { Writer }
-import ./log_format { End, Outcome, Record, Start }
+import ./log_format { End, Outcome, Record, Start, TimeLimit }
 import ./merged_view { MergedView }
 import ./readings { Stream }
 import ./replay { View }
+import ./time_limit { Alarm }
 
 // How long to keep reading after the build has ended, if a process that it started still has a
 // stream open. That may be a `tee` that's about to finish, or a server that never will.
@@ -30,16 +33,20 @@ type Recorder {
 }
 
 // Signals that ask this program to stop are passed on to the build, whose last words are recorded.
-pub fn record(path: Path, start: Start, take live: MergedView?) -> Outcome {
+pub fn record(path: Path, start: Start, limit: TimeLimit?, take live: MergedView?) -> Outcome {
   var recorder = Recorder { log: Writer.create(path), live }
   outcome = sockets.receive_signals([:int, :term, :hup, :quit], signals => {
     recorder.add(:start(start), signals)
     end = match take build.start(start.command[0], start.command[1..]) {
-      :running(running) => recorder.follow(running, signals)
+      :running(running) => recorder.follow(running, limit, signals)
       :refused(outcome) => End { outcome, at: 0 }
     }
 
     recorder.add(:end(end), signals)
+    if end.exceeded_limit is some(exceeded) {
+      Log.line("apart: {system.unquoted_line(layout.timed_out(exceeded))}")
+    }
+
     end.outcome
   })
 
@@ -52,17 +59,24 @@ pub fn record(path: Path, start: Start, take live: MergedView?) -> Outcome {
   outcome
 }
 
-fn Recorder.follow(edit self, take running: Build, signals: SignalQueue) -> End {
+fn Recorder.follow(edit self, take running: Build, limit: TimeLimit?, signals: SignalQueue) -> End {
+  group = running.group()
+  end = time_limit.enforce_during(limit, group, () => @read_to_end(edit running, signals)) catch e {
+    running.abandon()
+    fail e
+  }
+
+  End { ..end, exceeded_limit: if Alarm.has_rung() { limit } else { none } }
+}
+
+fn Recorder.read_to_end(edit self, edit running: Build, signals: SignalQueue) -> End {
   var deadline: MonotonicTime? = none
   loop {
     if running.outcome is not none and deadline is none { deadline = @reading_clock() + linger }
 
     // The time is tested before the sweep, so that the last sweep begins after the deadline.
     time_left = if deadline is some(time) { time - @reading_clock() } else { forever }
-    @add_sweep(edit running, signals) catch e {
-      running.abandon()
-      fail e
-    }
+    @add_sweep(edit running, signals)
 
     if running.outcome is some(outcome) and (time_left <= 0s or not running.is_open()) {
       return End { outcome, at: running.now(), was_still_open: running.is_open() }

@@ -1,0 +1,152 @@
+#!/usr/bin/env python3
+# Holds real builds to their time limits. The cases mostly wait, so they all run at once.
+import json
+import os
+import re
+import signal
+import subprocess
+import time
+from concurrent.futures import ThreadPoolExecutor
+from contextlib import contextmanager
+from subprocess import PIPE
+
+PROGRAM = os.environ["PROGRAM"]
+TIMED_OUT = "timed out: the limit was 1.000s"
+VIEWS = [["show"], ["show", "--only", "out"], ["show", "--by-step"], ["summary"]]
+CASES = []
+
+
+def case(function):
+    """Each case is called with a name for its log."""
+    CASES.append(function)
+
+
+def apart(*arguments):
+    return subprocess.run([PROGRAM, *arguments], capture_output=True, text=True, timeout=30)
+
+
+def run(log, script, limit="1s"):
+    return apart("run", "-q", "-o", log, "--timeout", limit, "sh", "-c", script)
+
+
+@contextmanager
+def watched(log, script, stderr=PIPE):
+    """Gives a runner whose live view is a pipe, which the case may leave unread."""
+    command = [PROGRAM, "run", "-o", log, "--color", "off", "--timeout", "1s", "sh", "-c", script]
+    with subprocess.Popen(command, stdout=PIPE, stderr=stderr, text=True) as runner:
+        try:
+            yield runner
+        finally:
+            runner.kill()
+
+
+def verdict(log):
+    summed = json.loads(apart("summary", log, "--json").stdout)
+    assert summed["complete"]
+    return summed["timed_out"], summed["exit"]
+
+
+def expect_closing(view, outcome, seconds):
+    closing = rf"--- +{TIMED_OUT}\n--- +{outcome} after {seconds}\.\d+s\n$"
+    assert re.search(closing, view), view[-300:]
+
+
+def is_gone(pid):
+    return not os.path.exists(f"/proc/{int(pid)}")
+
+
+@case
+def silent(log):
+    result = run(log, 'echo "==> one"; sleep 0.1; echo stuck >&2; sleep 60')
+    assert (result.returncode, result.stdout, result.stderr) == (143, "", f"apart: {TIMED_OUT}\n")
+    for view in VIEWS:
+        shown = apart(*view, log)
+        assert shown.returncode == (3 if view == ["summary"] else 0)
+        expect_closing(shown.stdout, "killed by SIGTERM", 1)
+    assert verdict(log) == (True, 143)
+    raw = apart("raw", log, "err")
+    assert (raw.returncode, raw.stdout, raw.stderr) == (0, "stuck\n", "")
+
+
+@case
+def live(log):
+    with watched(log, "sleep 60") as runner:
+        view, errors = runner.communicate(timeout=20)
+    assert (runner.returncode, errors) == (143, f"apart: {TIMED_OUT}\n")
+    expect_closing(view, "killed by SIGTERM", 1)
+
+
+@case
+def paused(log):
+    assert run(log, "kill -STOP $$").returncode == 143
+
+
+@case
+def ignores_sigterm(log):
+    script = 'trap "" TERM; sleep 2; echo still here; sleep 60 & echo $! >&2; wait'
+    assert run(log, script).returncode == 137
+    assert is_gone(apart("raw", log, "err").stdout)
+    assert apart("raw", log, "out").stdout == "still here\n"
+    expect_closing(apart("show", log).stdout, "killed by SIGKILL", 3)
+
+
+@case
+def its_child_ignores_sigterm(log):
+    for launcher in ["", "setsid"]:
+        assert run(log, f'(trap "" TERM; exec {launcher} sleep 60) & echo $!; wait').returncode == 143
+        assert is_gone(apart("raw", log, "out").stdout)
+
+
+@case
+def cleans_up(log):
+    for code in [7, 0]:
+        script = f'trap "echo cleaning up >&2; exit {code}" TERM; sleep 60 & wait'
+        assert run(log, script).returncode == code
+        assert apart("raw", log, "err").stdout == "cleaning up\n"
+        summary = apart("summary", log)
+        assert summary.returncode == 3
+        expect_closing(summary.stdout, f"exited with {code}", 1)
+
+
+@case
+def floods(log):
+    result = run(log, "exec yes", "250ms")
+    assert (result.returncode, result.stderr) == (143, "apart: timed out: the limit was 0.250s\n")
+    assert "killed by SIGTERM after 0." in apart("summary", log).stdout
+
+
+@case
+def outlives_a_request_to_stop(log):
+    with watched(log, 'trap "" TERM; echo ready; sleep 60') as runner:
+        next(line for line in runner.stdout if line.endswith("| ready\n"))
+        runner.send_signal(signal.SIGTERM)
+        assert runner.wait(20) == 137
+    assert verdict(log) == (True, 137)
+
+
+@case
+def ends_in_time(log):
+    result = run(log, "echo hi", "1h")
+    assert (result.returncode, result.stderr) == (0, "")
+    for view in VIEWS:
+        shown = apart(*view, log)
+        assert shown.returncode == 0 and "timed out" not in shown.stdout
+    assert verdict(log) == (False, 0)
+
+
+@case
+def leaves_a_process(log):
+    assert run(log, "(sleep 1.5; echo late) & echo hi").returncode == 0
+    assert apart("raw", log, "out").stdout == "hi\nlate\n"
+    assert verdict(log) == (False, 0)
+
+
+@case
+def wrong_limit(log):
+    for limit in ["0s", "-1s", "soon"]:
+        assert run(log, "touch ran", limit).returncode == 2
+        assert not os.path.exists(log) and not os.path.exists("ran")
+
+
+with ThreadPoolExecutor(len(CASES)) as pool:
+    list(pool.map(lambda function: function(function.__name__), CASES))
