@@ -20,7 +20,7 @@ const linger = 2s
 // How often to read the streams while the live view is waiting for time to pass.
 const tick = 25ms
 
-// How long a watcher that has stopped reading can delay a request to stop.
+// How long a watcher that has stopped reading can delay the end of a build that's being stopped.
 const watcher_grace = 1s
 
 type Recorder {
@@ -28,7 +28,7 @@ type Recorder {
   live: MergedView?,
   stop_requests: List<SignalKind> = [],
   requests_passed_on: Size = 0,
-  // The time spent waiting for the watcher, before any request to stop.
+  // The time spent waiting for the watcher, before any request to stop or timeout.
   held_up_for: Duration = 0s,
 }
 
@@ -116,12 +116,12 @@ fn Recorder.add(edit self, record: Record, signals: SignalQueue) {
 // A slow watcher holds the build up, as it would without this runner. But a build isn't spoiled
 // because its watcher went away, and a watcher that's stuck can't keep it from being stopped.
 fn Recorder.print(edit self, text: Str, signals: SignalQueue) {
-  is_stopping = not @stop_requests.is_empty()
+  is_stopping = not @stop_requests.is_empty() or Alarm.has_rung()
   began = Clock.monotonic()
   (failure, received) = tasks.race(
     () => try_to_print(text),
     () => {
-      signal = if is_stopping { none } else { signals.next() }
+      signal = if is_stopping { none } else { time_limit.until_alarm(() => signals.next()) }
       _ = tasks.sleep(watcher_grace)
       signal
     },

@@ -14,9 +14,19 @@ default Alarm = Bell {}
 
 type Bell { was_rung: Bool = false }
 
-fn Bell.ring(edit self) { @was_rung = true }
+const ringing = tasks.Notify.new()
+
+fn Bell.ring(edit self) {
+  @was_rung = true
+  ringing.wake_all()
+}
 
 fn Bell.has_rung(self) -> Bool { @was_rung }
+
+// Cancels the wait once the alarm has rung.
+pub fn until_alarm<R>(wait: fn() -> R) -> R {
+  tasks.cancel_when(wait, () => { _ = ringing.wait_until(() => Alarm.has_rung()) })
+}
 
 // Holds the build to any limit while `follow` runs. It's called as the build starts.
 pub fn enforce_during<R, E>(limit: TimeLimit?, group: Group, follow: fn() -> R fails E) -> R {

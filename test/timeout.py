@@ -125,6 +125,50 @@ def outlives_a_request_to_stop(log):
 
 
 @case
+def stuck_reader(log):
+    with watched(log, "exec yes") as runner:
+        assert runner.wait(7) == 143
+        errors = runner.stderr.read()
+    assert "the live view has stopped" in errors and TIMED_OUT in errors, errors
+    assert verdict(log) == (True, 143)
+
+
+@case
+def reader_sticks_after_the_limit(log):
+    with watched(log, 'trap "exec yes" TERM; sleep 60 & wait') as runner:
+        assert runner.wait(20) == 137
+    assert verdict(log) == (True, 137)
+
+
+@case
+def stuck_reader_delays_neither_signal(log):
+    for trap, seconds, code in [("-", 1.9, 143), ("''", 3.9, 137)]:
+        with watched(log, f"trap {trap} TERM; yes & sleep {seconds}; touch escaped") as runner:
+            assert runner.wait(20) == code
+        assert not os.path.exists("escaped")
+
+
+@case
+def slow_reader(log):
+    with watched(log, 'trap "" TERM; exec yes') as runner:
+        deadline = time.monotonic() + 20
+        while runner.stdout.read(16_384):
+            assert time.monotonic() < deadline, "the runner didn't stop"
+            time.sleep(0.04)
+        assert runner.wait(20) == 137
+    assert verdict(log) == (True, 137)
+
+
+@case
+def ends_in_time_behind_a_stuck_reader(log):
+    with watched(log, "seq 50000 & sleep 0.2") as runner:
+        time.sleep(5)
+        view, errors = runner.communicate(timeout=20)
+    assert (runner.returncode, errors) == (0, "") and "| 50000\n" in view, errors
+    assert verdict(log) == (False, 0)
+
+
+@case
 def ends_in_time(log):
     result = run(log, "echo hi", "1h")
     assert (result.returncode, result.stderr) == (0, "")
