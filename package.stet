@@ -5,4 +5,6 @@ limits src/main.stet
   may read args
   may edit $--log
   may run anything
-  only src/build may use programs, exec.any_program
+  only src/build may use exec.any_program
+  // src/notices only opens standard error.
+  only src/build, src/notices may use programs

@@ -1,7 +1,6 @@
 // The loop that runs a build and saves what it writes.
 import io
 import sockets { SignalQueue }
-import system
 import tasks
 import unix { SignalKind }
 import ./build { Build }
@@ -9,6 +8,7 @@ import ./layout
 import ./log_file { Writer }
 import ./log_format { End, Outcome, Record, Start, TimeLimit }
 import ./merged_view { MergedView }
+import ./notices
 import ./readings { Stream }
 import ./replay { View }
 import ./time_limit { Alarm }
@@ -25,6 +25,7 @@ const watcher_grace = 1s
 
 type Recorder {
   log: Writer,
+  has_limit: Bool,
   live: MergedView?,
   stop_requests: List<SignalKind> = [],
   requests_passed_on: Size = 0,
@@ -34,7 +35,7 @@ type Recorder {
 
 // Signals that ask this program to stop are passed on to the build, whose last words are recorded.
 pub fn record(path: Path, start: Start, limit: TimeLimit?, take live: MergedView?) -> Outcome {
-  var recorder = Recorder { log: Writer.create(path), live }
+  var recorder = Recorder { log: Writer.create(path), has_limit: limit is not none, live }
   outcome = sockets.receive_signals([:int, :term, :hup, :quit], signals => {
     recorder.add(:start(start), signals)
     end = match take build.start(start.command[0], start.command[1..]) {
@@ -43,9 +44,7 @@ pub fn record(path: Path, start: Start, limit: TimeLimit?, take live: MergedView
     }
 
     recorder.add(:end(end), signals)
-    if end.exceeded_limit is some(exceeded) {
-      Log.line("apart: {system.unquoted_line(layout.timed_out(exceeded))}")
-    }
+    if end.exceeded_limit is some(exceeded) { notices.print("apart: {layout.timed_out(exceeded)}") }
 
     end.outcome
   })
@@ -130,7 +129,8 @@ fn Recorder.print(edit self, text: Str, signals: SignalQueue) {
   if not is_stopping { @held_up_for += Clock.monotonic() - began }
   if received is some(signal) { @stop_requests.push(signal) }
   if failure is some(error) {
-    Log.line("apart: the live view has stopped, but the log goes on: {error}")
+    notice: LogLine = "apart: the live view has stopped, but the log goes on: {error}"
+    if @has_limit { notices.print("{notice}") } else { Log.line(notice) }
     @live = none
   }
 }

@@ -8,7 +8,7 @@ import subprocess
 import time
 from concurrent.futures import ThreadPoolExecutor
 from contextlib import contextmanager
-from subprocess import PIPE
+from subprocess import PIPE, STDOUT
 
 PROGRAM = os.environ["PROGRAM"]
 TIMED_OUT = "timed out: the limit was 1.000s"
@@ -131,6 +131,23 @@ def stuck_reader(log):
         errors = runner.stderr.read()
     assert "the live view has stopped" in errors and TIMED_OUT in errors, errors
     assert verdict(log) == (True, 143)
+
+
+@case
+def stuck_reader_of_standard_error_too(log):
+    with watched(log, "exec yes", stderr=STDOUT) as runner:
+        assert runner.wait(20) == 143
+    assert verdict(log) == (True, 143)
+
+
+@case
+def view_and_standard_error_share_a_file(log):
+    script = '{ "$0" run -o "$1" --color off --timeout 1s sleep 60; echo next; } > "$1.txt" 2>&1'
+    subprocess.run(["sh", "-c", script, PROGRAM, log], timeout=20)
+    with open(f"{log}.txt") as file:
+        view, _, rest = file.read().partition(f"apart: {TIMED_OUT}\n")
+    expect_closing(view, "killed by SIGTERM", 1)
+    assert rest == "next\n", rest
 
 
 @case
