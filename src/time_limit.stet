@@ -38,6 +38,21 @@ pub fn enforce_during<R, E>(limit: TimeLimit?, group: Group, follow: fn() -> R f
 }
 
 fn enforce(limit: TimeLimit, group: Group) {
+  // A build only times out, or gets a signal, if it's found running after a wait for its limit.
+  claim before Alarm.ring() { is_running_after(limit, _) returned true }
+  claim before Exec.signal(_, _, _) { Alarm.ring called and last is_running_after returned true }
+
+  // It's only killed once it has had SIGTERM, and 2 s to act on that.
+  claim before Exec.signal(_, kind, _) {
+    if kind is :kill {
+      Exec.signal(_, :term, true) called
+        and after Exec.signal(_, _, _) returned _ { is_running_after(2s, _) returned true }
+    }
+  }
+
+  // Unless it's found to have ended, its group gets SIGKILL.
+  claim is_running_after returned false or Exec.signal(_, :kill, true) called
+
   if not is_running_after(limit, group) { return }
   Alarm.ring()
   group.signal(:term)
@@ -46,5 +61,7 @@ fn enforce(limit: TimeLimit, group: Group) {
 
 // This asks the system, since a recorder that's held up doesn't yet know that the build has ended.
 fn is_running_after(time: Duration, group: Group) -> Bool {
+  claim result == (last Exec.has_ended returned false)
+
   tasks.sleep(time) is :woke and not group.has_ended()
 }
