@@ -45,6 +45,8 @@
   on until the build ends. If the runner is killed outright, so are the build's processes.
 - A build that's still running at its `--timeout` gets SIGTERM, and SIGKILL 2 s later, each sent to
   its process group. The live view's reader delays neither. Once the build has ended, there's no limit.
+- After that SIGTERM, the build counts as running until all of its processes are gone, and the SIGKILL
+  also takes those that left its group. The outcome is still that of its first process.
 - The `timed out` line comes after any about a process left running, and rounds the limit to 1 ms.
 - When the build ends, a process that it left behind has 2 s to finish writing. Time spent waiting
   for the live view's reader doesn't count, unless a signal has come or the build timed out. The
@@ -56,7 +58,10 @@
 - Damage to a record's size may be reported as a log that stops early.
 - The live view is in color by default, even in a pipe. `show` only is on a terminal.
 - A slow reader of the live view slows the build. If the reader goes away, or is stuck when a signal
-  comes or the build times out, the view stops and the log goes on.
+  comes or the build times out, the view stops and the log goes on. If that cut a write short,
+  `run` exits with 101 in place of 0.
+- With `--timeout`, the messages that the view has stopped and that the build timed out are each
+  dropped if standard error has no room for 2 s.
 - The live view waits 0.5 s for a line to end. It then prints what there is with `[unfinished]`, and
   later the whole line with `[begun above]`. It also holds an error line for the length of the margin.
 - The live view only knows as much of a slow step's line as it had when it printed `[unfinished]`.

@@ -44,12 +44,26 @@ and in lines that begin with `==>`. For other builds, give one or more wildcards
 
     apart run -o build.log --step 'stage *' sh -c 'echo stage one; sleep 1; echo oops >&2'
 
+## Limiting a build's time
+
+    apart run -o build.log --timeout 1h30m make
+
+If the build is still running that long after its start, its process group gets SIGTERM, and 2 s
+later SIGKILL if it still is. By default there's no limit, and none applies once the build has ended.
+Recording goes on to the end, so the log is whole. `run` says what happened on its standard error,
+even with `--quiet`, and the live view, `show` and `summary` end like this:
+
+    ---         timed out: the limit was 5400.000s
+    ---         killed by SIGTERM after 5400.001s
+
+A stuck reader of the live view delays neither signal. The view stops, and the log goes on.
+
 ## Summing up
 
 `summary` has the same diagnostics and steps as `show`, and takes its `--step`, `--margin`, `--color`
 and `--times`. It gives the totals, which count every repeat, and then the errors, the warnings and
 the others, each in order of first appearance. The text leaves out the others if the log is whole and
-the build exited with 0.
+the build exited with 0 within its limit.
 
     ---         1 error, 40 warnings, 0 others
     ---         error, once
@@ -83,7 +97,8 @@ that out, and count Go's errors, which have no label:
 
 - `command` is a list of words, and `steps` has the steps' whole titles, in order.
 - `complete` says whether the log is whole, and `left_running` whether a process was left running.
-  `exit` is `run`'s code for the build's outcome, or null if the log isn't whole.
+  `timed_out` says whether the build passed its limit. `exit` is `run`'s code for the build's outcome,
+  or null if the log isn't whole.
 - `errors`, `warnings` and `others` are the totals, and `entries` always has every entry.
 - An entry has its `severity` (`error`, `warning` or `other`), `count` and `message`, and its first
   diagnostic's plain text as a list of `lines`.
@@ -102,18 +117,22 @@ output processing, as `stty sane` does. The CRs that the terminal added are take
 bytes can't be vouched for. If the build left a process running, so that a stream may be short, `raw`
 says so on its standard error, which doesn't change its exit code. A wrong command line is 2.
 
+A timeout has no code of its own in `run`. It's usually 143 or 137, but a build that catches SIGTERM
+may exit with anything, even 0. `summary` tells that from a success.
+
 `summary` exits with the first of these that applies:
 
 - 2 for a wrong command line, or a log that can't be read.
 - 1 if the log is unfinished or damaged, after summing up its good part, in valid JSON if asked.
-- 3 if the build didn't exit with 0.
+- 3 if the build didn't exit with 0, or timed out.
 - 4 if there are more warnings than `--max-warnings N` allows. Standard error gives both numbers.
 - Otherwise 0, even if there are errors.
 
 ## What's proved
 
-The proofs are about the work between the reads and the printing. The terminals, the files, the
-signals and the command line are only tested. "The merged log" means both `show` and the live view.
+The proofs are mostly about the work between the reads and the printing. The terminals, the files,
+passing on signals and the command line are only tested. "The merged log" means both `show` and the
+live view.
 
 - **Bytes.** A record decodes to what was encoded. `raw` takes from each record exactly what was read
   of its stream, unless that's in doubt because its terminal was changed. Noticing such a change,
@@ -156,7 +175,12 @@ signals and the command line are only tested. "The merged log" means both `show`
 - **Failures.** An outcome's exit code is 0 exactly if the build exited with 0. Reading a log only
   succeeds if it comes to the log's end. Collecting the outcome, and the exit codes for a bad log, are
   only tested. `summary` only exits with 0 if it read the log's end, and that says that the build
-  exited with 0. Which code it gives otherwise, and when, is only tested.
+  exited with 0 and didn't time out. Which code it gives otherwise, and when, is only tested.
+- **Time limits.** The task that keeps the limit only signals a build, or marks it as timed out, if it
+  finds it still running after a wait for the limit. SIGKILL only follows SIGTERM and a second wait.
+  It always does follow, unless the build is found to have ended or a wait is cut short. That the
+  waits take the right time, that the task runs whatever the build and the live view's reader do, and
+  that its mark reaches the log and the views are only tested.
 - **Folding.** Each diagnostic that `summary` has gathered is counted once, in one entry, and the
   three totals add up to their number. The entry keeps every step that the diagnostic may be from.
   The lists for `likely` and `possible` have just the entry's steps between them, with none in both,
@@ -196,6 +220,14 @@ has the exact bytes.
 A line's time is when the runner read it. Whoever reads the live view can delay that, and a pause of
 1 s can cut a diagnostic in two, or have earlier chains forgotten, in `show` as well. The rest is then
 placed by timing. `--quiet` avoids it.
+
+A reader that's stuck at a timeout holds up the recording for 3 s, or 5 s if it has standard error
+too. The closing line's time includes that. A build that has to write in order to clean up is held up
+as well, and so may get SIGKILL. The limit isn't kept while the runner itself is paused, or while the
+log's disk hangs.
+
+Logs from earlier versions can be read. But a version from before `--timeout` takes the end of any
+newer log for damage, so upgrade the machines that read logs first.
 
 The runner looks at a terminal's modes after each batch of reads. If a build turns on `opost` and
 `onlcr`, writes and turns them off again between two looks, `raw` has the added CRs and doesn't warn
