@@ -136,7 +136,7 @@ live view.
 
 - **Bytes.** A record decodes to what was encoded. `raw` takes from each record exactly what was read
   of its stream, unless that's in doubt because its terminal was changed. Noticing such a change,
-  undoing it and reporting it are only tested.
+  undoing it and reporting it are only tested. So is reading all that the build wrote.
 - **Lines.** The merged log prints each stream's finished lines once, in their order and under that
   stream's name, wherever the reads ended and whatever the other stream wrote. None is lost while it
   waits, behind an include chain or anything else, and none is left at the end. A run of text is
@@ -153,22 +153,22 @@ live view.
   later one, is only tested. So is that no line gets a `?` without cause.
 - **Boundaries.** In `show`, an error line at a boundary gets the steps on both sides, even if one is
   announced after it. In the live view that's only proved of the steps found so far. A line that's
-  away from every boundary gets just one. Every error line with any text, apart from a step's own,
-  is in a diagnostic, which keeps all the steps of its lines. In the merged log, the latest `---`
-  lines above it give those steps by number, with the middle of a long run as a range, unless it's
-  clearly before the first step. Recognizing a step, giving its title, and printing `---` lines that
-  aren't ASCII are only tested.
-- **Templates.** A "required from here" in a file that a step is found to name puts that step first,
-  and no other kind of line displaces it. An error that comes next, after any excerpt and within 1 s,
-  joins it, unless that's in another step's source file. That the template's later errors get that
-  step too is only tested. A step that names the very same path is found, as long as the lines are
-  looked up in the order of their steps. That order, and matching by part of a path or by an object
-  file, are only tested.
-- **Include chains.** An open diagnostic takes a chain that's found to lead to a note, then the rest
-  of the chain, and then the note, unless they're about another step's file. Following a chain is
-  proved for each line. Waiting for the right lines, and giving each chain its own answer, are only
-  tested. So is telling from a line's text what kind it is and which file it's about, for templates
-  too.
+  away from every boundary gets just one step. That it's the right one is only tested, and so is
+  telling that a line came before any step.
+- **Naming steps.** Every error line with any text, apart from a step's own, is in a diagnostic, which
+  keeps all the steps of its lines. In the merged log, the latest `---` lines above it give those
+  steps by number or in a range, unless it came before any step. Recognizing a step, giving its title,
+  and printing `---` lines that aren't ASCII are only tested.
+- **Templates.** Once a step is found for the file of a "required from here", that step comes first,
+  and no other kind of line in the diagnostic displaces it. An error that comes next, after any excerpt
+  and within 1 s, joins it, unless that's in another step's source file. That the template's later
+  errors get that step too is only tested. The search for a file's step finds the latest that names
+  the very same path. Giving it the right steps to search, and matching by part of a path or by an
+  object file, are only tested.
+- **Include chains.** If a chain is found to lead to a note, both join the diagnostic above, unless
+  that has ended or they're about another step's file. Finding what each chain leads to is only
+  tested as a whole. So is telling from a line's text what kind it is and which file it's about, for
+  templates and headers too.
 - **Headers.** An earlier chain never changes the steps that timing gives, or displaces one that a
   diagnostic's own files gave it. An error with no lead-in and no such step gets the one that's
   remembered for its file. What's remembered and forgotten, and errors with a lead-in, are only tested.
@@ -176,11 +176,11 @@ live view.
   succeeds if it comes to the log's end. Collecting the outcome, and the exit codes for a bad log, are
   only tested. `summary` only exits with 0 if it read the log's end, and that says that the build
   exited with 0 and didn't time out. Which code it gives otherwise, and when, is only tested.
-- **Time limits.** The task that keeps the limit only signals a build, or marks it as timed out, if it
-  finds it still running after a wait for the limit. SIGKILL only follows SIGTERM and a second wait.
-  It always does follow, unless the build is found to have ended or a wait is cut short. That the
-  waits take the right time, that the task runs whatever the build and the live view's reader do, and
-  that its mark reaches the log and the views are only tested.
+- **Time limits.** The limit only signals a build, or marks it as timed out, after a check finds it
+  still running. SIGKILL only follows SIGTERM and a second such check, and always does if both checks
+  find it running. Nothing is proved about time. That the checks are made, at the limit and 2 s later,
+  whatever the build and the live view's reader do, is only tested. So are telling that a build has
+  ended, and getting the mark into the log and the views.
 - **Folding.** Each diagnostic that `summary` has gathered is counted once, in one entry, and the
   three totals add up to their number. The entry keeps every step that the diagnostic may be from.
   The lists for `likely` and `possible` have just the entry's steps between them, with none in both,
