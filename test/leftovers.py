@@ -1,0 +1,125 @@
+#!/usr/bin/env python3
+# Checks what becomes of the processes that a build leaves behind. The cases mostly wait, so they all
+# run at once.
+import json
+import os
+import resource
+import signal
+import subprocess
+import time
+from concurrent.futures import ThreadPoolExecutor
+from pathlib import Path
+from subprocess import DEVNULL, PIPE
+
+PROGRAM = os.environ["PROGRAM"]
+REQUESTS = [signal.SIGINT, signal.SIGTERM, signal.SIGHUP, signal.SIGQUIT]
+CASES = []
+
+resource.setrlimit(resource.RLIMIT_CORE, (0, 0))
+
+
+def case(*choices):
+    """The function is called with a folder of its own, for each choice."""
+    return lambda function: CASES.extend((function, choice) for choice in choices or [None])
+
+
+def wait_for(path):
+    deadline = time.monotonic() + 20
+    while not path.exists():
+        assert time.monotonic() < deadline, f"{path} was never made"
+        time.sleep(0.02)
+
+
+def start(folder, script, *options, shell="sh", stdout=DEVNULL):
+    command = [PROGRAM, "run", "-o", "log", *options, shell, "-c", script]
+    return subprocess.Popen(command, cwd=folder, stdout=stdout, stderr=PIPE)
+
+
+def signal_when_ready(runner, folder, kind):
+    wait_for(folder / "ready")
+    runner.send_signal(kind)
+
+
+def finish(runner):
+    """Returns the exit code as a shell gives it, and what the runner said."""
+    _, errors = runner.communicate(timeout=30)
+    return runner.returncode if runner.returncode >= 0 else 128 - runner.returncode, errors
+
+
+def raw(folder, stream):
+    return subprocess.run([PROGRAM, "raw", folder / "log", stream], capture_output=True).stdout
+
+
+def verdict(folder):
+    summary = subprocess.run([PROGRAM, "summary", folder / "log", "--json"], capture_output=True)
+    summed = json.loads(summary.stdout)
+    assert summed["complete"]
+    return {name: summed[name] for name in ["exit", "left_running", "timed_out"]}
+
+
+def expect(actual, expected):
+    assert actual == expected, f"expected {expected!r:.200}, but got {actual!r:.200}"
+
+
+@case()
+def crashes_behind_tee(folder, _):
+    script = """exec 2> >(tee err.txt >&2)
+                seq 20000 >&2; echo 'fatal: out of memory' >&2; kill -ABRT $$"""
+    for _ in range(20):
+        expect(finish(start(folder, script, "-q", shell="bash")), (134, b""))
+        errors = raw(folder, "err")
+        expect((len(errors), errors[-21:]), (108_915, b"fatal: out of memory\n"))
+
+
+@case()
+def crashes_before_a_late_line(folder, _):
+    expect(finish(start(folder, "(sleep .5; echo late >&2) & kill -SEGV $$", "-q")), (139, b""))
+    expect(raw(folder, "err"), b"late\n")
+
+
+@case(*REQUESTS)
+def ignores_a_signal(folder, kind):
+    script = 'trap "" INT TERM HUP QUIT; touch ready; sleep .6; (sleep .5; echo late >&2) & echo built'
+    runner = start(folder, script, "-q")
+    signal_when_ready(runner, folder, kind)
+    expect(finish(runner), (0, b""))
+    expect(raw(folder, "err"), b"late\n")
+
+
+@case(*REQUESTS)
+def dies_of_a_signal(folder, kind):
+    script = '(trap "" INT TERM HUP QUIT; touch ready; sleep 1; echo soon; sleep 3; touch alive) & wait'
+    runner = start(folder, script, "-q")
+    signal_when_ready(runner, folder, kind)
+    expect(finish(runner), (128 + kind, b""))
+    assert not (folder / "alive").exists(), "the runner waited for it all"
+    expect(raw(folder, "out"), b"soon\n")
+    expect(verdict(folder), {"exit": 128 + kind, "left_running": True, "timed_out": False})
+    wait_for(folder / "alive")
+
+
+@case()
+def is_canceled_within_its_limit(folder, _):
+    loop = "trap : TERM; touch ready; for i in $(seq 6); do sleep 1; done; touch ended"
+    runner = start(folder, f"({loop}) >/dev/null 2>&1 & wait", "-q", "--timeout", "4s")
+    wait_for(folder / "ready")
+    time.sleep(0.3)
+    runner.terminate()
+    runner.wait(3)
+    expect(verdict(folder), {"exit": 143, "left_running": False, "timed_out": False})
+    wait_for(folder / "ended")
+
+
+def failure_of(number):
+    function, choice = CASES[number]
+    folder = Path(str(number))
+    folder.mkdir()
+    try:
+        function(folder, choice)
+    except (AssertionError, subprocess.TimeoutExpired) as error:
+        return f"{function.__name__} with {choice!r}: {error}"
+
+
+with ThreadPoolExecutor(len(CASES)) as pool:
+    failures = [failure for failure in pool.map(failure_of, range(len(CASES))) if failure]
+assert not failures, "\n" + "\n".join(failures)
