@@ -8,6 +8,7 @@ import signal
 import subprocess
 import time
 from concurrent.futures import ThreadPoolExecutor
+from itertools import product
 from pathlib import Path
 from subprocess import DEVNULL, PIPE
 
@@ -108,6 +109,50 @@ def is_canceled_within_its_limit(folder, _):
     runner.wait(3)
     expect(verdict(folder), {"exit": 143, "left_running": False, "timed_out": False})
     wait_for(folder / "ended")
+
+
+# How the first process ends: its last command, any signal for the runner, and the exit code.
+ENDINGS = [
+    ("exit 0", None, 0),
+    ("exit 139", None, 139),
+    *((f"kill -{kind} $$", None, 128 + kind) for kind in [*map(int, REQUESTS), 6, 9, 11, 13]),
+    ("kill 0", None, 143),
+    ("kill -TERM -$$", None, 143),
+    *(("touch ready; wait", kind, 128 + kind) for kind in REQUESTS),
+    *((f"trap 'exit 7' {kind:d}; touch ready; wait", kind, 7) for kind in REQUESTS),
+]
+
+
+@case(*product(ENDINGS, ["", "setsid"]), (("kill -KILL 0", None, 137), "setsid"))
+def every_ending_treats_a_leftover_alike(folder, choice):
+    (ending, kind, code), launcher = choice
+    (folder / "leftover").write_text("""
+        trap "" INT TERM HUP QUIT; touch started
+        while [ -e /proc/$1 ]; do sleep 0.1; done
+        sleep 0.2; echo out; echo err >&2
+        for _ in $(seq 100); do [ -e released ] || sleep 0.2; done; touch alive""")
+    script = f"{launcher} sh leftover $$ & until [ -e started ]; do sleep 0.1; done; {ending}"
+    runner = start(folder, script, "-q", "--timeout", "15s")
+    if kind:
+        signal_when_ready(runner, folder, kind)
+    result = finish(runner)
+    (folder / "released").touch()
+    expect((raw(folder, "out"), raw(folder, "err")), (b"out\n", b"err\n"))
+    expect(result, (code, b""))
+    expect(verdict(folder), {"exit": code, "left_running": True, "timed_out": False})
+    wait_for(folder / "alive")
+
+
+@case(None, *REQUESTS)
+def a_slow_reader_takes_none_of_its_time(folder, kind):
+    script = 'trap "" INT TERM HUP QUIT; touch ready; sleep 0.3; (sleep 0.1; seq 40000) &'
+    runner = start(folder, script, "--color", "off", stdout=PIPE)
+    if kind:
+        signal_when_ready(runner, folder, kind)
+    while runner.stdout.read(16_384):
+        time.sleep(0.1)
+    runner.wait(20)
+    expect(raw(folder, "out"), b"".join(b"%d\n" % (number + 1) for number in range(40_000)))
 
 
 def failure_of(number):

@@ -98,6 +98,27 @@ def its_child_ignores_sigterm(log):
 
 
 @case
+def its_child_cleans_up(log):
+    cleanup = "sleep 0.5; echo cleaned; exit"
+    assert run(log, f"(trap '{cleanup}' TERM; sleep 60 & wait) & wait").returncode == 143
+    assert apart("raw", log, "out").stdout == "cleaned\n"
+
+
+@case
+def its_server_is_not_waited_for(log):
+    assert run(log, "setsid sleep 60 & echo $!; wait").returncode == 143
+    assert is_gone(apart("raw", log, "out").stdout)
+    expect_closing(apart("show", log).stdout, "killed by SIGTERM", 1)
+
+
+@case
+def nothing_runs_on_after_sigkill(log):
+    script = 'trap "" TERM; for _ in $(seq 20); do ( (sleep 60; echo on); echo on) & done; wait; echo on'
+    assert run(log, script).returncode == 137
+    assert apart("raw", log, "out").stdout == ""
+
+
+@case
 def cleans_up(log):
     for code in [7, 0]:
         script = f'trap "echo cleaning up >&2; exit {code}" TERM; sleep 60 & wait'
