@@ -27,6 +27,7 @@
 15. A build that ends within its limit is never stopped by it, or said to have timed out.
 16. A build can't escape its limit by ignoring SIGTERM, by staying silent or by writing without pause.
 17. Logs from before `--timeout` still read as they did, with `timed_out` false.
+18. A crash or a passed-on signal never loses output that an ordinary exit would have kept.
 
 ## Other rules
 - A step is a line that announces one, such as make's echo of a compiler command.
@@ -37,21 +38,26 @@
   runner is on a terminal, whose width they then fit. They aren't resized.
 - The build shares the runner's standard input and other open descriptors. It has a session of its
   own with no controlling terminal, so it can't open /dev/tty, and Ctrl-Z only pauses the runner.
+- The build's parent is a second copy of the program, which `ps` shows as `/proc/self/exe --keeper`.
+  It opens the terminals by their names in /dev/pts. If it's killed, so are the build's processes.
 - Nothing is typed on the build's terminals, so a program that reads from one waits.
 - The build's program isn't run by a shell, so a script needs its `#!` line.
 - The build gets `PAGER=cat` and `GIT_PAGER=cat`, and `TERM=xterm-256color` if TERM is unset or
   `dumb`. It doesn't get variables whose names begin with `STET_`.
 - SIGINT, SIGTERM, SIGHUP and SIGQUIT are passed on to the build's process group, and recording goes
   on until the build ends. If the runner is killed outright, so are the build's processes.
-- A build that's still running at its `--timeout` gets SIGTERM, and SIGKILL 2 s later, each sent to
-  its process group. The live view's reader delays neither. Once the build has ended, there's no limit.
-- After that SIGTERM, the build counts as running until all of its processes are gone, and the SIGKILL
-  also takes those that left its group. The outcome is still that of its first process.
+- A build that's still running at its `--timeout` gets SIGTERM, and SIGKILL 2 s later. Each goes to
+  all of its processes, even those that left its group. The live view's reader delays neither. Once
+  the build has ended, there's no limit.
+- After that SIGTERM, the build counts as running until all of its processes are gone. The outcome is
+  still that of its first process.
+- Otherwise, however the build's first process ends, and whatever signals were passed on, a process
+  that it left behind has 2 s to finish writing. It isn't killed, but its later writes fail, and the
+  log says if it still had a stream open. The views then say that a process was left running, and so
+  does `raw`, for either stream.
+- Time spent waiting for the live view's reader doesn't count toward those 2 s, unless a signal has
+  come or the build timed out.
 - The `timed out` line comes after any about a process left running, and rounds the limit to 1 ms.
-- When the build ends, a process that it left behind has 2 s to finish writing. Time spent waiting
-  for the live view's reader doesn't count, unless a signal has come or the build timed out. The
-  process isn't killed, but its later writes fail, and the log says if it still had a stream open. The
-  views then say that a process was left running, and so does `raw`, for either stream.
 - `run` replaces an earlier log or an empty file. It refuses any other file, and a log that's being
   written. If the log can't be written, the build is stopped. If the build removes it, replaces it
   or changes its size, the run fails. Bytes that are overwritten in place are found when it's read.

@@ -48,7 +48,7 @@ and in lines that begin with `==>`. For other builds, give one or more wildcards
 
     apart run -o build.log --timeout 1h30m make
 
-If the build is still running that long after its start, its process group gets SIGTERM, and 2 s
+If the build is still running that long after its start, its processes get SIGTERM, and 2 s
 later SIGKILL if it still is. By default there's no limit, and none applies once the build has ended.
 Recording goes on to the end, so the log is whole. `run` says what happened on its standard error,
 even with `--quiet`, and the live view, `show` and `summary` end like this:

@@ -1,10 +1,14 @@
 // A running build, and its two pseudo-terminals.
 import exec
+import json
 import net
+import streams
+import system
 import tasks
 import unix { SignalKind }
+import ./keeper { GroupId, Report }
 import ./layout
-import ./log_format { Outcome, Signal }
+import ./log_format { Outcome }
 import ./readings { Micros, OutputMode, Reading, Stream }
 
 // The system wouldn't do something that the runner needs.
@@ -13,12 +17,16 @@ pub data Error { message: LogLine }
 pub type Started = running(Build) | refused(Outcome)
 
 pub type Build {
-  child: exec.Child,
+  keeper: Keeper,
+  group_id: GroupId,
   out: Pty,
   err: Pty,
   started_at: MonotonicTime,
   pub readonly outcome: Outcome? = none,
 }
+
+// The process that started the build. It ends when the build does.
+type Keeper { child: exec.Child, pipe: net.ConnId, reports: streams.LineReader }
 
 type Pty {
   master: net.Conn,
@@ -55,6 +63,13 @@ fn Pty.open() -> Pty {
   Pty { master, slave }
 }
 
+fn Pty.path(self) -> Text {
+  match take Exec.terminal_name(@slave) {
+    :ok(path) => path
+    :failed(cause) => fail Error { message: "can't name a pseudo-terminal: {cause}" }
+  }
+}
+
 // Programs that see a terminal also look at TERM before they use color. Some start a pager too,
 // which would wait for a key forever.
 fn variables() -> List<exec.EnvVar> {
@@ -70,26 +85,47 @@ fn variables() -> List<exec.EnvVar> {
   settings
 }
 
-pub fn start(program: Str, arguments: [Text]) -> Started {
+pub fn start(command: [Text]) -> Started {
   out = Pty.open()
   err = Pty.open()
+  started_at = Clock.monotonic()
+  var keeper = Keeper.start([out.path(), err.path()] + command)
+  match keeper.next_report() {
+    some(:started(group_id)) => :running(Build { keeper, group_id, out, err, started_at })
+    some(:ended(outcome)) => :refused(outcome)
+    some(:failed(message)) => fail Error { message: system.unquoted_line(message) }
+    none => fail Error { message: "can't start {command[0]}: its keeper died" }
+  }
+}
+
+fn Keeper.start(arguments: [Text]) -> Keeper {
   options = exec.Start {
     input: :inherit,
-    output: :conn(out.slave.id()),
-    error: :conn(err.slave.id()),
+    output: :pipe,
+    error: :inherit,
     passes_inherited_fds: true,  // Make's jobserver needs them.
-    // A build that's stopped takes its processes with it. One that ends may leave a compile server.
+    // A keeper that's stopped takes the build's processes with it. One that ends leaves them be.
     group: :tree_until_exit,
     settings: variables(),
   }
 
-  started_at = Clock.monotonic()
-  match take exec.start(exec.any_program(program, arguments), options) {
-    :started(child) => :running(Build { child, out, err, started_at })
-    :failed(:missing | :not_folder) => :refused(:not_found)
-    :not_runnable | :failed(:denied | :is_folder) => :refused(:not_runnable)
-    :failed(cause) => fail Error { message: "can't start {program}: {cause}" }
+  match take exec.start(exec.any_program("/proc/self/exe", [keeper.flag] + arguments), options) {
+    :started(child) => {
+      pipe = Exec.stream(child, :output) else panic("its output is a pipe")
+      Keeper { child, pipe, reports: streams.LineReader.new(system.no_limit) }
+    }
+    :not_runnable => fail Error { message: "can't start the build's keeper" }
+    :failed(cause) => fail Error { message: "can't start the build's keeper: {cause}" }
   }
+}
+
+// Returns none if the keeper has died.
+fn Keeper.next_report(edit self) -> Report? {
+  has_line = @pipe.next_line(edit @reports) catch e {
+    fail Error { message: "can't hear from the build's keeper: {e}" }
+  }
+
+  if has_line { json.try_decode<Report>(try @reports.line().utf8()) } else { none }
 }
 
 pub fn Build.now(self) -> Micros { Micros((Clock.monotonic() - @started_at).micros()) }
@@ -127,31 +163,37 @@ pub fn Build.changed_mode(edit self, stream: Stream) -> OutputMode? {
   if replace(edit pty.mode, mode) == mode { none } else { mode }
 }
 
+// Passes a signal on to the build's process group, as a terminal does at Ctrl-C. The runtime isn't
+// told, so the build can still end as it likes.
 pub fn Build.signal(self, signal: SignalKind) {
-  if @outcome is none { @group().signal(signal) }
+  if @group().has_ended() { return }  // Its number may be another group's by now.
+
+  // These only fail if the build has just ended. One that's paused can't act until it's continued.
+  _ = ProcessControl.signal_group(@group_id, signal)
+  _ = ProcessControl.signal_group(@group_id, :cont)
 }
 
-// The build's process group, which one task can stop while another reads the build.
-pub data Group { leader: exec.ChildId }
+// The build's processes, which one task can stop while another reads the build.
+pub data Group { keeper: exec.ChildId }
 
-pub fn Build.group(self) -> Group { Group { leader: @child.id() } }
+pub fn Build.group(self) -> Group { Group { keeper: @keeper.child.id() } }
 
-pub fn Group.has_ended(self) -> Bool { Exec.has_ended(@leader) }
+pub fn Group.has_ended(self) -> Bool { Exec.has_ended(@keeper) }
 
-// Signals the whole group, as a terminal does at Ctrl-C.
-pub fn Group.signal(self, signal: SignalKind) {
-  // These only fail if the build has just ended. One that's paused can't act until it's continued.
-  _ = Exec.signal(@leader, signal, true)
-  _ = Exec.signal(@leader, :cont, true)
+// Has the runtime signal all of them. The build then hasn't ended until they've all gone.
+pub fn Group.stop(self, signal: SignalKind) {
+  // These only fail if the build has just ended.
+  _ = Exec.signal(@keeper, keeper.stop_warning, false)
+  _ = Exec.signal(@keeper, signal, true)
 }
 
 // Stops the build, and gives it a moment to remove the files that it was halfway through.
-pub fn Build.abandon(take self) { _ = exec.stop(@child, :term, 2s) }
+pub fn Build.abandon(take self) { _ = exec.stop(@keeper.child, :term, 2s) }
 
-// Waits until a stream may have something to read, or the build ends, which sets `outcome`.
-pub fn Build.wait(edit self) {
+// Waits until a stream may have something to read, or the build may have ended, which returns true.
+pub fn Build.wait(self) -> Bool {
   var targets = List<exec.Awaited>()
-  if @outcome is none { targets.push(:child(@child.id())) }
+  if @outcome is none { targets.push(:child(@keeper.child.id())) }
   if @out.is_open { targets.push(:readable(@out.master.id())) }
   if @err.is_open { targets.push(:readable(@err.master.id())) }
   may_have_ended = match Exec.wait_for_any(targets) {
@@ -160,18 +202,16 @@ pub fn Build.wait(edit self) {
     :timed_out | :canceled | :malformed => false
   }
 
-  if may_have_ended and @outcome is none { @collect_outcome() }
+  may_have_ended and @outcome is none
 }
 
-fn Build.collect_outcome(edit self) {
-  // The build may only have been paused, so this can't wait for long.
-  @outcome = match tasks.limit_waits(1ms, () => exec.wait_for_end(@child)) {
-    :exited(code) => :exited(u8(code))
-    :killed(signal) => :killed(Signal(signal))
-    :timed_out => return
-    :gone => panic("nothing else waits for the build")
-  }
+// Sets `outcome` if the build has ended.
+pub fn Build.collect_outcome(edit self) {
+  // The keeper may only have been paused, so this can't wait for long.
+  if tasks.limit_waits(1ms, () => exec.wait_for_end(@keeper.child)) is :timed_out { return }
 
+  // If the keeper was killed before it could report, the runtime has killed the build.
+  @outcome = if @keeper.next_report() is some(:ended(outcome)) { outcome } else { :killed(9) }
   Net.close(@out.slave)
   Net.close(@err.slave)
 }

@@ -5,6 +5,7 @@ import system
 import terminal
 import ./build
 import ./errors_view { ErrorsView }
+import ./keeper
 import ./layout { Layout }
 import ./log_file { Flaw }
 import ./log_format { Start, TimeLimit }
@@ -186,6 +187,12 @@ fn sum_up(log: cli.File, options: SumUp) -> u8 {
 }
 
 fn main() -> u8 {
+  arguments = Env.args()
+  if arguments is [flag, out, err, _, ..] and flag == keeper.flag {
+    keeper.keep(out, err, arguments[3..].map(word => copy word[..]))
+    return 0
+  }
+
   command = cli.read<Apart>("apart") catch e { return cli.report(e) }
   match command {
     :run(options) => run_build(options)

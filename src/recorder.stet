@@ -38,7 +38,7 @@ pub fn record(path: Path, start: Start, limit: TimeLimit?, take live: MergedView
   var recorder = Recorder { log: Writer.create(path), has_limit: limit is not none, live }
   outcome = sockets.receive_signals([:int, :term, :hup, :quit], signals => {
     recorder.add(:start(start), signals)
-    end = match take build.start(start.command[0], start.command[1..]) {
+    end = match take build.start(start.command) {
       :running(running) => recorder.follow(running, limit, signals)
       :refused(outcome) => End { outcome, at: 0 }
     }
@@ -86,8 +86,9 @@ fn Recorder.read_to_end(edit self, edit running: Build, signals: SignalQueue) ->
 
     is_holding_back = @live is some(view) and view.is_holding_back()
     longest_wait = if is_holding_back { min(time_left, tick) } else { time_left }
-    (_, received) = tasks.race(() => running.wait(), () => signals.next(longest_wait))
+    (may_have_ended, received) = tasks.race(() => running.wait(), () => signals.next(longest_wait))
     if received is some(signal) { @stop_requests.push(signal) }
+    if may_have_ended { running.collect_outcome() }
   }
 }
 

@@ -55,8 +55,8 @@ fn enforce(limit: TimeLimit, group: Group) {
 
   if not is_running_after(limit, group) { return }
   Alarm.ring()
-  group.signal(:term)
-  if is_running_after(cleanup_time, group) { group.signal(:kill) }
+  group.stop(:term)
+  if is_running_after(cleanup_time, group) { group.stop(:kill) }
 }
 
 // This asks the system, since a recorder that's held up doesn't yet know that the build has ended.

@@ -65,3 +65,10 @@ runner.wait(20)
 result = raw("err")
 assert result.returncode == 1 and b"stops early" in result.stderr
 wait_for(lambda: is_gone(int(result.stdout)))
+
+# A signal for the build's parent does nothing, unless it can't be caught. That kills the build.
+runner = start("echo ready >&2; for kind in TERM INT USR1 ALRM; do kill -$kind $PPID; done; sleep 0.2")
+assert runner.wait(20) == 0
+runner = start("sleep 60 & echo $! >&2; sleep 0.2; kill -KILL $PPID; wait")
+assert runner.wait(20) == 137
+assert is_gone(int(raw("err").stdout))

@@ -3,6 +3,7 @@
 import json
 import os
 import re
+import shlex
 import signal
 import subprocess
 import time
@@ -99,13 +100,21 @@ def its_child_ignores_sigterm(log):
 
 @case
 def its_child_cleans_up(log):
-    cleanup = "sleep 0.5; echo cleaned; exit"
-    assert run(log, f"(trap '{cleanup}' TERM; sleep 60 & wait) & wait").returncode == 143
+    child = "trap 'echo term; sleep 0.5; echo cleaned; exit' TERM; sleep 60 & wait"
+    for launcher in ["", "setsid"]:
+        assert run(log, f"{launcher} sh -c {shlex.quote(child)} & wait").returncode == 143
+        assert apart("raw", log, "out").stdout == "term\ncleaned\n"
+
+
+@case
+def its_paused_child_cleans_up(log):
+    child = "trap 'echo cleaned; exit' TERM; kill -STOP $$; sleep 60"
+    assert run(log, f"sh -c {shlex.quote(child)} & wait").returncode == 143
     assert apart("raw", log, "out").stdout == "cleaned\n"
 
 
 @case
-def its_server_is_not_waited_for(log):
+def its_server_gets_sigterm_too(log):
     assert run(log, "setsid sleep 60 & echo $!; wait").returncode == 143
     assert is_gone(apart("raw", log, "out").stdout)
     expect_closing(apart("show", log).stdout, "killed by SIGTERM", 1)
