@@ -145,14 +145,17 @@ def every_ending_treats_a_leftover_alike(folder, choice):
 
 @case(None, *REQUESTS)
 def a_slow_reader_takes_none_of_its_time(folder, kind):
-    script = 'trap "" INT TERM HUP QUIT; touch ready; sleep 0.3; (sleep 0.1; seq 40000) &'
+    # The writer pauses, so that no one write of the view is long enough to count as stuck.
+    writer = "for number in $(seq 30); do printf '%030000d\\n' $number; sleep 0.005; done"
+    script = f'trap "" INT TERM HUP QUIT; touch ready; sleep 0.3; (sleep 0.1; {writer}) &'
     runner = start(folder, script, "--color", "off", stdout=PIPE)
     if kind:
         signal_when_ready(runner, folder, kind)
     while runner.stdout.read(16_384):
-        time.sleep(0.1)
+        time.sleep(0.07)
     runner.wait(20)
-    expect(raw(folder, "out"), b"".join(b"%d\n" % (number + 1) for number in range(40_000)))
+    expect(raw(folder, "out").count(b"\n"), 30)
+    expect(raw(folder, "out"), b"".join(b"%030000d\n" % (number + 1) for number in range(30)))
 
 
 def failure_of(number):
