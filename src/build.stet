@@ -182,13 +182,17 @@ pub fn Group.has_ended(self) -> Bool { Exec.has_ended(@keeper) }
 
 // Has the runtime signal all of them. The build then hasn't ended until they've all gone.
 pub fn Group.stop(self, signal: SignalKind) {
-  // These only fail if the build has just ended.
-  _ = Exec.signal(@keeper, keeper.stop_warning, false)
-  _ = Exec.signal(@keeper, signal, true)
+  @warn_keeper()
+  _ = Exec.signal(@keeper, signal, true)  // This only fails if the build has just ended.
 }
 
+fn Group.warn_keeper(self) { _ = Exec.signal(@keeper, keeper.stop_warning, false) }
+
 // Stops the build, and gives it a moment to remove the files that it was halfway through.
-pub fn Build.abandon(take self) { _ = exec.stop(@keeper.child, :term, 2s) }
+pub fn Build.abandon(take self) {
+  @group().warn_keeper()
+  _ = exec.stop(@keeper.child, :term, 2s)
+}
 
 // Waits until a stream may have something to read, or the build may have ended, which returns true.
 pub fn Build.wait(self) -> Bool {

@@ -16,9 +16,9 @@ import ./log_format { Outcome, Signal }
 // The keeper's arguments are this, the paths of the two terminals, and the build's command.
 pub const flag = "--keeper"
 
-// The keeper gets this just before the runtime signals all of the build's processes, and then
-// itself.
-pub const stop_warning: SignalKind = :cont
+// The keeper gets this just before the runtime is asked to stop the build. Its number is lower than
+// SIGTERM's, so it's still first if both are waiting.
+pub const stop_warning: SignalKind = :usr2
 
 // It writes these on its standard output, a line for each.
 pub type Report = started(GroupId) | ended(Outcome) | failed(Text)
@@ -31,7 +31,7 @@ data Failure { message: Text }
 
 pub fn keep(out: Setting, err: Setting, command: [Text]) {
   // None of these may end it, whoever sends them.
-  caught = SignalKind.all.filter(signal => signal.can_be_received)
+  caught = SignalKind.all.filter(signal => signal.can_be_received and signal != :chld)
   sockets.receive_signals(caught, signals => {
     options = exec.Start {
       input: :inherit,
@@ -64,14 +64,13 @@ fn follow(child: exec.Child, signals: SignalQueue) {
   group = GroupId(Exec.pid(child))
   report(:started(group))
 
-  var is_warned = false
   loop {
     (ending, received) = tasks.race(() => exec.wait_for_end(child), () => signals.next())
-    if received == stop_warning { is_warned = true }
 
-    // A paused process can't act on the runtime's SIGTERM until it's continued. The build's first
-    // process may die of that signal before the keeper has its own.
-    if received is some(:term) or (is_warned and ending is not :timed_out) {
+    // A paused process can't act on its SIGTERM until it's continued. That waits for the keeper's
+    // own, which comes last.
+    if (received else signals.next(0s)) == stop_warning {
+      _ = signals.next(1s)
       _ = ProcessControl.signal_group(group, :cont)
     }
 

@@ -2,6 +2,7 @@
 import exec { FakeExec, FakeStreams, Script, Scripts }
 import sim
 import unix { SignalKind }
+import ./keeper
 
 with Exec, Scripts = FakeExec.new(), Net = FakeStreams.new()
 
@@ -22,7 +23,7 @@ fn signals_by(
   began = Clock.monotonic()
   enforce_during(limit, Group { keeper: child.id() }, () => times.map(time => {
     expect tasks.sleep(began + time - Clock.monotonic()) is :woke
-    Exec.signals.filter(signal => signal is not :cont)
+    Exec.signals.filter(signal => signal != keeper.stop_warning)
   }))
 }
 
