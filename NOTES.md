@@ -55,8 +55,8 @@
   that it left behind has 2 s to finish writing. It isn't killed, but its later writes fail, and the
   log says if it still had a stream open. The views then say that a process was left running, and so
   does `raw`, for either stream.
-- Time spent waiting for the live view's reader doesn't count toward those 2 s, unless a signal has
-  come or the build timed out.
+- Time spent waiting for the live view's reader doesn't count toward those 2 s, unless the build timed
+  out. But if a signal has come, the view stops once its reader has added 2 s more.
 - The `timed out` line comes after any about a process left running, and rounds the limit to 1 ms.
 - `run` replaces an earlier log or an empty file. It refuses any other file, and a log that's being
   written. If the log can't be written, the build is stopped. If the build removes it, replaces it

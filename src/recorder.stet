@@ -23,14 +23,16 @@ const tick = 25ms
 // How long a watcher that has stopped reading can delay the end of a build that's being stopped.
 const watcher_grace = 1s
 
+// How long a slow one can, in all, once the build has ended and the runner has been asked to stop.
+const slow_watcher_grace = 2s
+
 type Recorder {
   log: Writer,
   has_limit: Bool,
   live: MergedView?,
   stop_requests: List<SignalKind> = [],
   requests_passed_on: Size = 0,
-  // The time spent waiting for the watcher, before any request to stop or timeout.
-  held_up_for: Duration = 0s,
+  held_up_for: Duration = 0s,  // The time spent waiting for the watcher, before any timeout.
 }
 
 // Signals that ask this program to stop are passed on to the build, whose last words are recorded.
@@ -69,7 +71,7 @@ fn Recorder.follow(edit self, take running: Build, limit: TimeLimit?, signals: S
 }
 
 fn Recorder.read_to_end(edit self, edit running: Build, signals: SignalQueue) -> End {
-  var deadline: MonotonicTime? = none
+  var deadline: MonotonicTime? = none, max_hold_up: Duration? = none
   loop {
     if running.outcome is not none and deadline is none { deadline = @reading_clock() + linger }
 
@@ -80,6 +82,13 @@ fn Recorder.read_to_end(edit self, edit running: Build, signals: SignalQueue) ->
     if running.outcome is some(outcome) and (time_left <= 0s or not running.is_open()) {
       return End { outcome, at: running.now(), was_still_open: running.is_open() }
     }
+
+    // It's the view that gives way, since the log has to get what the build left to be written.
+    if running.outcome is not none and not @stop_requests.is_empty() and max_hold_up is none {
+      max_hold_up = @held_up_for + slow_watcher_grace
+    }
+
+    if max_hold_up is some(most) and @held_up_for > most { @stop_view("its reader is too slow") }
 
     for signal in @stop_requests[@requests_passed_on..] { running.signal(signal) }
     @requests_passed_on = @stop_requests.size
@@ -116,7 +125,8 @@ fn Recorder.add(edit self, record: Record, signals: SignalQueue) {
 // A slow watcher holds the build up, as it would without this runner. But a build isn't spoiled
 // because its watcher went away, and a watcher that's stuck can't keep it from being stopped.
 fn Recorder.print(edit self, text: Str, signals: SignalQueue) {
-  is_stopping = not @stop_requests.is_empty() or Alarm.has_rung()
+  has_timed_out = Alarm.has_rung()
+  is_stopping = has_timed_out or not @stop_requests.is_empty()
   began = Clock.monotonic()
   (failure, received) = tasks.race(
     () => try_to_print(text),
@@ -127,13 +137,15 @@ fn Recorder.print(edit self, text: Str, signals: SignalQueue) {
     },
   )
 
-  if not is_stopping { @held_up_for += Clock.monotonic() - began }
+  if not has_timed_out { @held_up_for += Clock.monotonic() - began }
   if received is some(signal) { @stop_requests.push(signal) }
-  if failure is some(error) {
-    notice: LogLine = "apart: the live view has stopped, but the log goes on: {error}"
-    if @has_limit { notices.print("{notice}") } else { Log.line(notice) }
-    @live = none
-  }
+  if failure is some(error) { @stop_view("{error}") }
+}
+
+fn Recorder.stop_view(edit self, reason: LogLine) {
+  if @live.take() is none { return }
+  notice: LogLine = "apart: the live view has stopped, but the log goes on: {reason}"
+  if @has_limit { notices.print("{notice}") } else { Log.line(notice) }
 }
 
 fn try_to_print(text: Str) -> io.Error? {
