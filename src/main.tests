@@ -517,11 +517,11 @@ test "a log from before there were time limits isn't said to have timed out" wit
   })
 }
 
-test "summary doesn't pass a build that timed out and then exited with 0" with scenarios {
+test "a build that timed out and then exited with 0 has failed, with the code 124" with scenarios {
   with_log(timed_out(:exited(0)), () => {
     result = run_command("summary log")
     expect result.exit_code == 3 and result.stdout.contains("* stuck\n")
     expect result.stdout.ends_with("exited with 0 after 1.001s\n")
-    expect json_for().at("exit").int() == 0 and json_for().at("timed_out").bool()
+    expect json_for().at("exit").int() == 124 and json_for().at("timed_out").bool()
   })
 }

@@ -129,9 +129,11 @@ def nothing_runs_on_after_sigkill(log):
 
 @case
 def cleans_up(log):
-    for code in [7, 0]:
+    for code, run_code in [(7, 7), (0, 124)]:
         script = f'trap "echo cleaning up >&2; exit {code}" TERM; sleep 60 & wait'
-        assert run(log, script).returncode == code
+        assert run(log, script).returncode == run_code
+        assert verdict(log) == (True, run_code)
+        expect_closing(apart("show", log).stdout, f"exited with {code}", 1)
         assert apart("raw", log, "err").stdout == "cleaning up\n"
         summary = apart("summary", log)
         assert summary.returncode == 3
