@@ -29,6 +29,8 @@ pub data End {
   exceeded_limit: TimeLimit? = none,  // Only a build that timed out has one.
 }
 
+pub spec fn End.is_success(self) -> Bool { @outcome is :exited(0) and @exceeded_limit is none }
+
 pub type TimeLimit = Duration where it > 0s, "must be more than zero"
 
 pub type Outcome = exited(u8) | killed(Signal) | not_found | not_runnable

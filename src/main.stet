@@ -91,6 +91,13 @@ Run is cli.Cli {
 const runner_failed: u8 = 125
 
 fn run_build(options: Run) -> u8 {
+  // It never exits with 0 if it logged that the build failed or timed out.
+  claim if result == 0 {
+    every log_file.Writer.add(_, record) returned _ {
+      if record is :end(end) { end.is_success() }
+    }
+  }
+
   program = options.program.text()
   start = Start {
     command: [copy program] + options.arguments.texts(),

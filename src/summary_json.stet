@@ -47,6 +47,9 @@ pub fn write<E>(summary: Summary, print: fn([u8]) fails E) {
 }
 
 fn overview_of(summary: Summary) -> Overview {
+  claim (result.exit == 0) == (summary.end is some(end) and end.is_success())
+  claim if result.timed_out { result.exit != 0 }
+
   command = summary.start?.command else []
   Overview {
     command: command.map(word => system.raw_name_bytes(word).utf8_lossy()),
