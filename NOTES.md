@@ -1,10 +1,7 @@
 # Notes
 
 ## Open questions
-- **Has a build failed if it times out, catches SIGTERM and exits with 0?** `run`'s exit code and the
-  JSON's `exit` give how it ended, as the ticket says, so they're 0, and a farm that looks at nothing
-  else takes it for a good build. The ticket doesn't give `summary`'s code. It's 3, by rules 6 and 14,
-  since a build that was cut short hasn't succeeded. Should `run` fail there too?
+None.
 
 ## Rules that must always hold
 1. I can get each stream back from the log, byte for byte.
@@ -28,6 +25,7 @@
 16. A build can't escape its limit by ignoring SIGTERM, by staying silent or by writing without pause.
 17. Logs from before `--timeout` still read as they did, with `timed_out` false.
 18. A crash or a passed-on signal never loses output that an ordinary exit would have kept.
+19. A build that timed out never gives exit code 0.
 
 ## Other rules
 - A step is a line that announces one, such as make's echo of a compiler command.

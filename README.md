@@ -97,7 +97,7 @@ that out, and count Go's errors, which have no label:
 
 - `command` is a list of words, and `steps` has the steps' whole titles, in order.
 - `complete` says whether the log is whole, and `left_running` whether a process was left running.
-  `timed_out` says whether the build passed its limit. `exit` is `run`'s code for the build's outcome,
+  `timed_out` says whether the build passed its limit. `exit` is `run`'s code for how it ended,
   or null if the log isn't whole.
 - `errors`, `warnings` and `others` are the totals, and `entries` always has every entry.
 - An entry has its `severity` (`error`, `warning` or `other`), `count` and `message`, and its first
@@ -117,8 +117,8 @@ output processing, as `stty sane` does. The CRs that the terminal added are take
 bytes can't be vouched for. If the build left a process running, so that a stream may be short, `raw`
 says so on its standard error, which doesn't change its exit code. A wrong command line is 2.
 
-A timeout has no code of its own in `run`. It's usually 143 or 137, but a build that catches SIGTERM
-may exit with anything, even 0. `summary` tells that from a success.
+A build that times out usually gives 143 or 137, but one that catches SIGTERM may exit with anything.
+If that's 0, it has still failed, so `run` exits with 124. The closing line says `exited with 0`.
 
 `summary` exits with the first of these that applies:
 
@@ -172,8 +172,9 @@ live view.
 - **Headers.** An earlier chain never changes the steps that timing gives, or displaces one that a
   diagnostic's own files gave it. An error with no lead-in and no such step gets the one that's
   remembered for its file. What's remembered and forgotten, and errors with a lead-in, are only tested.
-- **Failures.** An outcome's exit code is 0 exactly if the build exited with 0. Reading a log only
-  succeeds if it comes to the log's end. Collecting the outcome, and the exit codes for a bad log, are
+- **Failures.** `run` only exits with 0 if the end that it logged says that the build exited with 0 and
+  didn't time out. The JSON is given an `exit` of 0 exactly if the log's end says that. Reading a log
+  only succeeds if it comes to the log's end. Collecting the outcome, and the other exit codes, are
   only tested. `summary` only exits with 0 if it read the log's end, and that says that the build
   exited with 0 and didn't time out. Which code it gives otherwise, and when, is only tested.
 - **Time limits.** The limit only signals a build, or marks it as timed out, after a check finds it

@@ -37,10 +37,11 @@ pub type Outcome = exited(u8) | killed(Signal) | not_found | not_runnable
 pub type Signal = u8 where 1 <= it <= 127
 
 // What `run` exits with.
-pub fn Outcome.exit_code(self) -> u8 {
-  claim (result == 0) == (self is :exited(0))
+pub fn End.exit_code(self) -> u8 {
+  claim (result == 0) == @is_success()
 
-  match self {
+  match @outcome {
+    :exited(0) if @exceeded_limit is not none => 124  // As `timeout` gives.
     :exited(code) => code
     :killed(signal) => 128 + signal
     :not_runnable => 126

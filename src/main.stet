@@ -94,7 +94,7 @@ fn run_build(options: Run) -> u8 {
   // It never exits with 0 if it logged that the build failed or timed out.
   claim if result == 0 {
     every log_file.Writer.add(_, record) returned _ {
-      if record is :end(end) { end.is_success() }
+      if record is :end(logged) { logged.is_success() }
     }
   }
 
@@ -107,7 +107,7 @@ fn run_build(options: Run) -> u8 {
 
   layout = Layout { uses_color: uses_color(options.color), shows_times: options.times }
   live = if options.quiet { none } else { MergedView.live(layout) }
-  outcome = recorder.record(options.log.path(), start, options.timeout, live) catch e {
+  end = recorder.record(options.log.path(), start, options.timeout, live) catch e {
     return match e {
       Flaw(flaw) => io.report(runner_failed, "apart: won't replace {options.log}: {flaw.message}")
       io.Error(error) => io.report(runner_failed, "apart: can't write the log: {error}")
@@ -115,8 +115,8 @@ fn run_build(options: Run) -> u8 {
     }
   }
 
-  code = outcome.exit_code()
-  match outcome {
+  code = end.exit_code()
+  match end.outcome {
     :not_found => io.report(code, "apart: can't find {program}")
     :not_runnable => io.report(code, "apart: can't run {program}")
     :exited(_) | :killed(_) => code

@@ -6,7 +6,7 @@ import unix { SignalKind }
 import ./build { Build }
 import ./layout
 import ./log_file { Writer }
-import ./log_format { End, Outcome, Record, Start, TimeLimit }
+import ./log_format { End, Record, Start, TimeLimit }
 import ./merged_view { MergedView }
 import ./notices
 import ./readings { Stream }
@@ -36,9 +36,9 @@ type Recorder {
 }
 
 // Signals that ask this program to stop are passed on to the build, whose last words are recorded.
-pub fn record(path: Path, start: Start, limit: TimeLimit?, take live: MergedView?) -> Outcome {
+pub fn record(path: Path, start: Start, limit: TimeLimit?, take live: MergedView?) -> End {
   var recorder = Recorder { log: Writer.create(path), has_limit: limit is not none, live }
-  outcome = sockets.receive_signals([:int, :term, :hup, :quit], signals => {
+  ending = sockets.receive_signals([:int, :term, :hup, :quit], signals => {
     recorder.add(:start(start), signals)
     end = match take build.start(start.command) {
       :running(running) => recorder.follow(running, limit, signals)
@@ -48,16 +48,18 @@ pub fn record(path: Path, start: Start, limit: TimeLimit?, take live: MergedView
     recorder.add(:end(end), signals)
     if end.exceeded_limit is some(exceeded) { notices.print("apart: {layout.timed_out(exceeded)}") }
 
-    end.outcome
+    end
   })
 
   // A shell only abandons a script at Ctrl-C if the command that it was running died of that
   // signal.
   for signal in recorder.stop_requests {
-    if outcome is :killed(number) and number == signal.number { Signals.exit_with_signal(signal) }
+    if ending.outcome is :killed(number) and number == signal.number {
+      Signals.exit_with_signal(signal)
+    }
   }
 
-  outcome
+  ending
 }
 
 fn Recorder.follow(edit self, take running: Build, limit: TimeLimit?, signals: SignalQueue) -> End {

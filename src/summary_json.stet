@@ -57,7 +57,7 @@ fn overview_of(summary: Summary) -> Overview {
     complete: summary.end is not none,
     left_running: summary.end?.was_still_open == true,
     timed_out: summary.end?.exceeded_limit is not none,
-    exit: summary.end?.outcome.exit_code(),
+    exit: summary.end?.exit_code(),
     errors: summary.tally.total(:error),
     warnings: summary.tally.total(:warning),
     others: summary.tally.total(:other),
