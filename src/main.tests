@@ -525,3 +525,42 @@ test "a build that timed out and then exited with 0 has failed, with the code 12
     expect json_for().at("exit").int() == 124 and json_for().at("timed_out").bool()
   })
 }
+
+test "a step's line doesn't get the place of a spinner that was erased" with scenarios {
+  tick = "\x08 \x08|"
+  all = samples.observed([
+    out(0, "==> one\n|"),
+    out(900_000, tick),
+    err(1_000_000, "error: in one\n"),
+    out(1_100_000, tick),
+    out(2_000_000, "\x08 \x08==> two\n|"),
+    out(3_000_000, "\x08 \x08"),
+  ])
+  with_log(samples.log_of(all), () => {
+    expect run_command("show log --times").stdout.lines()[1..5].join("\n") == """
+      out     0.000000    1> ==> one
+      ---                    probably from step 1: ==> one
+      err     1.000000     * error: in one
+      out     2.000000    2> ==> two
+      """
+    expect column(json_for(), "likely") == ["[1]"] and column(json_for(), "possible") == ["[]"]
+  })
+}
+
+test "an error only keeps the place of earlier text if some of that is left" with scenarios {
+  (earlier, order, likely): (Text, Text, Text) = each(
+    ("|\x08 \x08", "==> one, ==> two, error: late", "[2]"),
+    ("ab\x08", "==> one, aerror: late, ==> two", "[1]"),
+  )
+  all = samples.observed([
+    out(0, "==> one\n"),
+    err(200_000, earlier),
+    out(400_000, "==> two\n"),
+    err(600_000, "error: late\n"),
+  ])
+  with_log(samples.log_of(all), () => {
+    rows = run_command("show log").stdout.lines().filter(row => not row.starts_with("---"))
+    expect rows.map(row => copy row[layout.margin_width..]).join(", ") == order
+    expect column(json_for(), "likely") == [likely]
+  })
+}

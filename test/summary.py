@@ -27,6 +27,13 @@ code, summed = summary_of("sh", "-c", 'printf %s "$0" >&2', b'error: "a\\b" \xff
 assert code == 0 and entry["likely"] == [0], summed
 assert entry["message"] == summed["command"][3] == 'error: "a\\b" \ufffd', summed
 
+code, summed = summary_of("bash", "-c", r"""
+    spin() { "$@" & while kill -0 $! 2>/dev/null; do printf '|'; sleep .1; printf '\b \b'; done; }
+    echo '==> one'; spin sh -c 'sleep 1; echo "error: in one" >&2; sleep 1'
+    echo '==> two'; spin sleep 1""")
+[entry] = summed["entries"]
+assert (entry["likely"], entry["possible"]) == ([1], []), summed
+
 if not shutil.which("make") or not shutil.which("gcc"):
     Path(os.environ["SKIP_FILE"]).write_text("the rest needs make and gcc")
     sys.exit()
