@@ -44,6 +44,8 @@ pub type Assembler {
   is_at_left_edge: Bool = false,  // The cursor went back, so more text would replace the draft.
   is_after_return: Bool = false,  // The last byte was a carriage return.
 }
+  // A line only holds a place among the others while it has text.
+  claim if @draft is some(draft) { not draft.runs.is_empty() }
 
 // Which part of an escape sequence comes next. A `string` is a title or a link's address.
 pub type Mode = text | escape | intermediate | control_sequence | string

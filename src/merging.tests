@@ -38,13 +38,26 @@ test "a line is released as soon as the other stream is found empty" {
 }
 
 // A build and a runner, taking turns in any order. A read may take only some of what's waiting.
-type Move = write(Stream, ends_line: Bool) | read(Stream, most: Few)
+type Move =
+  | write(Stream, ends_line: Bool)
+  | scribble(Stream, Scribble)
+  | rub_out(Stream)
+  | read(Stream, most: Few)
+
 type Few = Int where 1 <= it <= 9
+
+// Text that the stream will erase before it writes more, whether or not it has a line open.
+table Scribble | text: Str            | eraser: Str {
+  letter       | "x"                  | "\x08"
+  spinner      | "|\x08/"             | "\x08 \x08"
+  colored      | "\x1b[31m€\x1b[m..." | "\x08\x08\x08\x08"
+}
 
 // Each line's text starts with its true position among all the lines, and then has its stream.
 type World {
   buffers: PerStream<List<u8>> = PerStream { out: [], err: [] },
   open_lines: PerStream<Int?> = PerStream { out: none, err: none },
+  erasers: PerStream<Text> = PerStream { out: "", err: "" },
   written: List<Text> = [],
   readings: List<Reading> = [],
 }
@@ -52,6 +65,7 @@ type World {
 fn World.play(edit self, move: Move) {
   match move {
     :write(stream, ends_line) => {
+      @play(:rub_out(stream))
       position = @open_lines.of(stream) else @written.size
       text = if position == @written.size { "{position} {stream}" } else { "+" }
       if position == @written.size { @written.push("") }
@@ -59,6 +73,11 @@ fn World.play(edit self, move: Move) {
       @buffers.of(stream).extend(if ends_line { "{text}\n" } else { text })
       @open_lines.of(stream) = if ends_line { none } else { position }
     }
+    :scribble(stream, scribble) => {
+      @buffers.of(stream).extend(scribble.text)
+      @erasers.of(stream).add(scribble.eraser)
+    }
+    :rub_out(stream) => @buffers.of(stream).extend(replace(edit @erasers.of(stream), ""))
     :read(stream, most) => {
       bytes = copy @buffers.of(stream).first_items(most * most)
       @buffers.of(stream).remove_range(0, bytes.size)
@@ -77,6 +96,7 @@ test "whatever the timing, every line is whole, and one with no mark is in its t
   var world = World {}
   for move in moves { world.play(move) }
   for stream in Stream.all {
+    world.play(:rub_out(stream))
     while not world.buffers.of(stream).is_empty() { world.play(:read(stream, 9)) }
   }
 
