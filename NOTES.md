@@ -26,6 +26,7 @@ None.
 17. Logs from before `--timeout` still read as they did, with `timed_out` false.
 18. A crash or a passed-on signal never loses output that an ordinary exit would have kept.
 19. A build that timed out never gives exit code 0.
+20. Text that backspaces erased never decides a line's place.
 
 ## Other rules
 - A step is a line that announces one, such as make's echo of a compiler command.
@@ -74,6 +75,8 @@ None.
   earlier states, unless they announce a step. A backspace erases a character. `raw` keeps everything.
 - But in either stream, a carriage return whose very next byte is `:`, `'` or `"` replaces nothing
   and shows as `^M`, if the line has text. That holds across reads, and after another carriage return.
+- Once backspaces have erased all of a line's text, the line begins anew with its next character. What
+  they erased isn't a step, though the live view can't take back one that it has shown unfinished.
 - The views keep colors and text styles. They drop other escape sequences and ASCII control
   characters but tabs, and show U+FFFD for other unsafe characters and for bytes that aren't UTF-8.
 - A diagnostic ends after 1 s without a line, or at a blank line that no note follows. An include

@@ -25,7 +25,8 @@ Linux. `stet build` writes the program to tmp/main, which you can install as `ap
 
 - `out` and `err` are the stream, and `---` is the runner's own.
 - `2>` announces step 2, `*` begins a diagnostic, and `|` is any other line.
-- Lines are in the order that they began, and an interrupted line is put back together.
+- Lines are in the order that they began, and an interrupted line is put back together. A line that
+  backspaces wholly erased, as a spinner's, begins anew with its next character.
 - `?` means that the order between this line and one of the other stream's wasn't observed. An order
   only counts as known if the later stream was found empty after the earlier line was read.
 - A diagnostic names both steps if it's within 1 ms of a step's line (`--margin`), if its order with
@@ -149,8 +150,9 @@ live view.
   after it. What each color's code means, when it's read or written, is only tested.
 - **Order.** In the merged log, a line with no `?` is in its true place among the other stream's
   lines, apart from those that say `[begun above]`. This assumes that a read never finds a terminal
-  empty while a written byte is waiting. That a line is placed by its first character, and not by a
-  later one, is only tested. So is that no line gets a `?` without cause.
+  empty while a written byte is waiting. A line holds no place while it has no text, as after a
+  spinner. That a line is placed by its first character, and not by a later one, is only tested. So is
+  that no line gets a `?` without cause.
 - **Boundaries.** In `show`, an error line at a boundary gets the steps on both sides, even if one is
   announced after it. In the live view that's only proved of the steps found so far. A line that's
   away from every boundary gets just one step. That it's the right one is only tested, and so is

@@ -128,7 +128,9 @@ fn Assembler.advance(edit self, bytes: [u8], stamp: Stamp, edit ended: List<Line
   spec start = (old self).screen()
   claim 0 < result <= bytes.size and @screen() == start.after(bytes[..result])
   claim ended == old ended
-    or (ended.last() is some(line) and ended == old ended + [line] and start.ever_has(line, []))
+    or (ended.last() is some(line)
+      and ended == old ended + [line]
+      and start.ever_has(line, bytes[..result]))
   claim if bytes[0] == '\n' {
     ended.last() is some(line)
       and finished(ended) == finished(old ended) + [line]
@@ -195,10 +197,7 @@ fn Assembler.write(edit self, text: [u8], stamp: Stamp, edit ended: List<Line>) 
 // A name from a file with CR LF endings keeps its CR, as in sh's "mkae\r: not found". A progress
 // bar seldom begins with a colon or a quote.
 fn Assembler.is_after_return_in_name(self, text: [u8]) -> Bool {
-  @is_after_return
-    and text.first() is some(':' | '\'' | '"')
-    and @draft is some(draft)
-    and not draft.runs.is_empty()
+  @is_after_return and text.first() is some(':' | '\'' | '"') and @draft is not none
 }
 
 fn Draft.add(edit self, style: Style, text: [u8]) {
@@ -220,7 +219,7 @@ fn Assembler.obey(edit self, control: u8, stamp: Stamp, edit ended: List<Line>) 
       and finished(ended) == finished(old ended) + [line]
       and line.shows((old self).screen().line else [])
   } else {
-    ended == old ended
+    finished(ended) == finished(old ended)
   }
 
   @is_after_return = control == '\r'
@@ -231,8 +230,17 @@ fn Assembler.obey(edit self, control: u8, stamp: Stamp, edit ended: List<Line>) 
   } else if control == escape {
     @mode = :escape
   } else if control == backspace and not @is_at_left_edge {
-    if edit @draft is some(draft) { draft.drop_last_character() }
+    @rub_out(stamp, edit ended)
   }
+}
+
+// Once all of a line's text is gone, the next character begins a new one.
+fn Assembler.rub_out(edit self, stamp: Stamp, edit ended: List<Line>) {
+  edit draft = @draft else return
+  draft.drop_last_character()
+  if not draft.runs.is_empty() { return }
+  ended.push(draft.line(:redrawn, stamp))
+  @draft = none
 }
 
 fn Draft.drop_last_character(edit self) {

@@ -174,6 +174,14 @@ test "a status line that has had a preview isn't printed again when it's redrawn
   expect show_live(all) == "out      1> [1/2] a [unfinished]\nout      2> [2/2] b\n"
 }
 
+test "a line that backspaces erase after its preview begins anew, in either stream" {
+  stream = each(Stream.all)
+  first = Reading { stream, at: 0, bytes: "|".bytes }
+  rest = Reading { stream, at: 700_000, bytes: "\x08 \x08done\n".bytes }
+  all = samples.observed([first, out(600_000), rest, out(800_000)])
+  expect show_live(all).ends_with(" done\n") and show_live(all).contains(" | [unfinished]\n")
+}
+
 test "a live view shows a carriage return whose colon comes after a preview, in either stream" {
   stream = each(Stream.all)
   first = Reading { stream, at: 0, bytes: "mkae\r".bytes }

@@ -83,7 +83,8 @@ spec fn Screen.after_control(self, byte: u8) -> Screen {
   if byte == '\r' { return Screen { ..self, is_at_left_edge: true } }
   if byte == escape { return Screen { ..self, mode: :escape } }
   if byte == '\x08' and not @is_at_left_edge and @line is some(line) {
-    return Screen { ..self, line: rubbed_out(line) }
+    rest = rubbed_out(line)
+    return Screen { ..self, line: if rest.size == 0 { none } else { rest } }
   }
 
   self
