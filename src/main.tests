@@ -564,3 +564,30 @@ test "an error only keeps the place of earlier text if some of that is left" wit
     expect column(json_for(), "likely") == [likely]
   })
 }
+
+const deprecated = "dep.c:2:1: warning: ‘f’ is deprecated: note: use g [-Wdeprecated-declarations]"
+
+test "a warning or an error is counted, whatever it goes on to say" with scenarios {
+  (errors, totals): (Text, Text) = each(
+    ("dep.c: In function ‘h’:\n{deprecated}\n", "0 errors, 1 warning, 0 others"),
+    (
+      "warning: In these files, tabs were found:\n  a.c\nchecked 3 files\n",
+      "0 errors, 1 warning, 1 other",
+    ),
+    (
+      "WARNING: At least one option is obsolete:\n  --old\nERROR: no input\n",
+      "1 error, 1 warning, 0 others",
+    ),
+    (
+      "a.c:1:1: warning: z\na.c:1:1: note: error: y\na.c:3:1: error: q: note: y\n",
+      "1 error, 1 warning, 0 others",
+    ),
+  )
+  with_log(three_steps(errors, :exited(0)), () => {
+    expect totals_of("summary log") == totals
+    expect run_command("summary log --max-warnings 0").exit_code == 4
+    if errors.contains(deprecated) {
+      expect column(json_for(), "message") == [json.quote(deprecated)]
+    }
+  })
+}

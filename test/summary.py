@@ -38,6 +38,11 @@ if not shutil.which("make") or not shutil.which("gcc"):
     Path(os.environ["SKIP_FILE"]).write_text("the rest needs make and gcc")
     sys.exit()
 
+Path("dep.c").write_text('__attribute__((deprecated("note: use g"))) int f(void);\nint h(void){return f();}\n')
+code, summed = summary_of("env", "LC_ALL=C", "gcc", "-c", "dep.c")
+[entry] = summed["entries"]
+assert entry["severity"] == "warning" and ": warning: " in entry["message"], summed
+
 # Forty files include a header that has a warning, and the ninth has an error.
 STEPS = list(range(1, 41))
 Path("h.h").write_text("#warning old\n")
