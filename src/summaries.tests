@@ -124,9 +124,7 @@ fn summary_of(records: [Record]) -> Summary {
 
 test "the JSON counts each diagnostic once, in an entry that has all its steps" (acts: List<Act>) {
   records = records_of(acts)
-  var output = ""
-  summary_json.write(summary_of(records), piece => output.add(piece.utf8_lossy()))
-  summed = json.parse(output)
+  summed = json_of(records)
 
   entries = entries_of(diagnostics_by_step(records))
   for severity in Severity.all {
@@ -170,4 +168,67 @@ test "the text has each entry's first diagnostic, and then its other steps" (act
 
   has_mark = output.contains("\nerr ?")
   expect rows.size == if has_mark { 2 } else { 1 }
+}
+
+// What makes a note or a lead-in of a line that has no severity.
+table Phrase  | text: Str {
+  word        | " x"
+  colon       | ":"
+  comma       | ","
+  note        | " note:"
+  help        | " help:"
+  scope       | " In function 'f'"
+  top_level   | " At top level"
+  linker      | " in function `f'"
+  chain       | " In file included from a.c:1"
+  template    | " In instantiation of 'f'"
+  origin      | "   required from here"
+  backtrace   | "   in 'constexpr' expansion"
+  other_label | " error:"
+}
+
+table Label | text: Str               | severity: Severity {
+  warning   | "a.c:1:1: warning:"     | :warning
+  bare      | "WARNING:"              | :warning
+  error     | "a.c:1:1: fatal error:" | :error
+  coded     | "error[E01]:"           | :error
+  exception | "java.io.IOException:"  | :error
+  unspaced  | "a.c:1:1:error:"        | :error
+}
+
+fn json_for_errors(text: Str) -> json.Doc {
+  json_of([samples.start(), :readings([err(0, text)]), samples.end()])
+}
+
+fn json_of(records: [Record]) -> json.Doc {
+  var output = ""
+  summary_json.write(summary_of(records), piece => output.add(piece.utf8_lossy()))
+  json.parse(output)
+}
+
+test "each labeled line is counted, whatever comes after its label" (
+  messages: List<(Label, List<Phrase>, Bool)>,
+) {
+  lines = messages.map(((label, phrases, ends_in_colon)) => {
+    rest = phrases.map(phrase => phrase.text).join("")
+    "{label.text} {rest.strip_prefix(" ") else rest}{if ends_in_colon { ":" } else { "" }}\n"
+  })
+
+  summed = json_for_errors(lines.join(""))
+  for severity in Severity.all {
+    expect summed.at("{severity.name}s").int()
+      == messages.count(message => message.0.severity == severity)
+  }
+}
+
+test "a label doesn't count after the words that make a note or a lead-in" (label: Label) {
+  (above, below): (Text, Text) = each(
+    ("", "a.c:1:1: note: {label.text} y\n"),
+    ("", "note:{label.text} y\n"),
+    ("a.c: In function '{label.text} f':\n", ""),
+    ("In file included from {label.text}\n", ""),
+    ("a.c:4:2:   required from '{label.text} f'\n", ""),
+  )
+  entries = json_for_errors("{above}a.c:1:1: warning: z\n{below}").at("entries")
+  expect entries.items().map(entry => entry.at("message").text()) == ["a.c:1:1: warning: z"]
 }
