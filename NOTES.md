@@ -115,6 +115,8 @@ None.
 - The merged log names no step for a diagnostic that's clearly before the first one.
 - A diagnostic's message is its first line that isn't a lead-in, a note, an excerpt or indented, or
   else its first line. The message alone decides its severity, and colors never count.
+- A line is neither a note nor a lead-in if a word that gives a severity comes before the words that
+  would make it one. `--error`, `--warning` and `--other` play no part in that.
 - For severity, words are parted by spaces and tabs, so a `[code]` has none in it. `--error`,
   `--warning` and `--other` match the whole message, without the spaces around it.
 - `summary` folds diagnostics that have the same message, and the same lines after it apart from

@@ -77,8 +77,10 @@ the build exited with 0 within its limit.
     ---         also from steps 2 to 40
 
 A diagnostic's message is its first line that isn't a lead-in, a note, an excerpt or indented, or
-else its first line. Diagnostics fold into one entry if they have the same message, and the same
-lines after it apart from include chains. Only the first is printed. Colors never count.
+else its first line. A line isn't a note or a lead-in if a word such as `warning:` comes first, so
+`warning: old: note: use g` is a message, and `note: error: y` is a note. Diagnostics fold into one
+entry if they have the same message, and the same lines after it apart from include chains. Only the
+first is printed. Colors never count.
 
 **Severity is a guess** from the message. The first of these that applies decides:
 
@@ -213,7 +215,8 @@ are placed by timing.
 
 A tool that moves its children's errors to standard output, as Ninja does, has already lost what this
 program keeps. A note that has a lead-in of its own, such as g++'s `In function` or `In substitution
-of`, begins a new diagnostic.
+of`, begins a new diagnostic. A file's name can pass for a word that gives a severity, so a lead-in for
+C++'s own `system_error` or `exception` header, as in `system_error: In function`, counts as an error.
 
 A carriage return just before `:`, `'` or `"`, on a line that has text, is shown as `^M`, as in
 `a.sh: 2: mkae^M: not found`. After any other, new text replaces the line, as a progress bar's does.

@@ -1,5 +1,6 @@
 // Tells from an error line's text what part it plays in a diagnostic.
 import ./readings { Micros }
+import ./severities
 
 pub type Kind = blank | lead_in(LeadIn) | headline | detail | note
 
@@ -53,7 +54,12 @@ const note_openings: List<Text> = [
 ]
 
 fn is_note(text: Str) -> Bool {
-  note_openings.any(opening => text.starts_with(opening)) or text.contains(": note: ")
+  note_openings.any(opening => text.starts_with(opening)) or has_marker(text, ": note: ")
+}
+
+// A marker begins with a colon. After a word such as "warning:", it's only part of the message.
+fn has_marker(text: Str, marker: Str) -> Bool {
+  text.cut_text(marker) is (before, some(_)) and not severities.has_label("{before}:")
 }
 
 pub fn begins_chain(text: Str) -> Bool { text.starts_with("In file included from ") }
@@ -72,7 +78,7 @@ const scopes: List<Text> = [": In ", ": At ", ": in function "]
 fn is_lead_in(text: Str) -> Bool {
   begins_chain(text)
     or text.starts_with("Traceback (most recent call last)")
-    or (text.last_bytes(1) is ":" | "," and scopes.any(scope => text.contains(scope)))
+    or (text.last_bytes(1) is ":" | "," and scopes.any(scope => has_marker(text, scope)))
     or is_inlined_scope(text)
     or is_backtrace(text)
 }
@@ -88,7 +94,9 @@ fn is_inlined_scope(text: Str) -> Bool {
 fn is_backtrace(text: Str) -> Bool {
   (place, some(message)) = text.cut_text(":   ") else return false
   openings: [Str] = ["required ", "recursively required ", "in ", "[ skipping "]
-  not place.contains(": ") and openings.any(opening => message.starts_with(opening))
+  not place.contains(": ")
+    and openings.any(opening => message.starts_with(opening))
+    and has_marker(text, ":   ")
 }
 
 fn lead_in_of(text: Str) -> LeadIn {

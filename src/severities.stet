@@ -30,6 +30,9 @@ fn guess(message: Str) -> Severity {
   if is_from_make_or_linker { :error } else { :other }
 }
 
+// Whether any of its words gives a severity.
+pub fn has_label(text: Str) -> Bool { text.words().any(word => label_of(word) is not none) }
+
 const error_labels: List<Text> = ["error", "exception", "fatal"]
 
 // Reads a word such as "warning:", "KeyError:" or "error[E0308]:".
