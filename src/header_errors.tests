@@ -149,6 +149,37 @@ test "an earlier chain's step isn't named above a lead-in that goes on to give i
   expect output.contains("{one}---         probably from step 3")
 }
 
+const in_ok = "ok.c:3:8: error: no\n"
+
+test "an error after a chain is under the chain's step, though another step names its file" {
+  between = each(
+    "",
+    "ok.c: In function 'f':\n",
+    "In function 'f',\n    inlined from 'g' at ok.c:5:4:\n",
+    "ok.c: In function 'f':\nok.c:3:2:   in 'constexpr' expansion of 'f()'\n",
+  )
+  expect_steps([err(0, from_a + between + in_ok)], [[1, 3]])
+}
+
+test "that file's later errors, and one that's 1 s after the chain, are under its own step" {
+  expect_steps([err(0, from_a + in_ok + in_ok)], [[1, 3], [3]])
+  expect_steps([err(0, from_a), err(1_000_000, in_ok)], [[1, 3], [3]])
+}
+
+test "such an error keeps a note whose chain passes through its file" {
+  note = "In file included from ok.c:1:\nh.h:1:5: note: here\n"
+  expect_steps([err(0, from_a + in_ok + note)], [[1, 3]])
+  expect_steps([err(0, from_a + in_ok + note.replace("ok.c", "b.cpp"))], [[1, 3], [2, 3]])
+}
+
+test "the live view keeps it with its chain wherever its writer pauses" {
+  text =
+    "In file included from h.h:1,\n from a.cpp:2:\nb.cpp: In function 'f':\nb.cpp:1:1: error: no\n"
+  cut = each(0..text.size)
+  all = build_with([err(0, text[..cut]), out(550_000), err(600_000, text[cut..])])
+  expect steps_named(MergedView.live(Layout {}), all) == [[1, 3]]
+}
+
 test "a header's later error at a boundary still names both steps" {
   pieces = [err(0, from_a + one), err(10_000, two), out(10_500, "cc -c next.c\n")]
   expect_steps(pieces, [[1, 3], [1, 3, 4]])

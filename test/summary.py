@@ -43,6 +43,24 @@ code, summed = summary_of("env", "LC_ALL=C", "gcc", "-c", "dep.c")
 [entry] = summed["entries"]
 assert entry["severity"] == "warning" and ": warning: " in entry["message"], summed
 
+# An error in a file that an earlier step compiled or made is under the step that included it.
+Path("util.c").write_text("int f(void){\n#ifdef TEST\nreturn nope;\n#endif\nreturn 0;}\n")
+Path("test.c").write_text('#define TEST\n#include "util.c"\n')
+Path("g.c").write_text('#include "gen.h"\n')
+Path("Makefile").write_text("""
+source:
+\tcc -c util.c
+\tcc -c test.c
+header:
+\t@echo '  GEN     gen.h'; echo 'int g(void){int u; return 0;}' > gen.h
+\tcc -Wall -c g.c
+""")
+for goal, includer, totals in [("source", "test.c:2", (2, 0, 0)), ("header", "g.c:1", (0, 1, 0))]:
+    code, summed = summary_of("env", "LC_ALL=C", "MAKEFLAGS=", "make", "--no-print-directory", goal)
+    assert (summed["errors"], summed["warnings"], summed["others"]) == totals, summed
+    entry = summed["entries"][0]
+    assert (entry["lines"][0], entry["likely"]) == (f"In file included from {includer}:", [2]), entry
+
 # Forty files include a header that has a warning, and the ninth has an error.
 STEPS = list(range(1, 41))
 Path("h.h").write_text("#warning old\n")
