@@ -20,14 +20,24 @@ table Header  | file: Str {
   precompiled | "pch.h"
 }
 
+table Included | file: Str {
+  header       | "ops.h"
+  made_header  | "pch.h"
+  source       | "ok.c"
+}
+
 // Where an error is. g++ leaves out the include chain of a header that it has already mentioned.
-type Place = source | function | header | template(Header, included_by: Header?, error_in: Header)
+type Place =
+  | source
+  | function
+  | included(Included, is_in_function: Bool)
+  | template(Header, included_by: Header?, error_in: Header)
 
 // How much of an include chain comes before a note.
 type Note = no_chain | short_chain | whole_chain
 
 // Where a template's next error is. g++ doesn't say again what required it.
-type Sequel = same_file | macro(Header, has_chain: Bool)
+type Sequel = same_file | macro(Header, included_by: Header?)
 
 // How a chain is written. Clang's begins at the source file, and repeats its opening on each line.
 type Form = gcc | clang
@@ -39,7 +49,9 @@ fn Message.lines(self) -> List<Text> {
   error: List<Text> = match @place {
     :source => ["{file}:4:2: error: no match"]
     :function => ["{file}: In function 'void g()':", "{file}:4:2: error: no match"]
-    :header => @form.chain(["lib.h", file]) + ["ops.h:9:1: warning: unused"]
+    :included(inner, is_in_function) => @form.chain(["lib.h", file])
+      + (if is_in_function { ["{inner.file}: In function 'void g()':"] } else { [] })
+      + ["{inner.file}:9:1: warning: unused"]
     :template(header, included_by, error_in) => (if included_by is some(outer) {
       @form.chain([outer.file, file])
     } else {
@@ -53,7 +65,8 @@ fn Message.lines(self) -> List<Text> {
       ]
   }
 
-  error + ["    7 |   a < b;"] + @notes.flat_map(note => note.lines(@job, @form))
+  includer = if @place is :included(inner, _) { inner.file } else { "lib.h" }
+  error + ["    7 |   a < b;"] + @notes.flat_map(note => note.lines(@job, @form, includer))
 }
 
 fn Message.later_errors(self) -> List<List<Text>> {
@@ -64,16 +77,16 @@ fn Message.later_errors(self) -> List<List<Text>> {
 fn Sequel.lines(self, template: Header, form: Form) -> List<Text> {
   match self {
     :same_file => ["{template.file}:8:3: error: no member", "    8 |   a.b;"]
-    :macro(header, false) => ["{header.file}:1:9: warning: unused"]
-    :macro(header, true) => form.chain(["inner.h"]) + ["{header.file}:1:9: warning: unused"]
+    :macro(header, none) => ["{header.file}:1:9: warning: unused"]
+    :macro(header, some(outer)) => form.chain([outer.file]) + ["{header.file}:1:9: warning: unused"]
   }
 }
 
-fn Note.lines(self, job: Job, form: Form) -> List<Text> {
+fn Note.lines(self, job: Job, form: Form, includer: Str) -> List<Text> {
   lead_in: List<Text> = match self {
     :no_chain => []
-    :short_chain => form.chain(["lib.h"])
-    :whole_chain => form.chain(["inner.h", "lib.h", job.file])
+    :short_chain => form.chain([includer])
+    :whole_chain => form.chain(["inner.h", includer, job.file])
   }
 
   lead_in + ["ops.h:2:5: note: candidate: 'less'", "    2 | bool less();"]
@@ -112,16 +125,9 @@ fn readings_of(messages: [Message], interludes: [Interlude]) -> List<Reading> {
 
 data Diagnostic { first_step: Int?, lines: List<Text> }
 
-// Each error is one diagnostic. But a chain that names the job's own file first stands alone if it
-// leads to a template in another step's, since that line looks like another job's.
+// Each error is one diagnostic.
 fn Message.expected(self) -> List<Diagnostic> {
-  var pieces: List<List<Text>> = [@lines()]
-  if @place is :template(:precompiled, some(outer), _) and (outer is :plain or @form is :clang) {
-    after_chain = pieces[0].split_off(2)
-    pieces.push(after_chain)
-  }
-
-  (pieces + @later_errors()).map(lines => Diagnostic { first_step: @job.step, lines })
+  ([@lines()] + @later_errors()).map(lines => Diagnostic { first_step: @job.step, lines })
 }
 
 // The diagnostics that a view prints, each with the step that's named first by its last line.
