@@ -1,7 +1,12 @@
 # Notes
 
 ## Open questions
-None.
+- **Which step does a chain have if steps name several of its files?** It's the first that's printed,
+  as before the rule for a chain's error. GCC prints the innermost first. So if test.c includes util.c,
+  which includes a header with an error, the step that compiled util.c comes first. Should the
+  outermost file decide?
+- **Should a file's name count as a word that gives a severity?** By the simple rule it does, so g++'s
+  `/usr/include/c++/12/system_error: In function 'f':` is an error, and not a lead-in.
 
 ## Rules that must always hold
 1. I can get each stream back from the log, byte for byte.
@@ -81,8 +86,12 @@ None.
   characters but tabs, and show U+FFFD for other unsafe characters and for bytes that aren't UTF-8.
 - A diagnostic ends after 1 s without a line, or at a blank line that no note follows. An include
   chain counts as a note if one comes right after it, on standard error and within that 1 s.
+- The error or warning right after a chain is in the chain's diagnostic, whichever step names its file.
+  Scopes may come between, including `In instantiation of`, `inlined from` and a `constexpr` backtrace.
+  If a step names one of the chain's files, it comes first, unless a "required from here" gives another.
 - An include chain is about all of its files, so any one that's another step's parts it from the
-  diagnostic above. The file that defines that diagnostic's template doesn't count.
+  diagnostic above. The file that defines that diagnostic's template doesn't count, nor does the one
+  that its own chain led to.
 - A run of consecutive `In file included from` lines, as Clang prints, is one chain.
 - The live view waits up to 0.5 s from a chain's first line to learn whether it leads to a note, and
   then takes it that it doesn't. Later lines of both streams wait too.

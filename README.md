@@ -33,9 +33,12 @@ Linux. `stet build` writes the program to tmp/main, which you can install as `ap
   that line wasn't observed, or if it has lines on both sides. If it's about a file that a step
   names, as in a parallel build, that step comes first. A C++ template's error is about the file
   that it was "required from here" in. The merged log names the step at the line that reveals it.
-- An include chain (`In file included from ...`) that leads to a note stays with the diagnostic
-  above it, unless that has ended or they're about files of different steps. The live view waits up
-  to 0.5 s for the note. GCC's form of chain and Clang's both count.
+- The error or warning that comes right after an include chain (`In file included from ...`), with
+  any scope such as `In function` between, is in the chain's diagnostic. If the chain has a step, that
+  comes first, even if another compiled or made the error's file.
+- A chain that leads to a note stays with the diagnostic above it, unless that has ended or they're
+  about files of different steps. The live view waits up to 0.5 s for the note. GCC's form of chain
+  and Clang's both count.
 - g++ only prints a header's chain once. So if no file ties a diagnostic to a step, the step of the
   latest chain that came to one of its files comes first. Chains are forgotten once standard error
   has had no line for 1 s.
@@ -134,7 +137,8 @@ If that's 0, it has still failed, so `run` exits with 124. The closing line says
 ## What's proved
 
 The proofs are mostly about the work between the reads and the printing. The terminals, the files,
-passing on signals and the command line are only tested. "The merged log" means both `show` and the
+passing on signals, what becomes of the processes that a build leaves behind, and the command line are
+only tested. "The merged log" means both `show` and the
 live view.
 
 - **Bytes.** A record decodes to what was encoded. `raw` takes from each record exactly what was read
@@ -169,10 +173,12 @@ live view.
   errors get that step too is only tested. The search for a file's step finds the latest that names
   the very same path. Giving it the right steps to search, and matching by part of a path or by an
   object file, are only tested.
-- **Include chains.** If a chain is found to lead to a note, both join the diagnostic above, unless
-  that has ended or they're about another step's file. Finding what each chain leads to is only
-  tested as a whole. So is telling from a line's text what kind it is and which file it's about, for
-  templates and headers too.
+- **Include chains.** An error that follows a chain and any scopes, each within 1 s, joins it. If the
+  chain's files gave it a step, only that of a "required from here" displaces it. If a chain is found
+  to lead to a note, both join the diagnostic above, unless that has ended or they're about another
+  step's file. Keeping a chain open across `inlined from` or a backtrace is only tested, and so is
+  finding what each chain leads to, as a whole. So is telling from a line's text what kind it is and
+  which file it's about, for templates and headers too.
 - **Headers.** An earlier chain never changes the steps that timing gives, or displaces one that a
   diagnostic's own files gave it. An error with no lead-in and no such step gets the one that's
   remembered for its file. What's remembered and forgotten, and errors with a lead-in, are only tested.
@@ -184,8 +190,8 @@ live view.
 - **Time limits.** The limit only signals a build, or marks it as timed out, after a check finds it
   still running. SIGKILL only follows SIGTERM and a second such check, and always does if both checks
   find it running. Nothing is proved about time. That the checks are made, at the limit and 2 s later,
-  whatever the build and the live view's reader do, is only tested. So are telling that a build has
-  ended, and getting the mark into the log and the views.
+  whatever the build and the live view's reader do, is only tested. So are the signals' reaching the
+  build's processes, telling that a build has ended, and getting the mark into the log and the views.
 - **Folding.** Each diagnostic that `summary` has gathered is counted once, in one entry, and the
   three totals add up to their number. The entry keeps every step that the diagnostic may be from.
   The lists for `likely` and `possible` have just the entry's steps between them, with none in both,
@@ -212,6 +218,11 @@ be the wrong step. A header's later errors follow the latest chain, which can st
 jobs fail in one header at once. If a file that no step names has a whole chain to a header that an
 earlier chain led to, its first error there names the earlier chain's step first, and its later ones
 are placed by timing.
+
+Another job's error is taken for a chain's if it comes right after it. And if a step compiled or made
+a file that a later step includes, only the error with the chain goes under the later step. That
+file's later errors have no chain, so they go under the step that names it. So does a whole chain of
+GCC's that passes through that file to another.
 
 A tool that moves its children's errors to standard output, as Ninja does, has already lost what this
 program keeps. A note that has a lead-in of its own, such as g++'s `In function` or `In substitution

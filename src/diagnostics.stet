@@ -29,6 +29,8 @@ type Diagnostic {
   is_suspect_firm: Bool,
   // The file that defines the template, if a step names it. The error is there, whoever caused it.
   template: Suspect?,
+  is_after_chain: Bool,  // Its last lines are an include chain, and any scopes.
+  included: Suspect?,  // The file that its chain led to. Like the template's, any step may name it.
   instantiation: Instantiation,  // The next diagnostic may be about it too.
 }
 
@@ -92,13 +94,42 @@ pub fn Grouper.add(edit self, entry: Entry, steps: Steps) -> Part? {
     }
   }
 
-  // No other kind of line puts another step first after that.
+  // No other kind of line puts another step first after that, or after a chain that has a step.
+  // But a template's later error goes by its "required from here", even after a chain.
   claim if result is some(part)
       and not part.is_first
       and old @open is some(before)
       and kind_of(entry) is not :lead_in(:origin)
       and before.blame.suspect is some(suspect) {
     part.blame.suspect == suspect
+      or (before.is_after_chain
+        and before.instantiation.origin is some(origin)
+        and part.blame.suspect == origin)
+  }
+
+  claim if result is not none and @open?.instantiation.origin is some(origin) {
+    if kind_of(entry) is :lead_in(:origin) {
+      @suspect_of(entry) == origin
+    } else {
+      (old @open)?.instantiation.origin == origin
+    }
+  }
+
+  // A chain takes any scopes and then the error, whichever steps name their files.
+  claim if result is not none and kind_of(entry) is :lead_in(:inclusion) {
+    @open is some(after) and after.awaits_error()
+  }
+
+  claim if result is some(part)
+      and old @open is some(before)
+      and before.awaits_error()
+      and before.is_open_at(entry) {
+    is_link = kind_of(entry) is :detail and error_lines.is_indented_link(entry.merged.line.text())
+    if is_link or kind_of(entry) is :lead_in(:instantiation | :other) {
+      not part.is_first and @open is some(after) and after.awaits_error()
+    } else if kind_of(entry) is :headline {
+      not part.is_first
+    }
   }
 
   // While a diagnostic is open, it takes a note, and a chain that leads to one, unless they're
@@ -137,9 +168,9 @@ pub fn Grouper.add(edit self, entry: Entry, steps: Steps) -> Part? {
 
   text = entry.merged.line.text()
   kind = error_lines.kind_of(text)
+  is_preview = entry.merged.line.ending is :unfinished
   if kind is :blank {
-    is_whole = entry.merged.line.ending is not :unfinished
-    if is_whole and edit @open is some(open) { open.expects = :notes }
+    if not is_preview and edit @open is some(open) { open.expects = :notes }
     return none
   }
 
@@ -147,22 +178,31 @@ pub fn Grouper.add(edit self, entry: Entry, steps: Steps) -> Part? {
   var instantiation = @instantiation_at(began.at)
   instantiation.follow(text, kind, named_by)
   may_be_later_error = kind is :headline and @open?.expects != :template_error
-  suspect = if may_be_later_error { instantiation.origin_of(text) else named_by } else { named_by }
+  required_by = if may_be_later_error { instantiation.origin_of(text) } else { none }
+  suspect = required_by else named_by
 
   names_origin = kind is :lead_in(:origin) and suspect is not none
   var part = Part { is_first: true, blame: Blame { sources, suspect } }
   var expects: Expected = :details
   var is_suspect_firm = suspect is not none and kind is :headline | :lead_in(:origin | :other)
+  var is_after_chain = kind is :lead_in(:inclusion), included: Suspect? = none
   belongs = entry.merged.line.was_previewed or @takes_chain(entry, steps, sources.last)
   if @open is some(open) and (belongs or open.takes(kind, began.at, suspect)) {
+    outranks = names_origin or (open.is_after_chain and open.is_at_odds_with(required_by))
     blame = Blame {
       sources: open.blame.sources.joined(sources),
-      suspect: if names_origin { suspect } else { open.blame.suspect else suspect },
+      suspect: if outranks { suspect } else { open.blame.suspect else suspect },
     }
 
     part = Part { is_first: false, blame }
     if kind is :detail { expects = open.expects }
     if open.is_suspect_firm { is_suspect_firm = true }
+    included = if open.is_after_chain and kind is :headline { named_by } else { open.included }
+
+    // A preview may stop before it shows what kind of line it is.
+    if open.is_after_chain and (is_preview or error_lines.keeps_chain_open(text, kind)) {
+      is_after_chain = true
+    }
   }
 
   var template = if kind is :lead_in(:origin) or not part.is_first { @open?.template } else { none }
@@ -176,6 +216,8 @@ pub fn Grouper.add(edit self, entry: Entry, steps: Steps) -> Part? {
     last_kind: kind,
     is_suspect_firm,
     template,
+    is_after_chain,
+    included,
     instantiation,
   }
 
@@ -211,12 +253,16 @@ spec fn Diagnostic.is_open_at(self, entry: Entry) -> Bool {
   entry.merged.line.began.at - @last_line_at < 1s.micros()
 }
 
-// Whether the file is that of a step other than this diagnostic's. Its template's doesn't count.
+spec fn Diagnostic.awaits_error(self) -> Bool { @is_after_chain and @expects is :headline }
+
+// Whether the file is that of a step other than this diagnostic's. Its template's doesn't count,
+// nor does the one that its chain led to.
 spec fn Diagnostic.is_another_steps(self, file: Suspect?) -> Bool {
   @blame.suspect is some(ours)
     and file is some(theirs)
     and ours.step != theirs.step
     and file != @template
+    and file != @included
 }
 
 // A chain that leads to a note counts as part of that note, which is then about all of its files.
@@ -252,8 +298,9 @@ fn Diagnostic.takes(self, kind: Kind, at: Micros, suspect: Suspect?) -> Bool {
     :detail => false
     :lead_in(:inclusion) if @last_kind is :lead_in(:inclusion) => false  // They're one chain.
     :headline if @expects is :template_error and suspect?.is_header() == true => false
+    :headline | :lead_in(:instantiation | :other) if @is_after_chain => false
     :lead_in(:origin) => @is_suspect_firm and @is_at_odds_with(suspect)
-    else => @is_at_odds_with(suspect) and suspect != @template
+    else => @is_at_odds_with(suspect) and suspect != @template and suspect != @included
   }
 
   not is_another_jobs and error_lines.is_soon_after(at, @last_line_at) and continues(@expects, kind)

@@ -73,6 +73,17 @@ pub fn is_indented_link(text: Str) -> Bool {
   is_detail(text) and text.trim_start().starts_with("from ")
 }
 
+// Whether the line may come between a chain's first line and the error that it leads to.
+pub fn keeps_chain_open(text: Str, kind: Kind) -> Bool {
+  match kind {
+    :lead_in(lead_in) => lead_in is not :origin
+    :detail => is_indented_link(text) or is_inlined_call(text)
+    else => false
+  }
+}
+
+pub fn is_inlined_call(text: Str) -> Bool { text.starts_with("    inlined from ") }
+
 const scopes: List<Text> = [": In ", ": At ", ": in function "]
 
 fn is_lead_in(text: Str) -> Bool {

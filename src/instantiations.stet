@@ -4,7 +4,7 @@ import ./error_lines { Kind }
 import ./suspects { Suspect, is_header, subject }
 
 // `file` defines the template, and `origin` required it.
-pub type Instantiation { file: Text? = none, origin: Suspect? = none }
+pub type Instantiation { file: Text? = none, pub readonly origin: Suspect? = none }
 
 pub fn Instantiation.unknown() -> Instantiation { Instantiation {} }
 

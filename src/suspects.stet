@@ -1,5 +1,6 @@
 // Finds the step that names the file that an error is about. In a parallel build that's better
 // evidence than timing, since later steps are announced while an earlier one is still running.
+import ./error_lines
 import ./steps { Steps }
 
 pub data Suspect { step: Size, file: Text }
@@ -162,7 +163,7 @@ fn base_name(path: Str) -> Str { path.cut_last('/').1 else path }
 pub fn subject(line: Str) -> Str? {
   if line.cut_text(": *** [").1 is some(rule) { return rule.cut(']').0.words().list().last() }
   if line.strip_prefix("In file included from ") is some(place) { return place.cut(':').0 }
-  if line.starts_with("    inlined from ") { return line.split_text(" at ").last()?.cut(':').0 }
+  if error_lines.is_inlined_call(line) { return line.split_text(" at ").last()?.cut(':').0 }
 
   if line.starts_with(" ") { return line.trim().strip_prefix("from ")?.cut(':').0 }
 
