@@ -180,11 +180,14 @@ pub fn Build.group(self) -> Group { Group { keeper: @keeper.child.id() } }
 
 pub fn Group.has_ended(self) -> Bool { Exec.has_ended(@keeper) }
 
-// Has the runtime signal all of them. The build then hasn't ended until they've all gone.
-pub fn Group.stop(self, signal: SignalKind) {
+// These have the runtime signal all of them, and the build then hasn't ended until they've all
+// gone. Signaling only fails if it has just ended.
+pub fn Group.terminate(self) {
   @warn_keeper()
-  _ = Exec.signal(@keeper, signal, true)  // This only fails if the build has just ended.
+  _ = Exec.signal(@keeper, :term, true)
 }
+
+pub fn Group.kill(self) { _ = Exec.signal(@keeper, :kill, true) }
 
 fn Group.warn_keeper(self) { _ = Exec.signal(@keeper, keeper.stop_warning, false) }
 

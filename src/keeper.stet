@@ -16,8 +16,8 @@ import ./log_format { Outcome, Signal }
 // The keeper's arguments are this, the paths of the two terminals, and the build's command.
 pub const flag = "--keeper"
 
-// The keeper gets this just before the runtime is asked to stop the build. Its number is lower than
-// SIGTERM's, so it's still first if both are waiting.
+// The keeper gets this just before the runtime is asked to send the build SIGTERM. Its number is
+// lower than SIGTERM's, so it's still first if both are waiting.
 pub const stop_warning: SignalKind = :usr2
 
 // It writes these on its standard output, a line for each.

@@ -55,8 +55,8 @@ fn enforce(limit: TimeLimit, group: Group) {
 
   if not is_running_after(limit, group) { return }
   Alarm.ring()
-  group.stop(:term)
-  if is_running_after(cleanup_time, group) { group.stop(:kill) }
+  group.terminate()
+  if is_running_after(cleanup_time, group) { group.kill() }
 }
 
 // This asks the system, since a recorder that's held up doesn't yet know that the build has ended.
