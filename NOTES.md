@@ -88,7 +88,8 @@
   chain counts as a note if one comes right after it, on standard error and within that 1 s.
 - The error or warning right after a chain is in the chain's diagnostic, whichever step names its file.
   Scopes may come between, including `In instantiation of`, `inlined from` and a `constexpr` backtrace.
-  If a step names one of the chain's files, it comes first, unless a "required from here" gives another.
+  If a step names one of the chain's files, it comes first, unless a "required from here" gives
+  another.
 - An include chain is about all of its files, so any one that's another step's parts it from the
   diagnostic above. The file that defines that diagnostic's template doesn't count, nor does the one
   that its own chain led to.

@@ -138,8 +138,7 @@ If that's 0, it has still failed, so `run` exits with 124. The closing line says
 
 The proofs are mostly about the work between the reads and the printing. The terminals, the files,
 passing on signals, what becomes of the processes that a build leaves behind, and the command line are
-only tested. "The merged log" means both `show` and the
-live view.
+only tested. "The merged log" means both `show` and the live view.
 
 - **Bytes.** A record decodes to what was encoded. `raw` takes from each record exactly what was read
   of its stream, unless that's in doubt because its terminal was changed. Noticing such a change,
@@ -182,15 +181,15 @@ live view.
 - **Headers.** An earlier chain never changes the steps that timing gives, or displaces one that a
   diagnostic's own files gave it. An error with no lead-in and no such step gets the one that's
   remembered for its file. What's remembered and forgotten, and errors with a lead-in, are only tested.
-- **Failures.** `run` only exits with 0 if the end that it logged says that the build exited with 0 and
-  didn't time out. The JSON is given an `exit` of 0 exactly if the log's end says that. Reading a log
+- **Failures.** `run` never exits with 0 if the end that it logged says that the build failed or timed
+  out. The JSON is given an `exit` of 0 exactly if the log has an end that says neither. Reading a log
   only succeeds if it comes to the log's end. Collecting the outcome, and the other exit codes, are
   only tested. `summary` only exits with 0 if it read the log's end, and that says that the build
   exited with 0 and didn't time out. Which code it gives otherwise, and when, is only tested.
 - **Time limits.** The limit only signals a build, or marks it as timed out, after a check finds it
   still running. SIGKILL only follows SIGTERM and a second such check, and always does if both checks
   find it running. Nothing is proved about time. That the checks are made, at the limit and 2 s later,
-  whatever the build and the live view's reader do, is only tested. So are the signals' reaching the
+  whatever the build and the live view's reader do, is only tested. So are getting the signals to the
   build's processes, telling that a build has ended, and getting the mark into the log and the views.
 - **Folding.** Each diagnostic that `summary` has gathered is counted once, in one entry, and the
   three totals add up to their number. The entry keeps every step that the diagnostic may be from.

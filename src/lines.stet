@@ -105,9 +105,13 @@ pub fn Assembler.add(edit self, piece: [u8], stamp: Stamp) -> List<Line> {
   spec start = @screen()
   var ended = List<Line>(), at = 0
   while at < piece.size {
-    // The assembler keeps in step with the screen, and has ended the same lines.
+    // The assembler keeps in step with the screen.
     invariant 0 <= at <= piece.size and @screen() == start.after(piece[..at])
+
+    // It has finished the same lines.
     invariant all_show(finished(ended), start.lines_of(piece[..at]))
+
+    // Even those that were redrawn were once on the screen.
     invariant every line in ended { start.ever_has(line, piece[..at]) }
     invariant (old self).has_previewed()
       or not (@has_previewed() or ended.any(line => line.was_previewed))
