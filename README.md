@@ -13,6 +13,9 @@ Linux. `stet build` writes the program to tmp/main, which you can install as `ap
 
 ## Reading the merged log
 
+A *step* is a line that announces a piece of the build's work, such as make's echo of a compiler
+command. A *diagnostic* is one message on standard error, with its excerpts and its notes.
+
     out      1> cc -c parse.c
     ---         probably from step 1: cc -c parse.c
     err       * parse.c: In function 'parse':
@@ -210,51 +213,73 @@ signals and compilers, and check the marks against the true order.
 
 ## Limits
 
-Jobs that write to the same stream at the same time can't be told apart, so their diagnostics may be
-mixed. What counts as a step or a diagnostic is a guess from the text. A diagnostic that's about no
-file that a step or a remembered chain names is placed by timing alone, which in a parallel build may
-be the wrong step. A header's later errors follow the latest chain, which can still be wrong when two
-jobs fail in one header at once. If a file that no step names has a whole chain to a header that an
-earlier chain led to, its first error there names the earlier chain's step first, and its later ones
-are placed by timing.
+### Finding steps
+What counts as a step or a diagnostic is a guess from the text.
 
-Another job's error is taken for a chain's if it comes right after it. And if a step compiled or made
-a file that a later step includes, only the error with the chain goes under the later step. That
-file's later errors have no chain, so they go under the step that names it. So does a whole chain of
-GCC's that passes through that file to another.
+- A diagnostic that's about no file that a step or a remembered chain names is placed by timing alone,
+  which in a parallel build may be the wrong step.
+- A step that quotes its file, as in `cc -c "w.c"`, doesn't name it.
+- A line that spans two steps names only the first.
+- The live view can take a slow error line for a step, as when `==> Linking... ` is followed a second
+  later by `error: no`. It then numbers the later steps differently from `show`.
+- If steps name several of an include chain's files, the chain has the step of the first that's printed.
+  GCC prints the innermost first. So if test.c includes util.c, which includes a header with an error,
+  the step that compiled util.c comes first.
+- A header's later errors follow the latest chain, which can still be wrong when two jobs fail in one
+  header at once.
+- If a file that no step names has a whole chain to a header that an earlier chain led to, its first
+  error there names the earlier chain's step first, and its later ones are placed by timing.
+- If a step compiled or made a file that a later step includes, only the error with the chain goes under
+  the later step. That file's later errors have no chain, so they go under the step that names it.
 
-A tool that moves its children's errors to standard output, as Ninja does, has already lost what this
-program keeps. A note that has a lead-in of its own, such as g++'s `In function` or `In substitution
-of`, begins a new diagnostic. A file's name can pass for a word that gives a severity, so a lead-in for
-C++'s own `system_error` or `exception` header, as in `system_error: In function`, counts as an error.
+### Grouping and counting diagnostics
+- Jobs that write to the same stream at the same time can't be told apart, so their diagnostics may be
+  mixed. Another job's error is taken for a chain's if it comes right after it.
+- A tool that moves its children's errors to standard output, as Ninja does, has already lost what this
+  program keeps.
+- A note that has a lead-in of its own, such as g++'s `In function` or `In substitution of`, begins a
+  new diagnostic. So does an unindented source excerpt, as javac may print.
+- A `#pragma message` joins the diagnostic above it, even another step's.
+- Indented warnings below another line aren't counted, even by `--max-warnings`.
+- A file's name can count as a word that gives a severity. So a lead-in for C++'s own `system_error` or
+  `exception` header, as in `system_error: In function`, counts as an error.
+- Cargo's progress bar can show in the live view as a diagnostic.
 
-A carriage return just before `:`, `'` or `"`, on a line that has text, is shown as `^M`, as in
-`a.sh: 2: mkae^M: not found`. After any other, new text replaces the line, as a progress bar's does.
-So one can still hide part of an error, if a space, a curly quote or a color code comes next. `raw`
-has the exact bytes.
+### Text that moves the cursor
+`raw` still has the exact bytes in these cases.
 
-A line's time is when the runner read it. Whoever reads the live view can delay that, and a pause of
-1 s can cut a diagnostic in two, or have earlier chains forgotten, in `show` as well. The rest is then
-placed by timing. `--quiet` avoids it.
+- A carriage return just before `:`, `'` or `"`, on a line that has text, is shown as `^M`, as in
+  `a.sh: 2: mkae^M: not found`. After any other, new text replaces the line, as a progress bar's does.
+  So one can still hide part of an error, if a space, a curly quote or a color code comes next.
+- The views drop cursor movements. That can join two texts, and so lose a step or an error's label.
 
-A reader that's stuck at a timeout holds up the recording for 3 s, or 5 s if it has standard error
-too. The closing line's time includes that. A build that has to write in order to clean up is held up
-as well, and so may get SIGKILL. The limit isn't kept while the runner itself is paused, or while the
-log's disk hangs.
+### Slow readers and time limits
+- A line's time is when the runner read it. Whoever reads the live view can delay that, and a pause of
+  1 s can cut a diagnostic in two, or have earlier chains forgotten, in `show` as well. The rest is then
+  placed by timing. `--quiet` avoids it.
+- If the live view's reader is already stuck, `run` waits without starting the build, even with
+  `--timeout`.
+- A reader that's stuck at a timeout holds up the recording for 3 s, or 5 s if it has standard error
+  too. The closing line's time includes that. A build that has to write in order to clean up is held up
+  as well, and so may get SIGKILL.
+- The limit isn't kept while the runner itself is paused, or while the log's disk hangs.
 
-Logs from earlier versions can be read. But a version from before `--timeout` takes the end of any
-newer log for damage, so upgrade the machines that read logs first.
+### Terminals
+- The runner looks at a terminal's modes after each batch of reads. If a build turns on `opost` and
+  `onlcr`, writes and turns them off again between two looks, `raw` has the added CRs and doesn't warn
+  of them. When the runner does see a change, it can't tell at which byte, so a CR LF that the build
+  itself wrote just before may lose its CR.
+- `raw` doesn't warn of bytes that a build discards with `tcflush` before they're read.
+- If the build's first process opens one of its terminals for reading, as `sh -c 'stty size <
+  /dev/stdout'` does, that becomes its controlling terminal. Processes that it leaves behind then get
+  SIGHUP as it ends, and their output is lost with no warning.
 
-The runner looks at a terminal's modes after each batch of reads. If a build turns on `opost` and
-`onlcr`, writes and turns them off again between two looks, `raw` has the added CRs and doesn't warn
-of them. Nor does it warn of bytes that a build discards with `tcflush` before they're read. When it
-does see a change, it can't tell at which byte, so a CR LF that the build itself wrote just before may
-lose its CR.
+### Other versions
+Logs from earlier versions can be read, and one from before `--timeout` is never said to have timed out.
+But a version from before `--timeout` takes the end of any newer log for damage, so upgrade the machines
+that read logs first.
 
-If the build's first process opens one of its terminals for reading, as `sh -c 'stty size <
-/dev/stdout'` does, that becomes its controlling terminal. Processes that it leaves behind then get
-SIGHUP as it ends, and their output is lost with no warning.
-
+### Speed and memory
 On a four-core machine, `run --quiet` records about 140 MB a second, and the views take 30 to 60.
 Their memory grows with the longest line, and by about 400 bytes for each short step, or 1,500 for
 one that names two files six folders deep. They also hold:

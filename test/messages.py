@@ -47,7 +47,7 @@ RUST_CASES = {
     "changed line": "fn f() {}\nfn main() { f(1); let _: u8 = &1; }",
 }
 
-# These have no headline: rustc's closing advice, and a note that has a scope of its own (NOTES.md).
+# These have no headline: rustc's closing advice, and a note that has a scope of its own (README.md).
 STANDS_ALONE = r" Some errors have| For more information| \S+: In function .*\n.*: note: "
 
 
