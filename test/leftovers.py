@@ -1,43 +1,19 @@
 #!/usr/bin/env python3
-# Checks what becomes of the processes that a build leaves behind. The cases mostly wait, so they all
-# run at once.
-import json
-import os
+# Checks what becomes of the processes that a build leaves behind.
 import resource
 import signal
-import subprocess
 import time
-from concurrent.futures import ThreadPoolExecutor
 from itertools import product
-from pathlib import Path
-from subprocess import DEVNULL, PIPE
 
-PROGRAM = os.environ["PROGRAM"]
+from helpers import case, case_for_each, expect, expect_verdict, piped, raw, run_cases, start, wait_for
+
 REQUESTS = [signal.SIGINT, signal.SIGTERM, signal.SIGHUP, signal.SIGQUIT]
-CASES = []
 
 resource.setrlimit(resource.RLIMIT_CORE, (0, 0))
 
 
-def case(*choices):
-    """The function is called with a folder of its own, for each choice."""
-    return lambda function: CASES.extend((function, choice) for choice in choices or [None])
-
-
-def wait_for(path):
-    deadline = time.monotonic() + 20
-    while not path.exists():
-        assert time.monotonic() < deadline, f"{path} was never made"
-        time.sleep(0.02)
-
-
-def start(folder, script, *options, shell="sh", stdout=DEVNULL):
-    command = [PROGRAM, "run", "-o", "log", *options, shell, "-c", script]
-    return subprocess.Popen(command, cwd=folder, stdout=stdout, stderr=PIPE)
-
-
 def signal_when_ready(runner, folder, kind):
-    wait_for(folder / "ready")
+    wait_for((folder / "ready").exists)
     runner.send_signal(kind)
 
 
@@ -47,23 +23,8 @@ def finish(runner):
     return runner.returncode if runner.returncode >= 0 else 128 - runner.returncode, errors
 
 
-def raw(folder, stream):
-    return subprocess.run([PROGRAM, "raw", folder / "log", stream], capture_output=True).stdout
-
-
-def verdict(folder):
-    summary = subprocess.run([PROGRAM, "summary", folder / "log", "--json"], capture_output=True)
-    summed = json.loads(summary.stdout)
-    assert summed["complete"]
-    return {name: summed[name] for name in ["exit", "left_running", "timed_out"]}
-
-
-def expect(actual, expected):
-    assert actual == expected, f"expected {expected!r:.200}, but got {actual!r:.200}"
-
-
-@case()
-def crashes_behind_tee(folder, _):
+@case
+def crashes_behind_tee(folder):
     script = """exec 2> >(tee err.txt >&2)
                 seq 20000 >&2; echo 'fatal: out of memory' >&2; kill -ABRT $$"""
     for _ in range(20):
@@ -72,13 +33,13 @@ def crashes_behind_tee(folder, _):
         expect((len(errors), errors[-21:]), (108_915, b"fatal: out of memory\n"))
 
 
-@case()
-def crashes_before_a_late_line(folder, _):
+@case
+def crashes_before_a_late_line(folder):
     expect(finish(start(folder, "(sleep .5; echo late >&2) & kill -SEGV $$", "-q")), (139, b""))
     expect(raw(folder, "err"), b"late\n")
 
 
-@case(*REQUESTS)
+@case_for_each(*REQUESTS)
 def ignores_a_signal(folder, kind):
     script = 'trap "" INT TERM HUP QUIT; touch ready; sleep .6; (sleep .5; echo late >&2) & echo built'
     runner = start(folder, script, "-q")
@@ -87,7 +48,7 @@ def ignores_a_signal(folder, kind):
     expect(raw(folder, "err"), b"late\n")
 
 
-@case(*REQUESTS)
+@case_for_each(*REQUESTS)
 def dies_of_a_signal(folder, kind):
     script = '(trap "" INT TERM HUP QUIT; touch ready; sleep 1; echo soon; sleep 3; touch alive) & wait'
     runner = start(folder, script, "-q")
@@ -95,20 +56,20 @@ def dies_of_a_signal(folder, kind):
     expect(finish(runner), (128 + kind, b""))
     assert not (folder / "alive").exists(), "the runner waited for it all"
     expect(raw(folder, "out"), b"soon\n")
-    expect(verdict(folder), {"exit": 128 + kind, "left_running": True, "timed_out": False})
-    wait_for(folder / "alive")
+    expect_verdict(folder, exit=128 + kind, left_running=True, timed_out=False)
+    wait_for((folder / "alive").exists)
 
 
-@case()
-def is_canceled_within_its_limit(folder, _):
+@case
+def is_canceled_within_its_limit(folder):
     loop = "trap : TERM; touch ready; for i in $(seq 6); do sleep 1; done; touch ended"
     runner = start(folder, f"({loop}) >/dev/null 2>&1 & wait", "-q", "--timeout", "4s")
-    wait_for(folder / "ready")
+    wait_for((folder / "ready").exists)
     time.sleep(0.3)
     runner.terminate()
     runner.wait(3)
-    expect(verdict(folder), {"exit": 143, "left_running": False, "timed_out": False})
-    wait_for(folder / "ended")
+    expect_verdict(folder, exit=143, left_running=False, timed_out=False)
+    wait_for((folder / "ended").exists)
 
 
 # How the first process ends: its last command, any signal for the runner, and the exit code.
@@ -123,7 +84,7 @@ ENDINGS = [
 ]
 
 
-@case(*product(ENDINGS, ["", "setsid"]), (("kill -KILL 0", None, 137), "setsid"))
+@case_for_each(*product(ENDINGS, ["", "setsid"]), (("kill -KILL 0", None, 137), "setsid"))
 def every_ending_treats_a_leftover_alike(folder, choice):
     (ending, kind, code), launcher = choice
     (folder / "leftover").write_text("""
@@ -139,35 +100,23 @@ def every_ending_treats_a_leftover_alike(folder, choice):
     (folder / "released").touch()
     expect((raw(folder, "out"), raw(folder, "err")), (b"out\n", b"err\n"))
     expect(result, (code, b""))
-    expect(verdict(folder), {"exit": code, "left_running": True, "timed_out": False})
-    wait_for(folder / "alive")
+    expect_verdict(folder, exit=code, left_running=True, timed_out=False)
+    wait_for((folder / "alive").exists)
 
 
-@case(None, *REQUESTS)
+@case_for_each(None, *REQUESTS)
 def a_slow_reader_takes_none_of_its_time(folder, kind):
     # The writer pauses, so that no one write of the view is long enough to count as stuck.
     writer = "for number in $(seq 30); do printf '%030000d\\n' $number; sleep 0.005; done"
     script = f'trap "" INT TERM HUP QUIT; touch ready; sleep 0.3; (sleep 0.1; {writer}) &'
-    runner = start(folder, script, "--color", "off", stdout=PIPE)
-    if kind:
-        signal_when_ready(runner, folder, kind)
-    while runner.stdout.read(16_384):
-        time.sleep(0.07)
-    runner.wait(20)
+    with piped(folder, script) as runner:
+        if kind:
+            signal_when_ready(runner, folder, kind)
+        while runner.stdout.read(16_384):
+            time.sleep(0.07)
+        runner.wait(20)
     expect(raw(folder, "out").count(b"\n"), 30)
     expect(raw(folder, "out"), b"".join(b"%030000d\n" % (number + 1) for number in range(30)))
 
 
-def failure_of(number):
-    function, choice = CASES[number]
-    folder = Path(str(number))
-    folder.mkdir()
-    try:
-        function(folder, choice)
-    except (AssertionError, subprocess.TimeoutExpired) as error:
-        return f"{function.__name__} with {choice!r}: {error}"
-
-
-with ThreadPoolExecutor(len(CASES)) as pool:
-    failures = [failure for failure in pool.map(failure_of, range(len(CASES))) if failure]
-assert not failures, "\n" + "\n".join(failures)
+run_cases()

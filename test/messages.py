@@ -8,7 +8,7 @@ import subprocess
 import sys
 from pathlib import Path
 
-PROGRAM = os.environ["PROGRAM"]
+from helpers import PROGRAM
 
 if not shutil.which("g++"):
     Path(os.environ["SKIP_FILE"]).write_text("this needs g++")

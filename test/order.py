@@ -1,10 +1,10 @@
 #!/usr/bin/env python3
 # Checks the marks against the true order, on real terminals and with the runners competing for time.
-import os
 import subprocess
 import sys
 
-PROGRAM = os.environ["PROGRAM"]
+from helpers import PROGRAM
+
 COUNT = 20_000
 
 # Writes each line's true position. Odd multiples of 3 and of 7 go to standard error.
