@@ -3,6 +3,7 @@
 import ./errors_view { ErrorsView }
 import ./layout { Layout }
 import ./merged_view { MergedView }
+import ./printed
 import ./readings { Reading }
 import ./replay { View }
 import ./samples { err, out }
@@ -123,34 +124,17 @@ fn readings_of(messages: [Message], interludes: [Interlude]) -> List<Reading> {
   samples.observed(pieces)
 }
 
-data Diagnostic { first_step: Int?, lines: List<Text> }
+data Listing { first_step: Int?, lines: List<Text> }
 
 // Each error is one diagnostic.
-fn Message.expected(self) -> List<Diagnostic> {
-  ([@lines()] + @later_errors()).map(lines => Diagnostic { first_step: @job.step, lines })
+fn Message.expected(self) -> List<Listing> {
+  ([@lines()] + @later_errors()).map(lines => Listing { first_step: @job.step, lines })
 }
 
 // The diagnostics that a view prints, each with the step that's named first by its last line.
-fn shown<V: View>(take view: V, all: [Reading]) -> List<Diagnostic> {
-  var output = view.add(samples.start())
-  for reading in all { output.add(view.add(:readings([reading]))) }
-  output.add(view.finish())
-
-  var found = List<Diagnostic>(), first_step: Int? = none
-  for line in output.lines() {
-    margin = line[..layout.margin_width]
-    text = line[layout.margin_width..]
-    if text.strip_prefix("probably from step ") is some(rest) { first_step = rest[..1].to_int() }
-    if text.starts_with("either from ") { first_step = none }
-    if not margin.starts_with("err") { continue }
-
-    if margin.has('*') { found.push(Diagnostic { first_step, lines: [] }) }
-    edit diagnostic = found.last() else panic("an error line is outside any diagnostic")
-    diagnostic.first_step = first_step
-    diagnostic.lines.push(text)
-  }
-
-  found
+fn shown<V: View>(take view: V, all: [Reading]) -> List<Listing> {
+  printed.diagnostics_in(printed.rows_of(view, samples.records_of(all)))
+    .map(each => Listing { first_step: each.likely_step(), lines: each.lines() })
 }
 
 test "every view shows each message whole, and names its own step first" (

@@ -2,6 +2,7 @@
 import ./errors_view { ErrorsView }
 import ./layout { Layout }
 import ./merged_view { MergedView }
+import ./printed
 import ./readings { Reading }
 import ./replay { View }
 import ./samples { err, out }
@@ -19,25 +20,9 @@ fn build_with(pieces: [Reading]) -> List<Reading> {
 
 // For each diagnostic that a view prints, the steps that are named above its last line.
 fn steps_named<V: View>(take view: V, all: [Reading]) -> List<List<Int>> {
-  var output = view.add(samples.start())
-  for reading in all { output.add(view.add(:readings([reading]))) }
-  output.add(view.finish())
-
-  var found = List<List<Int>>(), steps = List<Int>()
-  for line in output.lines()[1..] {
-    margin = line[..layout.margin_width]
-    text = line[layout.margin_width..]
-    if margin.starts_with("---") {
-      if not text.starts_with("or from ") { steps.clear() }
-      steps.push(text.words().get(3)?.trim_chars(ascii_set(",:")).to_int() else panic("no step"))
-    } else if margin.has('*') {
-      found.push(steps)
-    } else if margin.starts_with("err") and not text.is_blank() {
-      found[found.size - 1] = steps
-    }
-  }
-
-  found
+  rows = printed.rows_of(view, samples.records_of(all)).filter(row => not row.text.is_blank())
+  expect rows.all(row => row.source() != "---" or row.text.contains(" from step "))
+  printed.diagnostics_in(rows).map(shown => shown.steps())
 }
 
 fn expect_steps(pieces: [Reading], expected: List<List<Int>>) {

@@ -18,10 +18,12 @@ pub fn start() -> Record {
 
 pub fn end(outcome: Outcome = :exited(0)) -> Record { :end(End { outcome, at: 2_500_000 }) }
 
-// A whole log, with a record for each reading.
-pub fn log_of(all: [Reading]) -> List<u8> {
-  encode([start()] + all.map(reading => Record.readings([reading])) + [end()])
+// A whole log's records, with `batch_size` readings in each.
+pub fn records_of(all: [Reading], batch_size: Size = 1) -> List<Record> {
+  [start()] + all.chunks(batch_size).map(batch => Record.readings(batch)) + [end()]
 }
+
+pub fn log_of(all: [Reading]) -> List<u8> { encode(records_of(all)) }
 
 // The readings of a runner that keeps up, and so finds both streams empty after each piece.
 pub fn observed(pieces: [Reading]) -> List<Reading> {

@@ -4,6 +4,7 @@ import json
 import ./errors_view { ErrorsView }
 import ./layout { Layout }
 import ./log_format { Record }
+import ./printed { ShownDiagnostic }
 import ./readings { Reading }
 import ./samples { err, out }
 import ./severities { Severity, SeverityRules }
@@ -47,57 +48,16 @@ fn records_of(acts: [Act]) -> List<Record> {
   records + [samples.end(:exited(2))]
 }
 
-// The steps that a note names, as in "or from any of steps 2 to 4" or "also from steps 2, 5 to 9".
-fn steps_in(note: Str) -> List<Int> {
-  if note.ends_with("from before any step") { return [0] }
-  var steps = List<Int>(), is_range = false
-  for word in note.cut(':').0.words() {
-    if word.trim_suffix(",").to_int() is some(step) {
-      for each in (if is_range { steps[steps.size - 1] + 1 } else { step })..=step {
-        steps.push(each)
-      }
-    }
+const with_times = Layout { shows_times: true }
 
-    is_range = word == "to"
-  }
-
-  steps
-}
-
-const text_column = 23  // With times.
-
-data Shown { heading: List<Text>, rows: List<Text> }
-
-fn diagnostics_by_step(records: [Record]) -> List<Shown> {
-  var view = ErrorsView(Layout { shows_times: true }), output = ""
-  for record in records { output.add(view.add(record)) }
-
-  var found = List<Shown>(), heading = List<Text>()
-  for row in output.lines() {
-    if row.starts_with("---") {
-      if not row.contains(" or from ") { heading.clear() }
-      heading.push(row)
-    } else if row[..text_column].has('*') {
-      found.push(Shown { heading, rows: [row] })
-    } else {
-      found[found.size - 1].rows.push(row)
-    }
-  }
-
-  found.sorted_by(shown => copy shown.rows[0][5..text_column])
-}
-
-fn Shown.lines(self) -> List<Text> { @rows.map(row => copy row[text_column..]) }
-
-fn Shown.steps(self) -> List<Int> { @heading.flat_map(note => steps_in(note)) }
-
-fn Shown.likely(self) -> Int? {
-  if @heading[0].contains(" probably from ") { @steps()[0] } else { none }
+fn diagnostics_by_step(records: [Record]) -> List<ShownDiagnostic> {
+  printed.diagnostics_in(printed.rows_of(ErrorsView(with_times), records, shows_times: true))
+    .sorted_by(shown => copy shown.rows[0].margin[5..])
 }
 
 // The message, and the lines after it that aren't in a chain.
-fn Shown.compared(self) -> List<Words> {
-  all = @lines().filter_map(line => Words.all.first_where(words => words.text == line))
+fn compared(shown: ShownDiagnostic) -> List<Words> {
+  all = shown.lines().filter_map(line => Words.all.first_where(words => words.text == line))
   message = all.find_where(words => words is :error | :warning | :remark) else 0
   var kept: List<Words> = [all[message]]
   for at in message + 1..all.size {
@@ -108,16 +68,16 @@ fn Shown.compared(self) -> List<Words> {
   kept
 }
 
-fn entries_of(all: [Shown]) -> List<List<Shown>> {
-  all.group_by(shown => shown.compared()).values().sorted_by(repeats => Int(severity_of(repeats)))
+fn entries_of(all: [ShownDiagnostic]) -> List<List<ShownDiagnostic>> {
+  all.group_by(shown => compared(shown)).values().sorted_by(repeats => Int(severity_of(repeats)))
 }
 
-fn severity_of(repeats: [Shown]) -> Severity { repeats[0].compared()[0].severity }
+fn severity_of(repeats: [ShownDiagnostic]) -> Severity { compared(repeats[0])[0].severity }
 
 fn ascending(steps: [Int]) -> List<Int> { Set.of(steps).keys().sorted() }
 
 fn summary_of(records: [Record]) -> Summary {
-  var summed = Summary(Layout { shows_times: true }, SeverityRules {})
+  var summed = Summary(with_times, SeverityRules {})
   for record in records { summed.add(record) }
   summed
 }
@@ -135,11 +95,11 @@ test "the JSON counts each diagnostic once, in an entry that has all its steps" 
   expect summed.at("entries").items().count() == entries.size
   for index, repeats in entries {
     entry = summed.at("entries").item(index)
-    likely = ascending(repeats.filter_map(shown => shown.likely()))
+    likely = ascending(repeats.filter_map(shown => shown.likely_step()))
     steps = ascending(repeats.flat_map(shown => shown.steps()))
     expect entry.at("severity").text() == severity_of(repeats).name
     expect entry.at("count").int() == repeats.size
-    expect entry.at("message").text() == repeats[0].compared()[0].text
+    expect entry.at("message").text() == compared(repeats[0])[0].text
     expect entry.at("lines").decode<List<Text>>() == repeats[0].lines()
     expect entry.at("likely").decode<List<Int>>() == likely
     expect entry.at("possible").decode<List<Int>>() == steps.filter(step => not likely.has(step))
@@ -151,23 +111,24 @@ test "the text has each entry's first diagnostic, and then its other steps" (act
   var output = ""
   summary_text.write(summary_of(records), piece => output.add(piece.utf8_lossy()))
 
-  var rows = output.lines()[2..]
+  var rows = printed.rows_in(output, shows_times: true)[1..]
   for repeats in entries_of(diagnostics_by_step(records)) {
     times = if repeats.size == 1 { "once" } else { "{repeats.size} times" }
-    first = repeats[0].heading + repeats[0].rows
-    expect rows[0][text_column..] == "{severity_of(repeats).name}, {times}"
-    expect rows[1..][..first.size].join("\n") == first.join("\n")
-    rows = rows[1 + first.size..]
+    notes = ["{severity_of(repeats).name}, {times}"] + repeats[0].heading
+    first = notes.map(note => "---".pad_end(rows[0].margin.size) + note)
+      + repeats[0].rows.map(row => row.whole())
+    expect rows[..first.size].map(row => row.whole()) == first
+    rows = rows[first.size..]
 
     steps = ascending(repeats.flat_map(shown => shown.steps()))
     further = steps.filter(step => not repeats[0].steps().has(step))
     if further.is_empty() { continue }
-    expect rows[0].contains(" also from ") and steps_in(rows[0]) == further
+    expect rows[0].text.starts_with("also from ") and printed.steps_in(rows[0].text) == further
     rows = rows[1..]
   }
 
   has_mark = output.contains("\nerr ?")
-  expect rows.size == if has_mark { 2 } else { 1 }
+  expect rows.size == if has_mark { 1 } else { 0 }
 }
 
 // What makes a note or a lead-in of a line that has no severity.

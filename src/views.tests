@@ -3,6 +3,7 @@
 import ./errors_view { ErrorsView }
 import ./layout { Layout }
 import ./merged_view { MergedView }
+import ./printed { Row }
 import ./readings { Reading, Stream }
 import ./replay { View }
 import ./samples { out }
@@ -46,30 +47,15 @@ fn play(acts: [Act]) -> (List<Written>, List<Reading>) {
   (written, samples.observed(pieces))
 }
 
-// A whole line of standard error, with the latest notes above it.
-data Shown { text: Text, notes: List<Text> }
-
-fn errors_in<V: View>(take view: V, all: [Reading]) -> List<Shown> {
-  var output = view.add(samples.start())
-  for batch in all.chunks(3) { output.add(view.add(:readings(batch))) }
-  output.add(view.add(samples.end()))
-
-  var found = List<Shown>(), notes = List<Text>(), is_in_notes = false
-  for line in output.lines()[1..] {
-    text = line[layout.margin_width..].trim_suffix(" [begun above]")
-    if line.starts_with("---") and not is_in_notes { notes.clear() }
-    is_in_notes = line.starts_with("---")
-    if is_in_notes { notes.push(text) }
-    if line.starts_with("err") and not text.ends_with(" [unfinished]") {
-      found.push(Shown { text, notes })
-    }
-  }
-
-  found
+// The whole lines of standard error that a view prints.
+fn errors_in<V: View>(take view: V, all: [Reading]) -> List<Row> {
+  printed.rows_of(view, samples.records_of(all, batch_size: 3))
+    .filter(row => row.source() == "err" and not row.text.ends_with(" [unfinished]"))
+    .map(row => Row { ..row, text: row.text.trim_suffix(" [begun above]") })
 }
 
-fn Shown.position(self) -> Int {
-  @text.cut_last('#').1?.to_int() else panic("it has no position")
+fn position_of(row: Row) -> Int {
+  row.text.cut_last('#').1?.to_int() else panic("it has no position")
 }
 
 test "every view shows each error line once, and in its order" (acts: List<Act>) {
@@ -85,19 +71,18 @@ test "every view shows each error line once, and in its order" (acts: List<Act>)
 
   // The list by step leaves out the steps' own lines, and keeps the order under each heading.
   listed = errors_in(ErrorsView(Layout {}), all)
-  expect listed.sorted_by(line => line.position()).map(line => line.text)
+  expect listed.sorted_by(line => position_of(line)).map(line => line.text)
     == errors.filter(line => line.act.words is not :step).map(line => line.text)
-  for _, group in listed.group_by(line => line.notes) {
-    expect group.map(line => line.position()).is_sorted()
+  for _, group in listed.group_by(line => line.heading) {
+    expect group.map(line => position_of(line)).is_sorted()
   }
 }
 
-fn Shown.names(self, step: Int, titles: [Text]) -> Bool {
+fn is_under(row: Row, step: Int, titles: [Text]) -> Bool {
   place = if step == 0 { "before any step" } else { "step {step}: {titles[step - 1]}" }
-  @notes.any(note => {
-    range = note.strip_prefix("or from any of steps ") else return note.ends_with(" from {place}")
-    ends = range.words().filter_map(word => word.to_int())
-    ends[0] <= step <= ends[1]
+  row.heading.any(note => {
+    is_range = note.starts_with("or from any of steps ")
+    if is_range { printed.steps_in(note).has(step) } else { note.ends_with(" from {place}") }
   })
 }
 
@@ -116,10 +101,10 @@ test "every view names both steps above an error that's at their boundary" (acts
     (errors_in(ErrorsView(Layout {}), all), titles),
   ] {
     for line in shown {
-      error = written[line.position()]
+      error = written[position_of(line)]
       for before, step in steps {
         if error.act.words is not :step and (step.at - error.at).abs() <= 1000 {
-          expect line.names(before, known) and line.names(before + 1, known)
+          expect is_under(line, before, known) and is_under(line, before + 1, known)
         }
       }
     }
