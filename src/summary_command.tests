@@ -165,6 +165,12 @@ test "a warning or an error is counted, whatever it goes on to say" with scenari
   })
 }
 
+test "a file's name can count as a word that gives a severity" with scenarios {
+  with_log(three_steps("system_error: In function 'f':\nsystem_error:9:1: warning: w\n"), () => {
+    expect totals_of("summary log") == "1 error, 1 warning, 0 others"
+  })
+}
+
 test "a reader's wildcards decide a message's severity" with scenarios {
   errors = "./g.go:2:14: declared and not used: x\nwarning: 1 warning emitted\n"
   with_log(three_steps(errors), () => {
@@ -323,5 +329,33 @@ test "summary's JSON is valid whatever bytes the build and its command have" wit
     expect summed.at("command").item(0).text() == "\"\u{fffd}\n"
     expect summed.at("entries").item(0).at("message").text() == "error: \"a\\b\" \u{fffd}"
     expect column(summed, "likely") == ["[0]"]
+  })
+}
+
+// What counts as a step, and which step comes first.
+
+test "a step that backspaces erased isn't one, but one that was written over is" with scenarios {
+  (between, titles): (Text, Text) =
+    each(("\x08".repeat(7), `["==> two"]`), ("\r", `["==> one","==> two"]`))
+  with_log(samples.log_of([out(0, "==> one{between}==> two\n")]), () => {
+    expect json_for().at("steps").json() == titles
+  })
+}
+
+test "a line of standard error is only kept from being a step by a whole label" with scenarios {
+  with_log(samples.log_of([err(0, "==> TypeError: x\n==> Error: y\n")]), () => {
+    summed = json_for()
+    expect summed.at("steps").json() == `["==> TypeError: x"]`
+    expect column(summed, "lines") == [`["==> Error: y"]`]
+    expect totals_of("summary log") == "1 error, 0 warnings, 0 others"
+  })
+}
+
+test "a chain has the step of the first printed file that a step names" with scenarios {
+  error = "In file included from util.c:1,\n                 from test.c:2:\nh.h:2:9: error: no\n"
+  all = samples.observed([out(0, "cc -c util.c\ncc -c test.c\n"), err(100_000, error)])
+  with_log(samples.log_of(all), () => {
+    expect totals_of("summary log") == "1 error, 0 warnings, 0 others"
+    expect column(json_for(), "likely") == ["[1]"] and column(json_for(), "possible") == ["[2]"]
   })
 }
