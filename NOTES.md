@@ -4,7 +4,7 @@
 There are none.
 
 ## Rules that must always hold
-1. Each stream can be had back from the log, byte for byte.
+1. Each stream can be recovered from the log, byte for byte.
 2. One stream's color never shows up on the other stream's text, or on the runner's own.
 3. If two lines of different streams are shown with no mark, they were begun in that order. Text that
    backspaces erased never decides a line's place.

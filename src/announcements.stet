@@ -11,15 +11,17 @@ pub fn announces_step(patterns: [Text], stream: Stream, text: Str) -> Bool {
 
   (word, some(rest)) = line.cut(' ') else return false
   if word == "==>" or has_counter(line) or is_from_cargo(word, rest) {
-    return stream is :out or not is_complaint(line)
+    return stream is :out or not has_bare_label(line)
   }
 
   // An error may quote source code that looks like these, so they only count on standard output.
   stream is :out and (is_compiler(word) or labels.has(word) or line.starts_with("> Task :"))
 }
 
-// Some tools begin their errors as they do their steps, as in makepkg's "==> ERROR: ...".
-fn is_complaint(line: Str) -> Bool {
+// Some tools begin their errors as they do their steps, as in makepkg's "==> ERROR: ...". This is
+// narrower than `severities.has_label`, which also takes a word that only ends in a label. A step's
+// title may well have one of those, as in "==> TypeError: x".
+fn has_bare_label(line: Str) -> Bool {
   line.words().any(word => {
     label = word.strip_suffix(":") else return false
     label.cut('[').0.lower_ascii() is "error" | "warning" | "fatal"

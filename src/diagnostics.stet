@@ -5,7 +5,7 @@ import ./instantiations { Instantiation }
 import ./readings { Micros }
 import ./steps { Sources, Steps }
 import ./suspects { Suspect, Suspects }
-import ./timeline { Entry }
+import ./timeline { TimelineEntry }
 
 // The steps that a diagnostic may be from. A suspect adds to `sources`, and never replaces them.
 pub data Blame { sources: Sources, suspect: Suspect? = none }
@@ -16,10 +16,10 @@ pub data Part { is_first: Bool, blame: Blame }
 pub type Grouper {
   suspects: Suspects = Suspects.new(),
   inclusions: Inclusions = Inclusions.new(),
-  open: Diagnostic? = none,
+  open: OpenDiagnostic? = none,
 }
 
-type Diagnostic {
+type OpenDiagnostic {
   // This leaves out an earlier chain's step, which is too weak a reason to part lines.
   blame: Blame,
   expects: Expected,
@@ -42,7 +42,7 @@ type Expected = headline | template_error | details | notes
 pub fn Grouper.new() -> Grouper { Grouper {} }
 
 // Returns none for a line that isn't in any diagnostic.
-pub fn Grouper.add(edit self, entry: Entry, steps: Steps) -> Part? {
+pub fn Grouper.add(edit self, entry: TimelineEntry, steps: Steps) -> Part? {
   // Every error line that has any text is in a diagnostic.
   claim (result is not none)
     == (entry.role is :error(_) and not entry.merged.line.text().is_blank())
@@ -209,7 +209,7 @@ pub fn Grouper.add(edit self, entry: Entry, steps: Steps) -> Part? {
   if kind is :lead_in(:instantiation) { template = suspect }
   if kind is :lead_in(_) { expects = :headline }
   if names_origin { expects = :template_error }
-  @open = Diagnostic {
+  @open = OpenDiagnostic {
     blame: part.blame,
     expects,
     last_line_at: began.at,
@@ -234,30 +234,30 @@ fn Grouper.instantiation_at(self, at: Micros) -> Instantiation {
   }
 }
 
-spec fn kind_of(entry: Entry) -> Kind { error_lines.kind_of(entry.merged.line.text()) }
+spec fn kind_of(entry: TimelineEntry) -> Kind { error_lines.kind_of(entry.merged.line.text()) }
 
-spec fn Grouper.suspect_of(self, entry: Entry) -> Suspect? {
+spec fn Grouper.suspect_of(self, entry: TimelineEntry) -> Suspect? {
   :error(sources) = entry.role else return none
   @suspects.look_up(entry.merged.line.text(), sources.last)
 }
 
 // Whether the entry begins a chain that leads to a note, and none of them is about another step's
 // file.
-spec fn Grouper.is_chain_of(self, diagnostic: Diagnostic, entry: Entry) -> Bool {
+spec fn Grouper.is_chain_of(self, diagnostic: OpenDiagnostic, entry: TimelineEntry) -> Bool {
   entry.role is :error(sources) and entry.leads_to is some(:note(lines)) and every line in lines {
     not diagnostic.is_another_steps(@suspects.look_up(line, sources.last))
   }
 }
 
-spec fn Diagnostic.is_open_at(self, entry: Entry) -> Bool {
+spec fn OpenDiagnostic.is_open_at(self, entry: TimelineEntry) -> Bool {
   entry.merged.line.began.at - @last_line_at < 1s.micros()
 }
 
-spec fn Diagnostic.awaits_error(self) -> Bool { @is_after_chain and @expects is :headline }
+spec fn OpenDiagnostic.awaits_error(self) -> Bool { @is_after_chain and @expects is :headline }
 
 // Whether the file is that of a step other than this diagnostic's. Its template's doesn't count,
 // nor does the one that its chain led to.
-spec fn Diagnostic.is_another_steps(self, file: Suspect?) -> Bool {
+spec fn OpenDiagnostic.is_another_steps(self, file: Suspect?) -> Bool {
   @blame.suspect is some(ours)
     and file is some(theirs)
     and ours.step != theirs.step
@@ -266,7 +266,7 @@ spec fn Diagnostic.is_another_steps(self, file: Suspect?) -> Bool {
 }
 
 // A chain that leads to a note counts as part of that note, which is then about all of its files.
-fn Grouper.takes_chain(edit self, entry: Entry, steps: Steps, last_step: Size) -> Bool {
+fn Grouper.takes_chain(edit self, entry: TimelineEntry, steps: Steps, last_step: Size) -> Bool {
   claim @suspects.agrees_with(old @suspects, last_step) and @open == old @open
   claim if @open is some(open)
       and open.is_open_at(entry)
@@ -292,7 +292,7 @@ fn Grouper.takes_chain(edit self, entry: Entry, steps: Steps, last_step: Size) -
   true
 }
 
-fn Diagnostic.takes(self, kind: Kind, at: Micros, suspect: Suspect?) -> Bool {
+fn OpenDiagnostic.takes(self, kind: Kind, at: Micros, suspect: Suspect?) -> Bool {
   // In a parallel build, another job's message may come between a lead-in and its headline.
   is_another_jobs = match kind {
     :detail => false
@@ -306,7 +306,7 @@ fn Diagnostic.takes(self, kind: Kind, at: Micros, suspect: Suspect?) -> Bool {
   not is_another_jobs and error_lines.is_soon_after(at, @last_line_at) and continues(@expects, kind)
 }
 
-fn Diagnostic.is_at_odds_with(self, suspect: Suspect?) -> Bool {
+fn OpenDiagnostic.is_at_odds_with(self, suspect: Suspect?) -> Bool {
   @blame.suspect is some(ours) and suspect is some(theirs) and ours.step != theirs.step
 }
 

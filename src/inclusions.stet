@@ -7,20 +7,20 @@ import ./suspects { Suspect, is_header, subject }
 
 pub type Inclusions {
   // The latest chain that passed through or led to each file, before the open diagnostic.
-  latest: Map<Text, Chain> = Map(),
-  open: Diagnostic = Diagnostic { number: 0 },
+  latest: Map<Text, Inclusion> = Map(),
+  open: Findings = Findings { number: 0 },
   last_line_at: Micros = 0,
 }
 
-type Chain { diagnostic: Int, suspect: Suspect? }
+type Inclusion { diagnostic: Int, suspect: Suspect? }
 
-type Diagnostic {
+type Findings {
   number: Int,
   included: Set<Text> = Set(),  // The files that its chains passed through or led to.
   is_in_chain: Bool = false,    // A chain has yet to come to its error or its note.
   has_ended_chain: Bool = false,
   is_shortened: Bool = false,  // Its first chain stops before the file that's being compiled.
-  earlier: Chain? = none,      // The latest that came to one of its files.
+  earlier: Inclusion? = none,  // The latest that came to one of its files.
   suspect: Suspect? = none,
   is_tied: Bool = false,  // The suspect is its own, and not an earlier chain's.
 }
@@ -39,10 +39,10 @@ pub fn Inclusions.forget_after_silence(edit self, line: Line) {
 pub fn Inclusions.begin_diagnostic(edit self) {
   for file in @open.included {
     suspect = if @open.is_tied or @open.is_shortened { @open.suspect } else { none }
-    @latest[file] = Chain { diagnostic: @open.number, suspect }
+    @latest[file] = Inclusion { diagnostic: @open.number, suspect }
   }
 
-  @open = Diagnostic { number: @open.number + 1 }
+  @open = Findings { number: @open.number + 1 }
 }
 
 // Takes the open diagnostic's next line, and any step that its files tie it to so far. Returns the

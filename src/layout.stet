@@ -8,7 +8,7 @@ import ./log_format { End, Start }
 import ./merging { Merged }
 import ./readings { Micros }
 import ./style { Span, Style, is_plain, painted }
-import ./timeline { Entry }
+import ./timeline { TimelineEntry }
 
 pub data Layout { uses_color: Bool = false, shows_times: Bool = false }
 
@@ -33,7 +33,7 @@ fn Layout.add(self, edit output: Text, style: Style, text: Str) {
 
 fn seconds(time: Micros) -> Text { "{time / 1_000_000}.{(time % 1_000_000).zero_pad(6)}" }
 
-fn tag(entry: Entry, part: Part?) -> Text {
+fn tag(entry: TimelineEntry, part: Part?) -> Text {
   if entry.role is :step(number) { return "{number}>" }
   if part?.is_first == true { "*" } else { "|" }
 }
@@ -66,7 +66,7 @@ spec fn Layout.body(self, line: Line) -> [u8] {
 }
 
 // Prints one of the build's lines.
-pub fn Layout.add_line(self, edit output: Text, entry: Entry, part: Part?) {
+pub fn Layout.add_line(self, edit output: Text, entry: TimelineEntry, part: Part?) {
   claim (old output).bytes.is_prefix_of(output.bytes)
     and @is_row_of(output.bytes[old output.size..], entry.merged)
 
@@ -74,7 +74,7 @@ pub fn Layout.add_line(self, edit output: Text, entry: Entry, part: Part?) {
   @add_body(edit output, entry.merged.line)
 }
 
-fn Layout.add_margin(self, edit output: Text, entry: Entry, part: Part?) {
+fn Layout.add_margin(self, edit output: Text, entry: TimelineEntry, part: Part?) {
   claim ((old output).bytes + @label(entry.merged)).is_prefix_of(output.bytes)
 
   began = entry.merged.line.began

@@ -50,8 +50,10 @@ pub type Assembler {
 // Which part of an escape sequence comes next. A `string` is a title or a link's address.
 pub type Mode = text | escape | intermediate | control_sequence | string
 
-type Draft { began: Stamp, runs: List<Run> = [], was_previewed: Bool = false }
-type Run { style: Style, bytes: List<u8> }
+type Draft { began: Stamp, runs: List<RawSpan> = [], was_previewed: Bool = false }
+
+// A run of text in one style. It becomes a Span once its bytes are made safe to print.
+type RawSpan { style: Style, bytes: List<u8> }
 
 const bell: u8 = 0x07
 const backspace: u8 = 0x08
@@ -208,7 +210,7 @@ fn Draft.add(edit self, style: Style, text: [u8]) {
   if edit @runs.last() is some(run) and run.style == style {
     run.bytes.extend(text)
   } else {
-    @runs.push(Run { style, bytes: text })
+    @runs.push(RawSpan { style, bytes: text })
   }
 }
 

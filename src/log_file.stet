@@ -1,6 +1,6 @@
 // Writes a log to a file and reads it back, a record at a time.
 import io
-import ./log_format { Chain, Record, frame_header_size, signature }
+import ./log_format { Framer, Record, frame_header_size, signature }
 import ./readings { Micros }
 
 pub table Flaw | message: LogLine {
@@ -10,7 +10,7 @@ pub table Flaw | message: LogLine {
   in_doubt     | "the build changed the modes of this stream's terminal, so it may not be exact"
 }
 
-pub type Writer { path: Path, file: io.File, bytes_written: Size, chain: Chain = Chain {} }
+pub type Writer { path: Path, file: io.File, bytes_written: Size, framer: Framer = Framer {} }
 
 // Replaces an earlier log, but no other kind of file, and not a log that's still being written.
 pub fn Writer.create(path: Path) -> Writer {
@@ -31,7 +31,7 @@ pub fn Writer.add(edit self, record: Record) {
     io.File.sync returned _ and Writer.check_is_in_place returned _
   }
 
-  frame = @chain.encode(record)
+  frame = @framer.encode(record)
   @file.add(frame)
   @bytes_written += frame.size
   if record is not :end(_) { return }
@@ -53,18 +53,18 @@ pub fn each_record<E>(path: Path, handle: fn(Record) fails E) {
   // A log that has no end is never taken for a whole one.
   claim if succeeds { last next_record returned record and record is :end(_) }
 
-  var input = io.reader(path), chain = Chain {}
+  var input = io.reader(path), framer = Framer {}
   _ = input.fill(signature.size)
   if not input.buffered().starts_with(signature) { fail Flaw.not_a_log }
   input.skip(signature.size)
 
-  first = next_record(edit input, edit chain)
+  first = next_record(edit input, edit framer)
   if first is not :start(_) { fail Flaw.damaged }
   handle(first)
 
   var now: Micros = 0
   loop {
-    record = next_record(edit input, edit chain)
+    record = next_record(edit input, edit framer)
     match record {
       :start(_) => fail Flaw.damaged
       :readings(readings) => for reading in readings {
@@ -80,11 +80,11 @@ pub fn each_record<E>(path: Path, handle: fn(Record) fails E) {
   }
 }
 
-fn next_record(edit input: io.Reader, edit chain: Chain) -> Record {
+fn next_record(edit input: io.Reader, edit framer: Framer) -> Record {
   _ = input.fill(frame_header_size)
   size = log_format.frame_size(input.buffered()) else fail Flaw.unfinished
   if input.fill(size) < size { fail Flaw.unfinished }
-  record = chain.decode(input.buffered()[..size]) else fail Flaw.damaged
+  record = framer.decode(input.buffered()[..size]) else fail Flaw.damaged
   input.skip(size)
   record
 }

@@ -49,10 +49,10 @@ pub fn End.exit_code(self) -> u8 {
   }
 }
 
-// The checksum of the records that have been written, or read, so far.
-pub data Chain { checksum: u32 = 0 }
+// Puts records into frames, or takes them out. `checksum` covers those that it has had so far.
+pub data Framer { checksum: u32 = 0 }
 
-pub fn Chain.encode(edit self, record: Record) -> List<u8> {
+pub fn Framer.encode(edit self, record: Record) -> List<u8> {
   payload = bytes.encode(record)
   @checksum = crc.crc32(@checksum, payload)
 
@@ -67,7 +67,7 @@ pub fn Chain.encode(edit self, record: Record) -> List<u8> {
 pub fn frame_size(input: [u8]) -> Int? { frame_header_size + Int(try input.le32(0)) }
 
 // Returns none if the frame is damaged, or isn't the next one of this log.
-pub fn Chain.decode(edit self, frame: [u8]) -> Record? {
+pub fn Framer.decode(edit self, frame: [u8]) -> Record? {
   if frame_size(frame) != frame.size { return none }
   payload = frame[frame_header_size..]
   @checksum = crc.crc32(@checksum, payload)
@@ -76,19 +76,19 @@ pub fn Chain.decode(edit self, frame: [u8]) -> Record? {
 }
 
 // The reader gets back each record that the writer wrote, and is then ready for the next.
-pub fn reads_back(record: Record, chain: Chain) -> Bool {
+pub fn reads_back(record: Record, framer: Framer) -> Bool {
   claim result
 
-  var writer = copy chain, reader = copy chain
+  var writer = copy framer, reader = copy framer
   reader.decode(writer.encode(record)) == record and reader == writer
 }
 
-test "a record reads back as it was written" (record: Record, chain: Chain) {
-  expect reads_back(record, chain)
+test "a record reads back as it was written" (record: Record, framer: Framer) {
+  expect reads_back(record, framer)
 }
 
 test "a frame with a changed byte is refused" (record: Record, position: u16, change: u8) {
-  var writer = Chain {}, reader = Chain {}
+  var writer = Framer {}, reader = Framer {}
   var frame = writer.encode(record)
   frame[Int(position) % frame.size] ^= change
   expect (reader.decode(frame) is none) == (change != 0)

@@ -19,12 +19,12 @@ import ./summary { Summary }
 
 // Runs a build with its output and its errors on separate terminals, and logs both.
 type Apart =
-  | run(Run)                            // run a build, and log it
-  | show(log: cli.File, Show)           // print the merged log
-  | summary(log: cli.File, SumUp)       // count and list the errors and warnings
-  | raw(log: cli.File, stream: Stream)  // print the exact bytes of one stream, out or err
+  | run(RunOptions)                         // run a build, and log it
+  | show(log: cli.File, ShowOptions)        // print the merged log
+  | summary(log: cli.File, SummaryOptions)  // count and list the errors and warnings
+  | raw(log: cli.File, stream: Stream)      // print the exact bytes of one stream, out or err
 
-data Run {
+data RunOptions {
   log: cli.File,  // where to write the log
   steps: List<Text>,  // a wildcard for the lines that announce steps, such as '==> *'
   margin: Margin = steps.default_margin,  // how near a step's line counts as its boundary
@@ -36,7 +36,7 @@ data Run {
   arguments: cli.Rest,
 }
 
-data Show {
+data ShowOptions {
   only: Stream?,        // show just this stream
   by_step: Bool,        // list just the diagnostics, grouped by step
   color: When = :auto,  // when to use color
@@ -45,7 +45,7 @@ data Show {
   margin: Margin?,      // use this margin in place of the run's
 } where not by_step or only != :out, "--by-step only lists errors"
 
-data SumUp {
+data SummaryOptions {
   json: Bool,            // print one JSON object, for scripts
   max_warnings: Limit?,  // exit with 4 if there are more warnings than this
   errors: List<Text>,    // a wildcard for messages that are errors, such as '*.go:*'
@@ -62,13 +62,13 @@ type When = auto | on | off
 
 Apart is cli.Cli
 
-Show is cli.Cli {
+ShowOptions is cli.Cli {
   only as "--only STREAM"
   color as "--color WHEN"
   steps as "--step PATTERN"
 }
 
-SumUp is cli.Cli {
+SummaryOptions is cli.Cli {
   max_warnings as "--max-warnings N"
   errors as "--error PATTERN"
   warnings as "--warning PATTERN"
@@ -77,7 +77,7 @@ SumUp is cli.Cli {
   steps as "--step PATTERN"
 }
 
-Run is cli.Cli {
+RunOptions is cli.Cli {
   log as "-o --log LOG"
   quiet as "-q --quiet"
   color as "--color WHEN"
@@ -90,7 +90,7 @@ Run is cli.Cli {
 // env.
 const runner_failed: u8 = 125
 
-fn run_build(options: Run) -> u8 {
+fn run_build(options: RunOptions) -> u8 {
   // It never exits with 0 if it logged that the build failed or timed out.
   claim if result == 0 {
     every log_file.Writer.add(_, record) returned _ {
@@ -131,7 +131,7 @@ fn uses_color(when: When) -> Bool {
   }
 }
 
-fn print_view(log: Path, options: Show) {
+fn print_view(log: Path, options: ShowOptions) {
   layout = Layout { uses_color: uses_color(options.color), shows_times: options.times }
   overrides = replay.Overrides { patterns: options.steps, margin: options.margin }
   if options.by_step {
@@ -163,7 +163,7 @@ fn read_log(log: cli.File, command: fn() fails Flaw | io.Error) -> u8 {
 const build_failed: u8 = 3
 const too_many_warnings: u8 = 4
 
-fn sum_up(log: cli.File, options: SumUp) -> u8 {
+fn sum_up(log: cli.File, options: SummaryOptions) -> u8 {
   // It only exits with 0 if the log was read to its end, and that says that the build exited
   // with 0 and didn't time out.
   claim if result == 0 {

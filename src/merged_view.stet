@@ -6,7 +6,7 @@ import ./log_format { Record }
 import ./readings { Stream }
 import ./replay { View }
 import ./steps { StepRules }
-import ./timeline { Entry, Timeline }
+import ./timeline { TimelineEntry, Timeline }
 
 pub type MergedView {
   layout: Layout,
@@ -27,7 +27,7 @@ pub type MergedView {
 
 // What was printed for one entry: a heading with any notes, and then the line.
 spec data Row {
-  entry: Entry,
+  entry: TimelineEntry,
   blame: Blame? = none,
   notes: List<Text> = [],
   heading: List<u8> = [],
@@ -149,7 +149,7 @@ spec fn MergedView.text_since(self, earlier: MergedView) -> [u8] {
   @rows[min(earlier.rows.size, @rows.size)..].flat_map(row => row.heading + row.line)
 }
 
-fn MergedView.add_entry(edit self, edit output: Text, entry: Entry) {
+fn MergedView.add_entry(edit self, edit output: Text, entry: TimelineEntry) {
   claim @rows.last() is some(row)
     and @rows == old @rows + [row]
     and row.entry == entry

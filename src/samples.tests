@@ -1,5 +1,5 @@
 // Short ways to write readings and logs in tests.
-import ./log_format { Chain, End, Outcome, Record, Start }
+import ./log_format { Framer, End, Outcome, Record, Start }
 import ./readings { Micros, Reading }
 
 pub fn out(at: Micros, bytes: [u8] = []) -> Reading { Reading { stream: :out, at, bytes } }
@@ -7,8 +7,8 @@ pub fn out(at: Micros, bytes: [u8] = []) -> Reading { Reading { stream: :out, at
 pub fn err(at: Micros, bytes: [u8] = []) -> Reading { Reading { stream: :err, at, bytes } }
 
 pub fn encode(records: [Record]) -> List<u8> {
-  var chain = Chain {}, log = copy log_format.signature.bytes
-  for record in records { log.extend(chain.encode(record)) }
+  var framer = Framer {}, log = copy log_format.signature.bytes
+  for record in records { log.extend(framer.encode(record)) }
   log
 }
 

@@ -4,7 +4,7 @@ import system
 import ./messages
 import ./severities { Severity }
 import ./summary { Summary }
-import ./tally { Entry }
+import ./tally { SummaryEntry }
 
 data Overview {
   command: List<Text>,
@@ -64,7 +64,7 @@ fn overview_of(summary: Summary) -> Overview {
   }
 }
 
-fn item_of(entry: Entry) -> Item {
+fn item_of(entry: SummaryEntry) -> Item {
   location = messages.location_of(entry.first.lines)
   Item {
     severity: entry.severity,

@@ -3,7 +3,7 @@ import ./blame_notes
 import ./severities { Severity }
 import ./step_sets { Run }
 import ./summary { Summary }
-import ./tally { Entry }
+import ./tally { SummaryEntry }
 
 pub fn write<E>(summary: Summary, print: fn([u8]) fails E) {
   layout = summary.layout
@@ -27,7 +27,7 @@ pub fn write<E>(summary: Summary, print: fn([u8]) fails E) {
   print(closing)
 }
 
-fn text_of(entry: Entry, summary: Summary) -> Text {
+fn text_of(entry: SummaryEntry, summary: Summary) -> Text {
   layout = summary.layout
   times = if entry.count == 1 { "once" } else { "{entry.count} times" }
   var text = ""

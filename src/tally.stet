@@ -12,7 +12,7 @@ pub data Diagnostic {
   has_mark: Bool = false,
 }
 
-pub type Entry {
+pub type SummaryEntry {
   pub readonly first: Diagnostic,
   pub readonly severity: Severity,
   pub readonly count: Int = 0,
@@ -24,9 +24,9 @@ spec fn may_be_from(blame: Blame, step: Int) -> Bool {
   blame.sources.first <= step <= blame.sources.last or blame.suspect?.step == step
 }
 
-spec fn Entry.names(self, step: Int) -> Bool { @likely.has(step) or @timed.has(step) }
+spec fn SummaryEntry.names(self, step: Int) -> Bool { @likely.has(step) or @timed.has(step) }
 
-fn Entry.add(edit self, blame: Blame) {
+fn SummaryEntry.add(edit self, blame: Blame) {
   claim every step: Size {
     @names(step) == ((old self).names(step) or may_be_from(blame, step))
   }
@@ -43,14 +43,14 @@ fn likely_step(blame: Blame) -> Size? {
   if blame.sources.first == blame.sources.last { blame.sources.first } else { none }
 }
 
-pub fn Entry.likely_steps(self) -> List<Size> {
+pub fn SummaryEntry.likely_steps(self) -> List<Size> {
   claim every step: Size { result.has(step) == @likely.has(step) }
 
   @likely.ascending()
 }
 
 // The steps that its diagnostics may be from, apart from the likely ones.
-pub fn Entry.possible_steps(self) -> List<Size> {
+pub fn SummaryEntry.possible_steps(self) -> List<Size> {
   // The JSON's two lists have all the entry's steps and no other, and none is in both.
   claim every step: Size {
     @names(step) == (result.has(step) or @likely_steps().has(step))
@@ -63,7 +63,7 @@ pub fn Entry.possible_steps(self) -> List<Size> {
 }
 
 // The steps that the repeats may be from, and the first diagnostic can't be.
-pub fn Entry.further_steps(self) -> List<Run> {
+pub fn SummaryEntry.further_steps(self) -> List<Run> {
   claim every step: Size {
     step_sets.any_has(result, step) == (@names(step) and not may_be_from(@first.blame, step))
   }
@@ -75,7 +75,7 @@ pub fn Entry.further_steps(self) -> List<Run> {
 
 pub type Tally {
   rules: SeverityRules,
-  entries: Map<Text, Entry> = Map(),  // By their gists, in order of first appearance.
+  entries: Map<Text, SummaryEntry> = Map(),  // By their gists, in order of first appearance.
   added: ProofOnly<List<Added>> = proof_only([]),
 }
   // Each diagnostic is counted once, in the entry for its gist.
@@ -101,7 +101,7 @@ pub fn Tally.add(edit self, diagnostic: Diagnostic) {
   gist = messages.gist_of(diagnostic.lines)
   if not @entries.has(gist) {
     severity = @rules.severity_of(messages.message_of(diagnostic.lines))
-    @entries[gist] = Entry { first: diagnostic, severity }
+    @entries[gist] = SummaryEntry { first: diagnostic, severity }
   }
 
   @entries[gist].add(diagnostic.blame)
@@ -119,7 +119,7 @@ pub fn Tally.total(self, severity: Severity) -> Int {
   total
 }
 
-spec fn Entry.count_as(self, severity: Severity) -> Int {
+spec fn SummaryEntry.count_as(self, severity: Severity) -> Int {
   if @severity == severity { @count } else { 0 }
 }
 
@@ -128,7 +128,7 @@ pub proof fn totals_count_each_once(tally: Tally) {
 }
 
 // Passes on the errors, then the warnings and then the others.
-pub fn Tally.each_entry<E>(self, handle: fn(Entry) fails E) {
+pub fn Tally.each_entry<E>(self, handle: fn(SummaryEntry) fails E) {
   for severity in Severity.all {
     for _, entry in @entries {
       if entry.severity == severity { handle(entry) }

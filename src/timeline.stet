@@ -5,7 +5,7 @@ import ./readings { PerStream, Reading }
 import ./steps { Margin, Sources, StepRules, Steps, is_at_boundary }
 
 // `leads_to` is only set for the first line of an include chain.
-pub data Entry { merged: Merged, role: Role, leads_to: Destination? }
+pub data TimelineEntry { merged: Merged, role: Role, leads_to: Destination? }
 
 pub type Role = step(Size) | output | error(Sources)
 
@@ -18,7 +18,8 @@ pub type Timeline {
   held: Deque<Held> = Deque(),
   // The step that a stream's latest line announced, so that a preview's isn't counted again.
   last_announced: PerStream<Size?> = PerStream { out: none, err: none },
-  pub readonly given: ProofOnly<List<Entry>> = proof_only([]),  // All that `next` has returned.
+  // All that `next` has returned.
+  pub readonly given: ProofOnly<List<TimelineEntry>> = proof_only([]),
 }
   // However long a line waits, it isn't lost, repeated or moved.
   claim @merger.released
@@ -71,7 +72,7 @@ pub type Timeline {
   }
 
 // If this is an error at the boundary where the step begins, it may be from that step or the last.
-spec fn Entry.allows_for(self, step: Size, announcement: Merged, margin: Margin) -> Bool {
+spec fn TimelineEntry.allows_for(self, step: Size, announcement: Merged, margin: Margin) -> Bool {
   if @role is :error(sources)
       and is_at_boundary(@merged.line.began, announcement.line.began, margin) {
     sources.first <= step - 1 and step <= sources.last
@@ -101,7 +102,7 @@ pub fn Timeline.finish(edit self) {
 
 pub fn Timeline.is_holding_back(self) -> Bool { not @held.is_empty() or @merger.is_holding_back() }
 
-pub fn Timeline.next(edit self) -> Entry? {
+pub fn Timeline.next(edit self) -> TimelineEntry? {
   claim @given == if result is some(entry) { old @given + [entry] } else { old @given }
   claim @merger.history() == (old @merger).history()
     and @merger.is_finished() == (old @merger).is_finished()
@@ -121,7 +122,7 @@ pub fn Timeline.next(edit self) -> Entry? {
   if first.merged.begins_chain { leads_to = try @merger.next_destination(began) }
 
   held = @held.pop_front() else panic("it had a first line")
-  entry = Entry { merged: take held.merged, role, leads_to }
+  entry = TimelineEntry { merged: take held.merged, role, leads_to }
   @given = proof_only(@given + [entry])
   entry
 }

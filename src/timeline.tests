@@ -1,8 +1,8 @@
 import ./readings { Micros, Stream }
 import ./samples { err, out }
 
-fn entries(all: [Reading], margin: Margin = 1ms, batch_size: Size = 1) -> List<Entry> {
-  var timeline = Timeline(StepRules { margin }), found = List<Entry>()
+fn entries(all: [Reading], margin: Margin = 1ms, batch_size: Size = 1) -> List<TimelineEntry> {
+  var timeline = Timeline(StepRules { margin }), found = List<TimelineEntry>()
   for batch in all.chunks(batch_size) {
     timeline.add(batch)
     while timeline.next() is some(entry) { found.push(entry) }
