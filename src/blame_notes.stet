@@ -1,6 +1,6 @@
 // Words the steps that a diagnostic may be from.
 import ./diagnostics { Blame }
-import ./steps { Sources, Steps }
+import ./steps { StepRange, Steps }
 
 // A compiler's command can be thousands of bytes long, and its files are usually at the end.
 const kept_at_each_end = 60
@@ -54,8 +54,8 @@ spec fn names(place: [u8], step: Size) -> Bool {
   "step {step}:".bytes.is_prefix_of(place) or "step {step},".bytes.is_prefix_of(place)
 }
 
-spec fn covers(place: [u8], step: Size, sources: Sources) -> Bool {
-  Sources { first, last } = sources
+spec fn covers(place: [u8], step: Size, sources: StepRange) -> Bool {
+  StepRange { first, last } = sources
   names(place, step)
     or (first < step < last and place == "any of steps {first + 1} to {last - 1}".bytes)
 }

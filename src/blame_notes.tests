@@ -1,5 +1,5 @@
 import ./order { Stamp }
-import ./steps { Sources }
+import ./steps { StepRange }
 import ./suspects { Suspect }
 
 fn notes(first: Size, last: Size, suspect_step: Size? = none) -> Text {
@@ -9,7 +9,7 @@ fn notes(first: Size, last: Size, suspect_step: Size? = none) -> Text {
   }
 
   suspect = suspect_step.map(step => Suspect { step, file: "a.c" })
-  describe(Blame { sources: Sources { first, last }, suspect }, steps).join("; ")
+  describe(Blame { sources: StepRange { first, last }, suspect }, steps).join("; ")
 }
 
 test "one step, or both sides of a boundary" {

@@ -3,12 +3,12 @@ import ./error_lines { Kind }
 import ./inclusions { Inclusions }
 import ./instantiations { Instantiation }
 import ./readings { Micros }
-import ./steps { Sources, Steps }
+import ./steps { StepRange, Steps }
 import ./suspects { Suspect, Suspects }
 import ./timeline { TimelineEntry }
 
 // The steps that a diagnostic may be from. A suspect adds to `sources`, and never replaces them.
-pub data Blame { sources: Sources, suspect: Suspect? = none }
+pub data Blame { sources: StepRange, suspect: Suspect? = none }
 
 // A line's place in a diagnostic. `blame` covers the diagnostic's lines so far.
 pub data Part { is_first: Bool, blame: Blame }

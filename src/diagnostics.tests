@@ -80,8 +80,8 @@ test "a diagnostic that spans a boundary names both steps, and keeps its suspect
     err(30_000, "b.c:1:1: note: here\n"),
   ])
   suspect = Suspect { step: 1, file: "a.c" }
-  expect found[1]?.blame == Blame { sources: Sources { first: 1, last: 1 }, suspect }
-  expect found[3]?.blame == Blame { sources: Sources { first: 1, last: 2 }, suspect }
+  expect found[1]?.blame == Blame { sources: StepRange { first: 1, last: 1 }, suspect }
+  expect found[3]?.blame == Blame { sources: StepRange { first: 1, last: 2 }, suspect }
 }
 
 const error = "a.c:4:2: error: no\n"
@@ -131,7 +131,7 @@ test "a chain that spans a boundary adds the next step to its diagnostic" {
     err(30_000, note),
   ])
   blame = Blame {
-    sources: Sources { first: 1, last: 2 },
+    sources: StepRange { first: 1, last: 2 },
     suspect: Suspect { step: 1, file: "a.c" },
   }
 

@@ -1,48 +1,46 @@
-// Sets of steps. They're kept as runs, since one diagnostic may be from any of thousands.
+// Sets of steps. They're kept as ranges, since one diagnostic may be from any of thousands.
+import ./steps { StepRange }
 
-pub data Run { first: Size, last: Size } where first <= last
-
-pub fn Run.of(step: Size) -> Run { Run { first: step, last: step } }
-
-pub spec fn Run.has(self, step: Int) -> Bool { @first <= step <= @last }
-
-pub spec fn any_has(runs: [Run], step: Int) -> Bool {
-  any run in runs { run.has(step) }
+pub spec fn any_has(ranges: [StepRange], step: Int) -> Bool {
+  any range in ranges { range.has(step) }
 }
 
-// The runs may overlap, and are in the order that they were added.
-pub type StepSet { runs: List<Run> = [] }
+// The ranges may overlap, and are in the order that they were added.
+pub type StepSet { ranges: List<StepRange> = [] }
 
-pub spec fn StepSet.has(self, step: Int) -> Bool { any_has(@runs, step) }
+pub spec fn StepSet.has(self, step: Int) -> Bool { any_has(@ranges, step) }
 
 pub fn StepSet.new() -> StepSet { StepSet {} }
 
-pub fn StepSet.add(edit self, run: Run) {
-  claim every step: Int { @has(step) == ((old self).has(step) or run.has(step)) }
+pub fn StepSet.add(edit self, range: StepRange) {
+  claim every step: Int { @has(step) == ((old self).has(step) or range.has(step)) }
 
-  if edit @runs.last() is some(latest)
-      and run.first <= latest.last + 1
-      and latest.first <= run.last + 1 {
-    latest = Run { first: min(latest.first, run.first), last: max(latest.last, run.last) }
+  if edit @ranges.last() is some(latest)
+      and range.first <= latest.last + 1
+      and latest.first <= range.last + 1 {
+    latest = StepRange { first: min(latest.first, range.first), last: max(latest.last, range.last) }
   } else {
-    @runs.push(run)
+    @ranges.push(range)
   }
 }
 
 pub fn StepSet.union(self, other: StepSet) -> StepSet {
   claim every step: Int { result.has(step) == (@has(step) or other.has(step)) }
 
-  StepSet { runs: @runs + other.runs }
+  StepSet { ranges: @ranges + other.ranges }
 }
 
-pub fn StepSet.without(self, hole: Run) -> StepSet {
+pub fn StepSet.without(self, hole: StepRange) -> StepSet {
   claim every step: Int { result.has(step) == (@has(step) and not hole.has(step)) }
 
   var rest = StepSet {}
-  for run in @runs {
-    if run.first < hole.first { rest.add(Run { ..run, last: min(run.last, hole.first - 1) }) }
-    if run.last > hole.last {
-      rest.add(Run { ..run, first: max(run.first, hole.last + 1) })
+  for range in @ranges {
+    if range.first < hole.first {
+      rest.add(StepRange { ..range, last: min(range.last, hole.first - 1) })
+    }
+
+    if range.last > hole.last {
+      rest.add(StepRange { ..range, first: max(range.first, hole.last + 1) })
     }
   }
 
@@ -52,12 +50,12 @@ pub fn StepSet.without(self, hole: Run) -> StepSet {
 pub fn StepSet.ascending(self) -> List<Size> {
   claim every step: Size { result.has(step) == @has(step) }
 
-  runs = @ascending_runs()
+  ranges = @ascending_ranges()
   var all = List<Size>()
-  for at, run in runs {
-    for next in run.first..run.last + 1 {
+  for at, range in ranges {
+    for next in range.first..range.last + 1 {
       invariant every step: Size {
-        all.has(step) == (any_has(runs[..at], step) or run.first <= step < next)
+        all.has(step) == (any_has(ranges[..at], step) or range.first <= step < next)
       }
 
       all.push(next)
@@ -67,17 +65,17 @@ pub fn StepSet.ascending(self) -> List<Size> {
   all
 }
 
-// Returns the fewest runs that have these steps, in order.
-pub fn StepSet.ascending_runs(self) -> List<Run> {
+// Returns the fewest ranges that have these steps, in order.
+pub fn StepSet.ascending_ranges(self) -> List<StepRange> {
   claim every step: Int { any_has(result, step) == @has(step) }
 
-  runs = @runs.sorted_by(each => each.first)
+  ranges = @ranges.sorted_by(each => each.first)
   var sorted = StepSet {}
-  for at, run in runs {
-    invariant every step: Int { sorted.has(step) == any_has(runs[..at], step) }
+  for at, range in ranges {
+    invariant every step: Int { sorted.has(step) == any_has(ranges[..at], step) }
 
-    sorted.add(run)
+    sorted.add(range)
   }
 
-  sorted.runs
+  sorted.ranges
 }

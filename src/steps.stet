@@ -16,13 +16,17 @@ pub fn is_clearly_before(a: Stamp, b: Stamp, margin: Margin) -> Bool {
 }
 
 // Steps are numbered from 1. Step 0 is whatever the build does before it announces any.
-pub data Sources { first: Size, last: Size }
+pub data StepRange { first: Size, last: Size } where first <= last
 
-pub fn Sources.joined(self, other: Sources) -> Sources {
-  Sources { first: min(@first, other.first), last: max(@last, other.last) }
+pub fn StepRange.of(step: Size) -> StepRange { StepRange { first: step, last: step } }
+
+pub spec fn StepRange.has(self, step: Int) -> Bool { @first <= step <= @last }
+
+pub fn StepRange.joined(self, other: StepRange) -> StepRange {
+  StepRange { first: min(@first, other.first), last: max(@last, other.last) }
 }
 
-pub spec fn Sources.covers(self, other: Sources) -> Bool {
+pub spec fn StepRange.covers(self, other: StepRange) -> Bool {
   @first <= other.first and other.last <= @last
 }
 
@@ -79,7 +83,7 @@ fn Announcements.add(edit self, next: Announcement) {
 
 // Returns the steps that a line may have come from. `current` is the last one that's shown above
 // it.
-pub fn Steps.sources(self, line: Stamp, current: Size, margin: Margin) -> Sources {
+pub fn Steps.sources(self, line: Stamp, current: Size, margin: Margin) -> StepRange {
   claim result.first <= current <= result.last
   claim every stream: Stream { @announced.of(stream).are_covered(result, line, margin) }
 
@@ -88,12 +92,12 @@ pub fn Steps.sources(self, line: Stamp, current: Size, margin: Margin) -> Source
     result.first == result.last
   }
 
-  with_out = @announced.out.widen(Sources { first: current, last: current }, line, margin)
+  with_out = @announced.out.widen(StepRange.of(current), line, margin)
   @announced.err.widen(with_out, line, margin)
 }
 
 // Adds the steps on both sides of each boundary that the line is at.
-fn Announcements.widen(self, sources: Sources, line: Stamp, margin: Margin) -> Sources {
+fn Announcements.widen(self, sources: StepRange, line: Stamp, margin: Margin) -> StepRange {
   claim result.covers(sources)
   claim @are_covered(result, line, margin)
   claim if @are_clear(line, margin) { result == sources }
@@ -101,7 +105,7 @@ fn Announcements.widen(self, sources: Sources, line: Stamp, margin: Margin) -> S
   from = @all.partition_point(each => is_clearly_before(each.began, line, margin))
   to = @all.partition_point(each => not is_clearly_before(line, each.began, margin))
   if from >= to { return sources }
-  sources.joined(Sources { first: @all[from].step - 1, last: @all[to - 1].step })
+  sources.joined(StepRange { first: @all[from].step - 1, last: @all[to - 1].step })
 }
 
 // The two are close in time, or they're on different streams and neither was seen to come first.
@@ -110,7 +114,7 @@ pub spec fn is_at_boundary(line: Stamp, step: Stamp, margin: Margin) -> Bool {
     or not (if step.at < line.at { step.is_known_before(line) } else { line.is_known_before(step) })
 }
 
-spec fn Announcements.are_covered(self, sources: Sources, line: Stamp, margin: Margin) -> Bool {
+spec fn Announcements.are_covered(self, sources: StepRange, line: Stamp, margin: Margin) -> Bool {
   every i in 0..@all.size {
     if is_at_boundary(line, @all[i].began, margin) {
       sources.first <= @all[i].step - 1 and @all[i].step <= sources.last

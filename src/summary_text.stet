@@ -1,7 +1,7 @@
 // Prints a summary for people to read.
 import ./blame_notes
 import ./severities { Severity }
-import ./step_sets { Run }
+import ./steps { StepRange }
 import ./summary { Summary }
 import ./tally { SummaryEntry }
 
@@ -39,16 +39,16 @@ fn text_of(entry: SummaryEntry, summary: Summary) -> Text {
   text
 }
 
-fn also_from(runs: [Run]) -> Text {
-  noun = if runs is [only] and only.first == only.last { "step" } else { "steps" }
-  "also from {noun} {runs.map(run => numbers_of(run)).join(", ")}"
+fn also_from(ranges: [StepRange]) -> Text {
+  noun = if ranges is [only] and only.first == only.last { "step" } else { "steps" }
+  "also from {noun} {ranges.map(range => numbers_of(range)).join(", ")}"
 }
 
-fn numbers_of(run: Run) -> Text {
-  match run.last - run.first {
-    0 => "{run.first}"
-    1 => "{run.first}, {run.last}"
-    else => "{run.first} to {run.last}"
+fn numbers_of(range: StepRange) -> Text {
+  match range.last - range.first {
+    0 => "{range.first}"
+    1 => "{range.first}, {range.last}"
+    else => "{range.first} to {range.last}"
   }
 }
 

@@ -2,7 +2,8 @@
 import ./diagnostics { Blame }
 import ./messages
 import ./severities { Severity, SeverityRules }
-import ./step_sets { Run, StepSet }
+import ./step_sets { StepSet }
+import ./steps { StepRange }
 
 // `lines` are its plain text, and `printed` is how a view shows them.
 pub data Diagnostic {
@@ -32,11 +33,9 @@ fn SummaryEntry.add(edit self, blame: Blame) {
   }
 
   @count += 1
-  @timed.add(timed_steps(blame))
-  if likely_step(blame) is some(step) { @likely.add(Run.of(step)) }
+  @timed.add(blame.sources)
+  if likely_step(blame) is some(step) { @likely.add(StepRange.of(step)) }
 }
-
-fn timed_steps(blame: Blame) -> Run { Run { first: blame.sources.first, last: blame.sources.last } }
 
 fn likely_step(blame: Blame) -> Size? {
   if blame.suspect is some(suspect) { return suspect.step }
@@ -63,14 +62,14 @@ pub fn SummaryEntry.possible_steps(self) -> List<Size> {
 }
 
 // The steps that the repeats may be from, and the first diagnostic can't be.
-pub fn SummaryEntry.further_steps(self) -> List<Run> {
+pub fn SummaryEntry.further_steps(self) -> List<StepRange> {
   claim every step: Size {
     step_sets.any_has(result, step) == (@names(step) and not may_be_from(@first.blame, step))
   }
 
-  var further = @timed.union(@likely).without(timed_steps(@first.blame))
-  if @first.blame.suspect is some(suspect) { further = further.without(Run.of(suspect.step)) }
-  further.ascending_runs()
+  var further = @timed.union(@likely).without(@first.blame.sources)
+  if @first.blame.suspect is some(suspect) { further = further.without(StepRange.of(suspect.step)) }
+  further.ascending_ranges()
 }
 
 pub type Tally {

@@ -2,12 +2,12 @@
 import ./chains { Destination }
 import ./merging { Merged, Merger }
 import ./readings { PerStream, Reading }
-import ./steps { Margin, Sources, StepRules, Steps, is_at_boundary }
+import ./steps { Margin, StepRange, StepRules, Steps, is_at_boundary }
 
 // `leads_to` is only set for the first line of an include chain.
 pub data TimelineEntry { merged: Merged, role: Role, leads_to: Destination? }
 
-pub type Role = step(Size) | output | error(Sources)
+pub type Role = step(Size) | output | error(StepRange)
 
 pub type Timeline {
   pub readonly merger: Merger,
