@@ -1,5 +1,6 @@
 // Finds out what each include chain leads to. A compiler prints one before a note as well as before
 // an error, so a chain's first line doesn't show whether it begins a diagnostic.
+import ./chain_stages { Stage }
 import ./error_lines
 import ./lines { Line }
 import ./readings { Micros }
@@ -9,11 +10,9 @@ pub type Destination = note(List<Text>) | other
 
 pub type Chains { ended: Deque<Destination> = Deque(), open: Chain? = none }
 
-type Chain { lines: List<Text>, last_line_at: Micros }
+type Chain { lines: List<Text>, stage: Stage = :opening, last_line_at: Micros }
 
-fn Chain.is_continued_by(self, text: Str) -> Bool {
-  @lines.last() is some(previous) and error_lines.continues_chain(text, previous)
-}
+spec fn Chain.stage_of(self, text: Str) -> Stage { @stage.after(text, error_lines.kind_of(text)) }
 
 // How many chains `next` has yet to answer for.
 spec fn Chains.unanswered(self) -> Int {
@@ -28,7 +27,10 @@ pub fn Chains.add(edit self, line: Line, text: Str, is_step: Bool) -> Bool {
   claim @unanswered() == (old self).unanswered() + if result { 1 } else { 0 }
   claim (old @ended).items().is_prefix_of(@ended.items())
   claim if result {
-    @open is some(chain) and chain.lines == [text] and chain.last_line_at == line.began.at
+    @open is some(chain)
+      and chain.lines == [text]
+      and chain.stage is :opening
+      and chain.last_line_at == line.began.at
   }
 
   // Within a second, a link goes on with the chain, and a note is where it leads.
@@ -37,9 +39,10 @@ pub fn Chains.add(edit self, line: Line, text: Str, is_step: Bool) -> Bool {
       and line.began.at - before.last_line_at < 1s.micros() {
     if error_lines.kind_of(text) is :note {
       @ended.get(old @ended.size) is some(:note(lines)) and lines == before.lines + [text]
-    } else if before.is_continued_by(text) {
+    } else if before.stage.is_same_chain(before.stage_of(text)) {
       @open is some(after)
         and after.lines == before.lines + [text]
+        and after.stage == before.stage_of(text)
         and after.last_line_at == line.began.at
     } else {
       @ended.get(old @ended.size) is some(:other)
@@ -55,13 +58,13 @@ pub fn Chains.add(edit self, line: Line, text: Str, is_step: Bool) -> Bool {
 
 fn Chains.follow(edit self, text: Str, at: Micros, is_step: Bool) {
   var chain = @open.take() else return
-  is_unbroken = not is_step and error_lines.is_soon_after(at, chain.last_line_at)
-  is_link = chain.is_continued_by(text)
+  is_in_time = not is_step and error_lines.is_soon_after(at, chain.last_line_at)
+  kind = error_lines.kind_of(text)
+  stage = chain.stage.after(text, kind)
   chain.lines.push(text)
-  chain.last_line_at = at
-  if is_unbroken and is_link {
-    @open = chain
-  } else if is_unbroken and error_lines.kind_of(text) is :note {
+  if is_in_time and chain.stage.is_same_chain(stage) {
+    @open = Chain { lines: take chain.lines, stage, last_line_at: at }
+  } else if is_in_time and kind is :note {
     @ended.push_back(:note(take chain.lines))
   } else {
     @ended.push_back(:other)

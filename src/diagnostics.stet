@@ -1,4 +1,5 @@
 // Groups error lines into diagnostics, such as a compiler's message with its excerpt and its notes.
+import ./chain_stages { Stage }
 import ./error_lines { Kind }
 import ./inclusions { Inclusions }
 import ./instantiations { Instantiation }
@@ -24,12 +25,11 @@ type OpenDiagnostic {
   blame: Blame,
   expects: Expected,
   last_line_at: Micros,
-  last_kind: Kind,
   // False while the suspect only rests on files that another job may have included.
   is_suspect_firm: Bool,
   // The file that defines the template, if a step names it. The error is there, whoever caused it.
   template: Suspect?,
-  is_after_chain: Bool,  // Its last lines are an include chain, and any scopes.
+  stage: Stage,
   included: Suspect?,  // The file that its chain led to. Like the template's, any step may name it.
   instantiation: Instantiation,  // The next diagnostic may be about it too.
 }
@@ -102,7 +102,7 @@ pub fn Grouper.add(edit self, entry: TimelineEntry, steps: Steps) -> Part? {
       and kind_of(entry) is not :lead_in(:origin)
       and before.blame.suspect is some(suspect) {
     part.blame.suspect == suspect
-      or (before.is_after_chain
+      or (before.stage.is_unbroken()
         and before.instantiation.origin is some(origin)
         and part.blame.suspect == origin)
   }
@@ -139,7 +139,7 @@ pub fn Grouper.add(edit self, entry: TimelineEntry, steps: Steps) -> Part? {
     is_its_note = kind_of(entry) is :note and not before.is_another_steps(@suspect_of(entry))
     is_its_detail = kind_of(entry) is :detail and before.expects is not :notes
     is_its_link = kind_of(entry) is :lead_in(:inclusion)
-      and before.last_kind is :lead_in(:inclusion)
+      and before.stage is :opening
       and before.expects is :headline
     if is_its_note or is_its_detail or is_its_link or @is_chain_of(before, entry) {
       not part.is_first
@@ -151,7 +151,7 @@ pub fn Grouper.add(edit self, entry: TimelineEntry, steps: Steps) -> Part? {
       and (after.expects is not :notes
         or (kind_of(entry) is :detail and (old @open)?.expects == :notes))
       and after.last_line_at == entry.merged.line.began.at
-      and after.last_kind == kind_of(entry)
+      and (after.stage is :opening) == (kind_of(entry) is :lead_in(:inclusion))
       and if kind_of(entry) is :lead_in(:inclusion) { after.expects is :headline }
   }
 
@@ -185,10 +185,10 @@ pub fn Grouper.add(edit self, entry: TimelineEntry, steps: Steps) -> Part? {
   var part = Part { is_first: true, blame: Blame { sources, suspect } }
   var expects: Expected = :details
   var is_suspect_firm = suspect is not none and kind is :headline | :lead_in(:origin | :other)
-  var is_after_chain = kind is :lead_in(:inclusion), included: Suspect? = none
+  var stage = Stage.outside, included: Suspect? = none
   belongs = entry.merged.line.was_previewed or @takes_chain(entry, steps, sources.last)
   if @open is some(open) and (belongs or open.takes(kind, began.at, suspect)) {
-    outranks = names_origin or (open.is_after_chain and open.is_at_odds_with(required_by))
+    outranks = names_origin or (open.stage.is_unbroken() and open.is_at_odds_with(required_by))
     blame = Blame {
       sources: open.blame.sources.joined(sources),
       suspect: if outranks { suspect } else { open.blame.suspect else suspect },
@@ -197,12 +197,8 @@ pub fn Grouper.add(edit self, entry: TimelineEntry, steps: Steps) -> Part? {
     part = Part { is_first: false, blame }
     if kind is :detail { expects = open.expects }
     if open.is_suspect_firm { is_suspect_firm = true }
-    included = if open.is_after_chain and kind is :headline { named_by } else { open.included }
-
-    // A preview may stop before it shows what kind of line it is.
-    if open.is_after_chain and (is_preview or error_lines.keeps_chain_open(text, kind)) {
-      is_after_chain = true
-    }
+    included = if open.stage.is_unbroken() and kind is :headline { named_by } else { open.included }
+    stage = open.stage
   }
 
   var template = if kind is :lead_in(:origin) or not part.is_first { @open?.template } else { none }
@@ -213,10 +209,9 @@ pub fn Grouper.add(edit self, entry: TimelineEntry, steps: Steps) -> Part? {
     blame: part.blame,
     expects,
     last_line_at: began.at,
-    last_kind: kind,
     is_suspect_firm,
     template,
-    is_after_chain,
+    stage: if is_preview { stage.after_preview(kind) } else { stage.after(text, kind) },
     included,
     instantiation,
   }
@@ -253,7 +248,7 @@ spec fn OpenDiagnostic.is_open_at(self, entry: TimelineEntry) -> Bool {
   entry.merged.line.began.at - @last_line_at < 1s.micros()
 }
 
-spec fn OpenDiagnostic.awaits_error(self) -> Bool { @is_after_chain and @expects is :headline }
+spec fn OpenDiagnostic.awaits_error(self) -> Bool { @stage.is_unbroken() and @expects is :headline }
 
 // Whether the file is that of a step other than this diagnostic's. Its template's doesn't count,
 // nor does the one that its chain led to.
@@ -296,9 +291,9 @@ fn OpenDiagnostic.takes(self, kind: Kind, at: Micros, suspect: Suspect?) -> Bool
   // In a parallel build, another job's message may come between a lead-in and its headline.
   is_another_jobs = match kind {
     :detail => false
-    :lead_in(:inclusion) if @last_kind is :lead_in(:inclusion) => false  // They're one chain.
+    :lead_in(:inclusion) if @stage is :opening => false  // They're one chain.
     :headline if @expects is :template_error and suspect?.is_header() == true => false
-    :headline | :lead_in(:instantiation | :other) if @is_after_chain => false
+    :headline | :lead_in(:instantiation | :other) if @stage.is_unbroken() => false
     :lead_in(:origin) => @is_suspect_firm and @is_at_odds_with(suspect)
     else => @is_at_odds_with(suspect) and suspect != @template and suspect != @included
   }

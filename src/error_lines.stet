@@ -64,22 +64,8 @@ fn has_marker(text: Str, marker: Str) -> Bool {
 
 pub fn begins_chain(text: Str) -> Bool { text.starts_with("In file included from ") }
 
-// GCC indents a chain's later lines, and Clang begins each as it does the first.
-pub fn continues_chain(text: Str, previous: Str) -> Bool {
-  is_indented_link(text) or (begins_chain(previous) and kind_of(text) is :lead_in(:inclusion))
-}
-
 pub fn is_indented_link(text: Str) -> Bool {
   is_detail(text) and text.trim_start().starts_with("from ")
-}
-
-// Whether the line may come between a chain's first line and the error that it leads to.
-pub fn keeps_chain_open(text: Str, kind: Kind) -> Bool {
-  match kind {
-    :lead_in(lead_in) => lead_in is not :origin
-    :detail => is_indented_link(text) or is_inlined_call(text)
-    else => false
-  }
 }
 
 pub fn is_inlined_call(text: Str) -> Bool { text.starts_with("    inlined from ") }

@@ -1,5 +1,6 @@
 // Remembers which step each include chain was from. g++ only prints a header's chain once, so its
 // later errors come with a shortened chain or with none.
+import ./chain_stages { Stage }
 import ./error_lines { Kind }
 import ./lines { Line }
 import ./readings { Micros }
@@ -12,12 +13,14 @@ pub type Inclusions {
   last_line_at: Micros = 0,
 }
 
+// `diagnostic` is the number of the one that the chain was in.
 type Inclusion { diagnostic: Int, suspect: Suspect? }
 
+// What the open diagnostic's lines have shown so far.
 type Findings {
   number: Int,
   included: Set<Text> = Set(),  // The files that its chains passed through or led to.
-  is_in_chain: Bool = false,    // A chain has yet to come to its error or its note.
+  stage: Stage = :outside,
   has_ended_chain: Bool = false,
   is_shortened: Bool = false,  // Its first chain stops before the file that's being compiled.
   earlier: Inclusion? = none,  // The latest that came to one of its files.
@@ -50,11 +53,10 @@ pub fn Inclusions.begin_diagnostic(edit self) {
 pub fn Inclusions.follow(edit self, line: Line, text: Str, kind: Kind, tie: Suspect?) -> Suspect? {
   claim if tie is not none { result == tie }
 
-  is_link =
-    kind is :lead_in(:inclusion) or (@open.is_in_chain and error_lines.is_indented_link(text))
+  is_link = @open.stage.passes_through(text, kind)
   is_preview = line.ending is :unfinished  // It may stop in the middle of a link's path.
   if tie is none and not (is_preview and is_link) { @look_up(text, kind) }
-  if not is_preview and (is_link or @open.is_in_chain) { @extend_chain(text, kind, is_link) }
+  if not is_preview and (is_link or @open.stage.is_open()) { @extend_chain(text, kind, is_link) }
 
   @open.is_tied = tie is not none
   if @open.is_tied or not promises_more_files(text, kind) {
@@ -76,7 +78,7 @@ fn Inclusions.look_up(edit self, text: Str, kind: Kind) {
 fn Inclusions.extend_chain(edit self, text: Str, kind: Kind, is_link: Bool) {
   if file_of(text, kind) is some(file) {
     // GCC's chains end with their outermost file, and Clang's begin with it.
-    is_outermost = is_link and (kind is :detail or not @open.is_in_chain)
+    is_outermost = is_link and (kind is :detail or not @open.stage.is_open())
     if is_outermost and not @open.has_ended_chain {
       @open.is_shortened = is_header(file) or @latest.has(file)
     }
@@ -84,8 +86,8 @@ fn Inclusions.extend_chain(edit self, text: Str, kind: Kind, is_link: Bool) {
     if is_link or kind is not :detail | :lead_in(:origin) { @open.included.add(file) }
   }
 
-  @open.is_in_chain = kind is not :headline | :note
-  if not @open.is_in_chain { @open.has_ended_chain = true }
+  @open.stage = @open.stage.after(text, kind)
+  if not @open.stage.is_open() { @open.has_ended_chain = true }
 }
 
 // The next lines may tie the diagnostic to a step, so it's too soon to name an earlier chain's.

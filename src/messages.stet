@@ -1,4 +1,5 @@
 // Reads a whole diagnostic's plain lines, of which there's at least one.
+import ./chain_stages { Stage }
 import ./error_lines
 
 // The line that says what's wrong.
@@ -10,11 +11,10 @@ fn position_of_message(lines: [Text]) -> Size {
 
 // What repeats have in common: the message, and the lines after it apart from include chains.
 pub fn gist_of(lines: [Text]) -> Text {
-  var gist = "", is_in_chain = false
+  var gist = "", stage = Stage.outside
   for index, line in lines[position_of_message(lines)..] {
-    is_in_chain = error_lines.kind_of(line) is :lead_in(:inclusion)
-      or (is_in_chain and error_lines.is_indented_link(line))
-    if index == 0 or not is_in_chain { gist.add("{line}\n") }
+    stage = stage.after(line, error_lines.kind_of(line))
+    if index == 0 or not stage.is_link() { gist.add("{line}\n") }
   }
 
   gist
