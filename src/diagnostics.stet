@@ -68,7 +68,7 @@ pub fn Grouper.add(edit self, entry: TimelineEntry, steps: Steps) -> Part? {
       and part.is_first
       and kind_of(entry) is :headline
       and @open?.blame.suspect is none
-      and suspects.subject(entry.merged.line.text()) is some(file) {
+      and error_lines.subject(entry.merged.line.text()) is some(file) {
     part.blame.suspect == @inclusions.remembered_for(file)
   }
 

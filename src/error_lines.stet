@@ -1,4 +1,4 @@
-// Tells from an error line's text what part it plays in a diagnostic.
+// Tells from an error line's text what part it plays in a diagnostic, and which file it's about.
 import ./readings { Micros }
 import ./severities
 
@@ -10,6 +10,13 @@ pub type LeadIn =
   | origin         // "a.cpp:4:2:   required from here"
   | backtrace      // "lib.h:9:2:   required from 'g'"
   | other
+
+// The wording that shows both a line's kind and where its file is.
+const chain_opening = "In file included from "
+const link_opening = "from "
+const note_marker = ": note: "
+const origin_marker = ":   required from here"
+const compiler_scopes: List<Text> = [": In ", ": At "]
 
 // A line that comes after a silence this long begins a new diagnostic, whatever it looks like.
 const max_gap = 1s
@@ -54,7 +61,7 @@ const note_openings: List<Text> = [
 ]
 
 fn is_note(text: Str) -> Bool {
-  note_openings.any(opening => text.starts_with(opening)) or has_marker(text, ": note: ")
+  note_openings.any(opening => text.starts_with(opening)) or has_marker(text, note_marker)
 }
 
 // A marker begins with a colon. After a word such as "warning:", it's only part of the message.
@@ -62,15 +69,15 @@ fn has_marker(text: Str, marker: Str) -> Bool {
   text.cut_text(marker) is (before, some(_)) and not severities.has_label("{before}:")
 }
 
-pub fn begins_chain(text: Str) -> Bool { text.starts_with("In file included from ") }
+pub fn begins_chain(text: Str) -> Bool { text.starts_with(chain_opening) }
 
 pub fn is_indented_link(text: Str) -> Bool {
-  is_detail(text) and text.trim_start().starts_with("from ")
+  is_detail(text) and text.trim_start().starts_with(link_opening)
 }
 
 pub fn is_inlined_call(text: Str) -> Bool { text.starts_with("    inlined from ") }
 
-const scopes: List<Text> = [": In ", ": At ", ": in function "]
+const scopes: List<Text> = compiler_scopes + [": in function "]  // The last is the linker's.
 
 fn is_lead_in(text: Str) -> Bool {
   begins_chain(text)
@@ -98,8 +105,37 @@ fn is_backtrace(text: Str) -> Bool {
 
 fn lead_in_of(text: Str) -> LeadIn {
   if begins_chain(text) { return :inclusion }
-  if text.contains(":   required from here") { return :origin }
+  if text.contains(origin_marker) { return :origin }
   if is_backtrace(text) { return :backtrace }
   is_template = text.contains(": In instantiation of ") or text.contains(": In substitution of ")
   if is_template { :instantiation } else { :other }
 }
+
+// What may follow the place that a compiler's line begins with.
+const subject_markers: List<Text> =
+  [": error:", ": fatal error:", ": warning:", origin_marker] + compiler_scopes
+
+// The file that a compiler's or make's message is about, which ties it to a step that names it. A
+// note may point anywhere, and a failed assertion or a linker's message isn't from the step that
+// compiled its file, so those have none.
+pub fn subject(line: Str) -> Str? {
+  if line.cut_text(": *** [").1 is some(rule) { return rule.cut(']').0.words().list().last() }
+  if line.strip_prefix(chain_opening) is some(place) { return file_in(place) }
+  if is_inlined_call(line) { return file_in(try line.split_text(" at ").last()) }
+  if line.starts_with(" ") { return file_in(try line.trim().strip_prefix(link_opening)) }
+
+  place = line.cut_text(": ").0
+  rest = line[place.size..]
+  if subject_markers.any(marker => rest.starts_with(marker)) { file_in(place) } else { none }
+}
+
+// The same, but a note has the file that it points to. An include chain may lead to that file, and
+// g++ then won't print the chain again.
+pub fn subject_or_place(line: Str, kind: Kind) -> Str? {
+  if kind is not :note { return subject(line) }
+  (place, some(_)) = line.cut_text(note_marker) else return none
+  file_in(place)
+}
+
+// A place is a file, with any line and column after it.
+fn file_in(place: Str) -> Str { place.cut(':').0 }

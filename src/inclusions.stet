@@ -1,10 +1,10 @@
 // Remembers which step each include chain was from. g++ only prints a header's chain once, so its
 // later errors come with a shortened chain or with none.
 import ./chain_stages { Stage }
-import ./error_lines { Kind }
+import ./error_lines { Kind, subject_or_place }
 import ./lines { Line }
 import ./readings { Micros }
-import ./suspects { Suspect, is_header, subject }
+import ./suspects { Suspect, is_header }
 
 pub type Inclusions {
   // The latest chain that passed through or led to each file, before the open diagnostic.
@@ -69,14 +69,14 @@ pub fn Inclusions.follow(edit self, line: Line, text: Str, kind: Kind, tie: Susp
 fn Inclusions.look_up(edit self, text: Str, kind: Kind) {
   // Many jobs' notes point into one library, so a note doesn't overrule the error's own file.
   if @latest.is_empty() or (kind is :note and @open.earlier is not none) { return }
-  file = file_of(text, kind) else return
+  file = subject_or_place(text, kind) else return
   chain = @latest.get(file) else return
   if @open.earlier is some(other) and other.diagnostic >= chain.diagnostic { return }
   @open.earlier = chain
 }
 
 fn Inclusions.extend_chain(edit self, text: Str, kind: Kind, is_link: Bool) {
-  if file_of(text, kind) is some(file) {
+  if subject_or_place(text, kind) is some(file) {
     // GCC's chains end with their outermost file, and Clang's begin with it.
     is_outermost = is_link and (kind is :detail or not @open.stage.is_open())
     if is_outermost and not @open.has_ended_chain {
@@ -97,10 +97,4 @@ fn promises_more_files(text: Str, kind: Kind) -> Bool {
     :lead_in(_) | :detail => text.ends_with(",")
     else => false
   }
-}
-
-fn file_of(text: Str, kind: Kind) -> Str? {
-  if kind is not :note { return subject(text) }
-  (place, some(_)) = text.cut_text(": note: ") else return none
-  place.cut(':').0
 }

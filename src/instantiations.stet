@@ -1,7 +1,7 @@
 // Follows the template that a compiler is reporting on. It only says "required from here" once,
 // however many errors the instantiation has.
-import ./error_lines { Kind }
-import ./suspects { Suspect, is_header, subject }
+import ./error_lines { Kind, subject }
+import ./suspects { Suspect, is_header }
 
 // `file` defines the template, and `origin` required it.
 pub type Instantiation { file: Text? = none, pub readonly origin: Suspect? = none }

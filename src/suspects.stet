@@ -1,6 +1,6 @@
 // Finds the step that names the file that an error is about. In a parallel build that's better
 // evidence than timing, since later steps are announced while an earlier one is still running.
-import ./error_lines
+import ./error_lines { subject }
 import ./steps { Steps }
 
 pub data Suspect { step: Size, file: Text }
@@ -157,17 +157,3 @@ fn is_filler(part: Str) -> Bool {
 }
 
 fn base_name(path: Str) -> Str { path.cut_last('/').1 else path }
-
-// The file that a compiler's or make's message is about. A failed assertion or a linker's message
-// names a source file too, but it isn't from the step that compiled it, so those don't count.
-pub fn subject(line: Str) -> Str? {
-  if line.cut_text(": *** [").1 is some(rule) { return rule.cut(']').0.words().list().last() }
-  if line.strip_prefix("In file included from ") is some(place) { return place.cut(':').0 }
-  if error_lines.is_inlined_call(line) { return line.split_text(" at ").last()?.cut(':').0 }
-
-  if line.starts_with(" ") { return line.trim().strip_prefix("from ")?.cut(':').0 }
-
-  (place, some(message)) = line.cut_text(": ") else return none
-  openings: [Str] = ["error:", "fatal error:", "warning:", "In ", "At ", "  required from here"]
-  if openings.any(opening => message.starts_with(opening)) { place.cut(':').0 } else { none }
-}
