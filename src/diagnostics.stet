@@ -1,9 +1,9 @@
 // Groups error lines into diagnostics, such as a compiler's message with its excerpt and its notes.
-import ./chain_stages { Stage }
 import ./error_lines { Kind }
 import ./inclusions { Inclusions }
 import ./instantiations { Instantiation }
-import ./readings { Micros }
+import ./lines { Line }
+import ./open_diagnostic { Clues, OpenDiagnostic }
 import ./steps { StepRange, Steps }
 import ./suspects { Suspect, Suspects }
 import ./timeline { TimelineEntry }
@@ -16,28 +16,11 @@ pub data Part { is_first: Bool, blame: Blame }
 
 pub type Grouper {
   suspects: Suspects = Suspects.new(),
+  // These two outlast a diagnostic, since a compiler doesn't repeat what it has said of them.
   inclusions: Inclusions = Inclusions.new(),
+  instantiation: Instantiation = Instantiation.unknown(),
   open: OpenDiagnostic? = none,
 }
-
-type OpenDiagnostic {
-  // This leaves out an earlier chain's step, which is too weak a reason to part lines.
-  blame: Blame,
-  expects: Expected,
-  last_line_at: Micros,
-  // False while the suspect only rests on files that another job may have included.
-  is_suspect_firm: Bool,
-  // The file that defines the template, if a step names it. The error is there, whoever caused it.
-  template: Suspect?,
-  stage: Stage,
-  included: Suspect?,  // The file that its chain led to. Like the template's, any step may name it.
-  instantiation: Instantiation,  // The next diagnostic may be about it too.
-}
-
-// What could continue a diagnostic. It has a headline, which may come after a lead-in such as
-// "In function 'main':", and then details and notes. After a blank line, only a note is part of it.
-// A `template_error` is the headline after a "required from here".
-type Expected = headline | template_error | details | notes
 
 pub fn Grouper.new() -> Grouper { Grouper {} }
 
@@ -84,11 +67,11 @@ pub fn Grouper.add(edit self, entry: TimelineEntry, steps: Steps) -> Part? {
   claim if result is some(part)
       and old @open is some(before)
       and before.expects is :template_error
-      and before.is_open_at(entry) {
+      and is_open_at(before, entry) {
     match kind_of(entry) {
       :detail => not part.is_first and @open?.expects == :template_error
       :headline => not part.is_first
-        or (before.is_another_steps(@suspect_of(entry))
+        or (is_another_steps(before, @suspect_of(entry))
           and @suspect_of(entry)?.is_header() == false)
       else => true
     }
@@ -103,30 +86,30 @@ pub fn Grouper.add(edit self, entry: TimelineEntry, steps: Steps) -> Part? {
       and before.blame.suspect is some(suspect) {
     part.blame.suspect == suspect
       or (before.stage.is_unbroken()
-        and before.instantiation.origin is some(origin)
+        and (old @instantiation).origin is some(origin)
         and part.blame.suspect == origin)
   }
 
-  claim if result is not none and @open?.instantiation.origin is some(origin) {
+  claim if result is not none and @instantiation.origin is some(origin) {
     if kind_of(entry) is :lead_in(:origin) {
       @suspect_of(entry) == origin
     } else {
-      (old @open)?.instantiation.origin == origin
+      old @open is not none and (old @instantiation).origin == origin
     }
   }
 
   // A chain takes any scopes and then the error, whichever steps name their files.
   claim if result is not none and kind_of(entry) is :lead_in(:inclusion) {
-    @open is some(after) and after.awaits_error()
+    @open is some(after) and awaits_error(after)
   }
 
   claim if result is some(part)
       and old @open is some(before)
-      and before.awaits_error()
-      and before.is_open_at(entry) {
+      and awaits_error(before)
+      and is_open_at(before, entry) {
     is_link = kind_of(entry) is :detail and error_lines.is_indented_link(entry.merged.line.text())
     if is_link or kind_of(entry) is :lead_in(:instantiation | :other) {
-      not part.is_first and @open is some(after) and after.awaits_error()
+      not part.is_first and @open is some(after) and awaits_error(after)
     } else if kind_of(entry) is :headline {
       not part.is_first
     }
@@ -135,8 +118,8 @@ pub fn Grouper.add(edit self, entry: TimelineEntry, steps: Steps) -> Part? {
   // While a diagnostic is open, it takes a note, and a chain that leads to one, unless they're
   // about another step's file. It then takes the rest of the chain too, whatever is on standard
   // output.
-  claim if result is some(part) and old @open is some(before) and before.is_open_at(entry) {
-    is_its_note = kind_of(entry) is :note and not before.is_another_steps(@suspect_of(entry))
+  claim if result is some(part) and old @open is some(before) and is_open_at(before, entry) {
+    is_its_note = kind_of(entry) is :note and not is_another_steps(before, @suspect_of(entry))
     is_its_detail = kind_of(entry) is :detail and before.expects is not :notes
     is_its_link = kind_of(entry) is :lead_in(:inclusion)
       and before.stage is :opening
@@ -159,74 +142,53 @@ pub fn Grouper.add(edit self, entry: TimelineEntry, steps: Steps) -> Part? {
     @open == old @open
   }
 
-  began = entry.merged.line.began
-  if began.stream is :err { @inclusions.forget_after_silence(entry.merged.line) }
+  line = entry.merged.line
+  if line.began.stream is :err { @inclusions.forget_after_silence(line) }
   :error(sources) = entry.role else {
-    if began.stream is :err { @open = none }
+    if line.began.stream is :err { @open = none }  // A step there ends the diagnostic.
     return none
   }
 
-  text = entry.merged.line.text()
-  kind = error_lines.kind_of(text)
-  is_preview = entry.merged.line.ending is :unfinished
-  if kind is :blank {
-    if not is_preview and edit @open is some(open) { open.expects = :notes }
+  text = line.text()
+  clues = @clues_in(line, text, sources, steps) else {
+    if line.ending is not :unfinished and edit @open is some(open) { open.add_blank_line() }
     return none
   }
 
-  named_by = @suspects.find(text, steps, sources.last)
-  var instantiation = @instantiation_at(began.at)
-  instantiation.follow(text, kind, named_by)
-  may_be_later_error = kind is :headline and @open?.expects != :template_error
-  required_by = if may_be_later_error { instantiation.origin_of(text) } else { none }
-  suspect = required_by else named_by
-
-  names_origin = kind is :lead_in(:origin) and suspect is not none
-  var part = Part { is_first: true, blame: Blame { sources, suspect } }
-  var expects: Expected = :details
-  var is_suspect_firm = suspect is not none and kind is :headline | :lead_in(:origin | :other)
-  var stage = Stage.outside, included: Suspect? = none
-  belongs = entry.merged.line.was_previewed or @takes_chain(entry, steps, sources.last)
-  if @open is some(open) and (belongs or open.takes(kind, began.at, suspect)) {
-    outranks = names_origin or (open.stage.is_unbroken() and open.is_at_odds_with(required_by))
-    blame = Blame {
-      sources: open.blame.sources.joined(sources),
-      suspect: if outranks { suspect } else { open.blame.suspect else suspect },
-    }
-
-    part = Part { is_first: false, blame }
-    if kind is :detail { expects = open.expects }
-    if open.is_suspect_firm { is_suspect_firm = true }
-    included = if open.stage.is_unbroken() and kind is :headline { named_by } else { open.included }
-    stage = open.stage
-  }
-
-  var template = if kind is :lead_in(:origin) or not part.is_first { @open?.template } else { none }
-  if kind is :lead_in(:instantiation) { template = suspect }
-  if kind is :lead_in(_) { expects = :headline }
-  if names_origin { expects = :template_error }
-  @open = OpenDiagnostic {
-    blame: part.blame,
-    expects,
-    last_line_at: began.at,
-    is_suspect_firm,
-    template,
-    stage: if is_preview { stage.after_preview(kind) } else { stage.after(text, kind) },
-    included,
-    instantiation,
-  }
-
-  if part.is_first { @inclusions.begin_diagnostic() }
-  part.blame.suspect = @inclusions.follow(entry.merged.line, text, kind, part.blame.suspect)
-  part
+  is_first = not @joins_open(entry, clues, steps)
+  if is_first { @begin_diagnostic(clues) }
+  edit open = @open else panic("a diagnostic was open, or has just begun")
+  open.add(clues)
+  suspect = @inclusions.follow(line, text, clues.kind, open.blame.suspect)
+  Part { is_first, blame: Blame { sources: open.blame.sources, suspect } }
 }
 
-fn Grouper.instantiation_at(self, at: Micros) -> Instantiation {
-  if @open is some(open) and error_lines.is_soon_after(at, open.last_line_at) {
-    open.instantiation
-  } else {
-    Instantiation.unknown()
-  }
+// Returns none for a blank line.
+fn Grouper.clues_in(edit self, line: Line, text: Str, sources: StepRange, steps: Steps) -> Clues? {
+  kind = error_lines.kind_of(text)
+  if kind is :blank { return none }
+
+  at = line.began.at
+  named_by = @suspects.find(text, steps, sources.last)
+  if @open?.is_in_time(at) != true { @instantiation = Instantiation.unknown() }
+  @instantiation.follow(text, kind, named_by)
+
+  // A template's first error is in the same diagnostic as its "required from here".
+  may_be_later_error = kind is :headline and @open?.expects != :template_error
+  required_by = if may_be_later_error { @instantiation.origin_of(text) } else { none }
+  Clues { text, kind, at, is_preview: line.ending is :unfinished, sources, named_by, required_by }
+}
+
+fn Grouper.joins_open(edit self, entry: TimelineEntry, clues: Clues, steps: Steps) -> Bool {
+  // A line that has had a preview stays where that was put.
+  if entry.merged.line.was_previewed { return @open is not none }
+  if @takes_chain(entry, steps, clues.sources.last) { return true }
+  @open is some(open) and open.takes(clues.kind, clues.at, clues.suspect())
+}
+
+fn Grouper.begin_diagnostic(edit self, first: Clues) {
+  @open = OpenDiagnostic(first, above: @open)
+  @inclusions.begin_diagnostic()
 }
 
 spec fn kind_of(entry: TimelineEntry) -> Kind { error_lines.kind_of(entry.merged.line.text()) }
@@ -240,31 +202,33 @@ spec fn Grouper.suspect_of(self, entry: TimelineEntry) -> Suspect? {
 // file.
 spec fn Grouper.is_chain_of(self, diagnostic: OpenDiagnostic, entry: TimelineEntry) -> Bool {
   entry.role is :error(sources) and entry.leads_to is some(:note(lines)) and every line in lines {
-    not diagnostic.is_another_steps(@suspects.look_up(line, sources.last))
+    not is_another_steps(diagnostic, @suspects.look_up(line, sources.last))
   }
 }
 
-spec fn OpenDiagnostic.is_open_at(self, entry: TimelineEntry) -> Bool {
-  entry.merged.line.began.at - @last_line_at < 1s.micros()
+spec fn is_open_at(open: OpenDiagnostic, entry: TimelineEntry) -> Bool {
+  entry.merged.line.began.at - open.last_line_at < 1s.micros()
 }
 
-spec fn OpenDiagnostic.awaits_error(self) -> Bool { @stage.is_unbroken() and @expects is :headline }
+spec fn awaits_error(open: OpenDiagnostic) -> Bool {
+  open.stage.is_unbroken() and open.expects is :headline
+}
 
 // Whether the file is that of a step other than this diagnostic's. Its template's doesn't count,
 // nor does the one that its chain led to.
-spec fn OpenDiagnostic.is_another_steps(self, file: Suspect?) -> Bool {
-  @blame.suspect is some(ours)
+spec fn is_another_steps(open: OpenDiagnostic, file: Suspect?) -> Bool {
+  open.blame.suspect is some(ours)
     and file is some(theirs)
     and ours.step != theirs.step
-    and file != @template
-    and file != @included
+    and file != open.template
+    and file != open.included
 }
 
 // A chain that leads to a note counts as part of that note, which is then about all of its files.
 fn Grouper.takes_chain(edit self, entry: TimelineEntry, steps: Steps, last_step: Size) -> Bool {
   claim @suspects.agrees_with(old @suspects, last_step) and @open == old @open
   claim if @open is some(open)
-      and open.is_open_at(entry)
+      and is_open_at(open, entry)
       and entry.role is :error(sources)
       and sources.last == last_step {
     result == @is_chain_of(open, entry)
@@ -276,7 +240,7 @@ fn Grouper.takes_chain(edit self, entry: TimelineEntry, steps: Steps, last_step:
   for index, line in lines {
     invariant every done in lines[..index] {
       @suspects.is_ready_for(done, last_step)
-        and not open.is_another_steps(@suspects.look_up(done, last_step))
+        and not is_another_steps(open, @suspects.look_up(done, last_step))
     }
 
     invariant @suspects.agrees_with(old @suspects, last_step)
@@ -285,29 +249,4 @@ fn Grouper.takes_chain(edit self, entry: TimelineEntry, steps: Steps, last_step:
   }
 
   true
-}
-
-fn OpenDiagnostic.takes(self, kind: Kind, at: Micros, suspect: Suspect?) -> Bool {
-  // In a parallel build, another job's message may come between a lead-in and its headline.
-  is_another_jobs = match kind {
-    :detail => false
-    :lead_in(:inclusion) if @stage is :opening => false  // They're one chain.
-    :headline if @expects is :template_error and suspect?.is_header() == true => false
-    :headline | :lead_in(:instantiation | :other) if @stage.is_unbroken() => false
-    :lead_in(:origin) => @is_suspect_firm and @is_at_odds_with(suspect)
-    else => @is_at_odds_with(suspect) and suspect != @template and suspect != @included
-  }
-
-  not is_another_jobs and error_lines.is_soon_after(at, @last_line_at) and continues(@expects, kind)
-}
-
-fn OpenDiagnostic.is_at_odds_with(self, suspect: Suspect?) -> Bool {
-  @blame.suspect is some(ours) and suspect is some(theirs) and ours.step != theirs.step
-}
-
-table continues(expects: Expected, kind: Kind) -> Bool {
-  :headline or :template_error | _       => true
-  _                            | :note   => true
-  :details                     | :detail => true
-  _                            | _       => false
 }
