@@ -1,4 +1,6 @@
 // Groups error lines into diagnostics, such as a compiler's message with its excerpt and its notes.
+part grouping_claims
+
 import ./error_lines { Kind }
 import ./inclusions { Inclusions }
 import ./instantiations { Instantiation }
@@ -30,117 +32,26 @@ pub fn Grouper.add(edit self, entry: TimelineEntry, steps: Steps) -> Part? {
   claim (result is not none)
     == (entry.role is :error(_) and not entry.merged.line.text().is_blank())
 
-  // A diagnostic is blamed on every step that any of its lines may be from.
-  claim if result is some(part) and entry.role is :error(sources) {
-    part.blame.sources.covers(sources)
-  }
-
-  claim if result is some(part) and not part.is_first {
-    old @open is some(before) and part.blame.sources.covers(before.blame.sources)
-  }
-
-  // An earlier chain never changes the steps that timing gives, or displaces a suspect.
-  claim if result is some(part) {
-    @open is some(after)
-      and after.blame.sources == part.blame.sources
-      and if after.blame.suspect is not none { after.blame == part.blame }
-  }
-
-  // An error that has no lead-in and no suspect gets the step that's remembered for its file.
-  claim if result is some(part)
-      and part.is_first
-      and kind_of(entry) is :headline
-      and @open?.blame.suspect is none
-      and error_lines.subject(entry.merged.line.text()) is some(file) {
-    part.blame.suspect == @inclusions.remembered_for(file)
-  }
-
-  // A "required from here" in a file that a step names makes that step the suspect.
-  claim if result is some(part)
-      and kind_of(entry) is :lead_in(:origin)
-      and @suspect_of(entry) is some(origin) {
-    part.blame.suspect == origin and @open is some(after) and after.expects is :template_error
-  }
-
-  // The error comes next, after any excerpt. It's only parted from that line if it's in another
-  // step's source file, and that isn't the template's.
-  claim if result is some(part)
-      and old @open is some(before)
-      and before.expects is :template_error
-      and is_open_at(before, entry) {
-    match kind_of(entry) {
-      :detail => not part.is_first and @open?.expects == :template_error
-      :headline => not part.is_first
-        or (is_another_steps(before, @suspect_of(entry))
-          and @suspect_of(entry)?.is_header() == false)
-      else => true
-    }
-  }
-
-  // No other kind of line puts another step first after that, or after a chain that has a step.
-  // But a template's later error goes by its "required from here", even after a chain.
-  claim if result is some(part)
-      and not part.is_first
-      and old @open is some(before)
-      and kind_of(entry) is not :lead_in(:origin)
-      and before.blame.suspect is some(suspect) {
-    part.blame.suspect == suspect
-      or (before.stage.is_unbroken()
-        and (old @instantiation).origin is some(origin)
-        and part.blame.suspect == origin)
-  }
-
-  claim if result is not none and @instantiation.origin is some(origin) {
-    if kind_of(entry) is :lead_in(:origin) {
-      @suspect_of(entry) == origin
-    } else {
-      old @open is not none and (old @instantiation).origin == origin
-    }
-  }
-
-  // A chain takes any scopes and then the error, whichever steps name their files.
-  claim if result is not none and kind_of(entry) is :lead_in(:inclusion) {
-    @open is some(after) and awaits_error(after)
-  }
-
-  claim if result is some(part)
-      and old @open is some(before)
-      and awaits_error(before)
-      and is_open_at(before, entry) {
-    is_link = kind_of(entry) is :detail and error_lines.is_indented_link(entry.merged.line.text())
-    if is_link or kind_of(entry) is :lead_in(:instantiation | :other) {
-      not part.is_first and @open is some(after) and awaits_error(after)
-    } else if kind_of(entry) is :headline {
-      not part.is_first
-    }
-  }
-
-  // While a diagnostic is open, it takes a note, and a chain that leads to one, unless they're
-  // about another step's file. It then takes the rest of the chain too, whatever is on standard
-  // output.
-  claim if result is some(part) and old @open is some(before) and is_open_at(before, entry) {
-    is_its_note = kind_of(entry) is :note and not is_another_steps(before, @suspect_of(entry))
-    is_its_detail = kind_of(entry) is :detail and before.expects is not :notes
-    is_its_link = kind_of(entry) is :lead_in(:inclusion)
-      and before.stage is :opening
-      and before.expects is :headline
-    if is_its_note or is_its_detail or is_its_link or @is_chain_of(before, entry) {
-      not part.is_first
-    }
-  }
-
-  claim if result is not none {
-    @open is some(after)
-      and (after.expects is not :notes
-        or (kind_of(entry) is :detail and (old @open)?.expects == :notes))
-      and after.last_line_at == entry.merged.line.began.at
-      and (after.stage is :opening) == (kind_of(entry) is :lead_in(:inclusion))
-      and if kind_of(entry) is :lead_in(:inclusion) { after.expects is :headline }
-  }
-
+  // Nothing on standard output breaks a diagnostic.
   claim if entry.merged.line.began.stream is :out and entry.role is not :error(_) {
     @open == old @open
   }
+
+  // Which steps the line's diagnostic gets. grouping_claims.stet explains each of these.
+  claim if result is some(part) { keeps_every_step(old self, entry, part) }
+  claim if result is some(part) { keeps_suspect(old self, entry, part) }
+  claim if result is some(part) { @blames_origin(entry, part) }
+  claim if result is some(part) { @keeps_own_blame(part) }
+  claim if result is some(part) { @uses_remembered_step(entry, part) }
+
+  // Which lines join the open diagnostic.
+  claim if result is some(part) { @joins_template_error(old self, entry, part) }
+  claim if result is some(part) { @joins_chains_error(old self, entry, part) }
+  claim if result is some(part) { @joins_notes(old self, entry, part) }
+
+  // What's kept for the next line.
+  claim if result is not none { @invents_no_origin(old self, entry) }
+  claim if result is not none { @is_ready_for_next_line(old self, entry) }
 
   line = entry.merged.line
   if line.began.stream is :err { @inclusions.forget_after_silence(line) }
@@ -189,39 +100,6 @@ fn Grouper.joins_open(edit self, entry: TimelineEntry, clues: Clues, steps: Step
 fn Grouper.begin_diagnostic(edit self, first: Clues) {
   @open = OpenDiagnostic(first, above: @open)
   @inclusions.begin_diagnostic()
-}
-
-spec fn kind_of(entry: TimelineEntry) -> Kind { error_lines.kind_of(entry.merged.line.text()) }
-
-spec fn Grouper.suspect_of(self, entry: TimelineEntry) -> Suspect? {
-  :error(sources) = entry.role else return none
-  @suspects.look_up(entry.merged.line.text(), sources.last)
-}
-
-// Whether the entry begins a chain that leads to a note, and none of them is about another step's
-// file.
-spec fn Grouper.is_chain_of(self, diagnostic: OpenDiagnostic, entry: TimelineEntry) -> Bool {
-  entry.role is :error(sources) and entry.leads_to is some(:note(lines)) and every line in lines {
-    not is_another_steps(diagnostic, @suspects.look_up(line, sources.last))
-  }
-}
-
-spec fn is_open_at(open: OpenDiagnostic, entry: TimelineEntry) -> Bool {
-  entry.merged.line.began.at - open.last_line_at < 1s.micros()
-}
-
-spec fn awaits_error(open: OpenDiagnostic) -> Bool {
-  open.stage.is_unbroken() and open.expects is :headline
-}
-
-// Whether the file is that of a step other than this diagnostic's. Its template's doesn't count,
-// nor does the one that its chain led to.
-spec fn is_another_steps(open: OpenDiagnostic, file: Suspect?) -> Bool {
-  open.blame.suspect is some(ours)
-    and file is some(theirs)
-    and ours.step != theirs.step
-    and file != open.template
-    and file != open.included
 }
 
 // A chain that leads to a note counts as part of that note, which is then about all of its files.
