@@ -18,7 +18,7 @@ pub type Started = running(Build) | refused(Outcome)
 
 pub type Build {
   keeper: Keeper,
-  group_id: GroupId,
+  group_id: GroupId,  // The process group that the build's first process leads.
   out: Pty,
   err: Pty,
   started_at: MonotonicTime,
@@ -40,7 +40,7 @@ type Pty {
 const rows = 24
 const max_read_bytes = 1 << 16
 
-// Tools cut their status lines to fit, so the terminals are wide unless someone is watching.
+// Tools cut their status lines to fit, so the terminals are wide unless the runner is on one.
 fn columns() -> Int {
   :ok(width, _) = Terminal.size(:output) else return 200
   if width > layout.margin_width { width - layout.margin_width } else { 200 }
@@ -165,35 +165,36 @@ pub fn Build.changed_mode(edit self, stream: Stream) -> OutputMode? {
 
 // Passes a signal on to the build's process group, as a terminal does at Ctrl-C. The runtime isn't
 // told, so the build can still end as it likes.
-pub fn Build.signal(self, signal: SignalKind) {
-  if @group().has_ended() { return }  // Its number may be another group's by now.
+pub fn Build.signal_group(self, signal: SignalKind) {
+  if @processes().has_ended() { return }  // Its number may be another group's by now.
 
   // These only fail if the build has just ended. One that's paused can't act until it's continued.
   _ = ProcessControl.signal_group(@group_id, signal)
   _ = ProcessControl.signal_group(@group_id, :cont)
 }
 
-// The build's processes, which one task can stop while another reads the build.
-pub data Group { keeper: exec.ChildId }
+// All of the build's processes, even those that have left its process group. One task can stop them
+// while another reads the build.
+pub data ProcessTree { keeper: exec.ChildId }
 
-pub fn Build.group(self) -> Group { Group { keeper: @keeper.child.id() } }
+pub fn Build.processes(self) -> ProcessTree { ProcessTree { keeper: @keeper.child.id() } }
 
-pub fn Group.has_ended(self) -> Bool { Exec.has_ended(@keeper) }
+pub fn ProcessTree.has_ended(self) -> Bool { Exec.has_ended(@keeper) }
 
 // These have the runtime signal all of them, and the build then hasn't ended until they've all
 // gone. Signaling only fails if it has just ended.
-pub fn Group.terminate(self) {
+pub fn ProcessTree.terminate(self) {
   @warn_keeper()
   _ = Exec.signal(@keeper, :term, true)
 }
 
-pub fn Group.kill(self) { _ = Exec.signal(@keeper, :kill, true) }
+pub fn ProcessTree.kill(self) { _ = Exec.signal(@keeper, :kill, true) }
 
-fn Group.warn_keeper(self) { _ = Exec.signal(@keeper, keeper.stop_warning, false) }
+fn ProcessTree.warn_keeper(self) { _ = Exec.signal(@keeper, keeper.stop_warning, false) }
 
 // Stops the build, and gives it a moment to remove the files that it was halfway through.
 pub fn Build.abandon(take self) {
-  @group().warn_keeper()
+  @processes().warn_keeper()
   _ = exec.stop(@keeper.child, :term, 2s)
 }
 

@@ -20,11 +20,11 @@ const linger = 2s
 // How often to read the streams while the live view is waiting for time to pass.
 const tick = 25ms
 
-// How long a watcher that has stopped reading can delay the end of a build that's being stopped.
-const watcher_grace = 1s
+// How long a reader that has stopped reading can delay the end of a build that's being stopped.
+const reader_grace = 1s
 
 // How long a slow one can, in all, once the build has ended and the runner has been asked to stop.
-const slow_watcher_grace = 2s
+const slow_reader_grace = 2s
 
 type Recorder {
   log: Writer,
@@ -32,7 +32,7 @@ type Recorder {
   live: MergedView?,
   stop_requests: List<SignalKind> = [],
   requests_passed_on: Size = 0,
-  held_up_for: Duration = 0s,  // The time spent waiting for the watcher, before any timeout.
+  held_up_for: Duration = 0s,  // The time spent waiting for the reader, before any timeout.
 }
 
 // Signals that ask this program to stop are passed on to the build, whose last words are recorded.
@@ -63,8 +63,12 @@ pub fn record(path: Path, start: Start, limit: TimeLimit?, take live: MergedView
 }
 
 fn Recorder.follow(edit self, take running: Build, limit: TimeLimit?, signals: SignalQueue) -> End {
-  group = running.group()
-  end = time_limit.enforce_during(limit, group, () => @read_to_end(edit running, signals)) catch e {
+  processes = running.processes()
+  end = time_limit.enforce_during(
+    limit,
+    processes,
+    () => @read_to_end(edit running, signals),
+  ) catch e {
     running.abandon()
     fail e
   }
@@ -87,12 +91,12 @@ fn Recorder.read_to_end(edit self, edit running: Build, signals: SignalQueue) ->
 
     // It's the view that gives way, since the log has to get what the build left to be written.
     if running.outcome is not none and not @stop_requests.is_empty() and max_hold_up is none {
-      max_hold_up = @held_up_for + slow_watcher_grace
+      max_hold_up = @held_up_for + slow_reader_grace
     }
 
     if max_hold_up is some(most) and @held_up_for > most { @stop_view("its reader is too slow") }
 
-    for signal in @stop_requests[@requests_passed_on..] { running.signal(signal) }
+    for signal in @stop_requests[@requests_passed_on..] { running.signal_group(signal) }
     @requests_passed_on = @stop_requests.size
 
     is_holding_back = @live is some(view) and view.is_holding_back()
@@ -103,7 +107,7 @@ fn Recorder.read_to_end(edit self, edit running: Build, signals: SignalQueue) ->
   }
 }
 
-// This stands still while the watcher holds the runner up, since the writers are then held up too.
+// This stands still while the reader holds the runner up, since the writers are then held up too.
 fn Recorder.reading_clock(self) -> MonotonicTime { Clock.monotonic() - @held_up_for }
 
 fn Recorder.add_sweep(edit self, edit running: Build, signals: SignalQueue) {
@@ -124,8 +128,8 @@ fn Recorder.add(edit self, record: Record, signals: SignalQueue) {
   if not text.is_empty() { @print(text, signals) }
 }
 
-// A slow watcher holds the build up, as it would without this runner. But a build isn't spoiled
-// because its watcher went away, and a watcher that's stuck can't keep it from being stopped.
+// A slow reader holds the build up, as it would without this runner. But a build isn't spoiled
+// because its reader went away, and a reader that's stuck can't keep it from being stopped.
 fn Recorder.print(edit self, text: Str, signals: SignalQueue) {
   has_timed_out = Alarm.has_rung()
   is_stopping = has_timed_out or not @stop_requests.is_empty()
@@ -134,7 +138,7 @@ fn Recorder.print(edit self, text: Str, signals: SignalQueue) {
     () => try_to_print(text),
     () => {
       signal = if is_stopping { none } else { time_limit.until_alarm(() => signals.next()) }
-      _ = tasks.sleep(watcher_grace)
+      _ = tasks.sleep(reader_grace)
       signal
     },
   )

@@ -1,7 +1,7 @@
 // Stops a build that runs too long. That's done in a task of its own, so that it's on time even
 // while the recorder is waiting for whoever reads the live view.
 import tasks
-import ./build { Group }
+import ./build { ProcessTree }
 import ./log_format { TimeLimit }
 
 // How long a build has between SIGTERM and SIGKILL.
@@ -29,15 +29,19 @@ pub fn until_alarm<R>(wait: fn() -> R) -> R {
 }
 
 // Holds the build to any limit while `follow` runs. It's called as the build starts.
-pub fn enforce_during<R, E>(limit: TimeLimit?, group: Group, follow: fn() -> R fails E) -> R {
+pub fn enforce_during<R, E>(
+  limit: TimeLimit?,
+  processes: ProcessTree,
+  follow: fn() -> R fails E,
+) -> R {
   time = limit else return follow()
   tasks.cancel_when(follow, () => {
-    enforce(time, group)
+    enforce(time, processes)
     _ = tasks.sleep(forever)  // Returning would cancel `follow`.
   })
 }
 
-fn enforce(limit: TimeLimit, group: Group) {
+fn enforce(limit: TimeLimit, processes: ProcessTree) {
   // A build only times out, or gets a signal, if it's found running after a wait for its limit.
   claim before Alarm.ring() { is_running_after(limit, _) returned true }
   claim before Exec.signal(_, _, _) { Alarm.ring called and last is_running_after returned true }
@@ -50,18 +54,18 @@ fn enforce(limit: TimeLimit, group: Group) {
     }
   }
 
-  // Unless it's found to have ended, its group gets SIGKILL.
+  // Unless it's found to have ended, all of its processes get SIGKILL.
   claim is_running_after returned false or Exec.signal(_, :kill, true) called
 
-  if not is_running_after(limit, group) { return }
+  if not is_running_after(limit, processes) { return }
   Alarm.ring()
-  group.terminate()
-  if is_running_after(cleanup_time, group) { group.kill() }
+  processes.terminate()
+  if is_running_after(cleanup_time, processes) { processes.kill() }
 }
 
 // This asks the system, since a recorder that's held up doesn't yet know that the build has ended.
-fn is_running_after(time: Duration, group: Group) -> Bool {
+fn is_running_after(time: Duration, processes: ProcessTree) -> Bool {
   claim result == (last Exec.has_ended returned false)
 
-  tasks.sleep(time) is :woke and not group.has_ended()
+  tasks.sleep(time) is :woke and not processes.has_ended()
 }

@@ -21,7 +21,7 @@ fn signals_by(
   }) else panic("the fake has this program")
 
   began = Clock.monotonic()
-  enforce_during(limit, Group { keeper: child.id() }, () => times.map(time => {
+  enforce_during(limit, ProcessTree { keeper: child.id() }, () => times.map(time => {
     expect tasks.sleep(began + time - Clock.monotonic()) is :woke
     Exec.signals.filter(signal => signal != keeper.stop_warning)
   }))

@@ -21,13 +21,13 @@ expect_text stdout "$(printf '\033[0;32mok\033[0m')"
 expect_exit 0 "$PROGRAM" run -o log --quiet echo ok
 test ! -s stdout
 
-# If the watcher goes away, the build and its log go on.
+# If the reader goes away, the build and its log go on.
 { "$PROGRAM" run -o log sh -c 'seq 50000; exit 3' 2> stderr || echo $? > code; } | head -1 > first
 expect_text code 3
 expect_text stderr 'the live view has stopped'
 seq 50000 > expected
 "$PROGRAM" raw log out | cmp - expected
 
-# A watcher that pauses doesn't cut off a process that the build left to finish writing.
+# A reader that pauses doesn't cut off a process that the build left to finish writing.
 "$PROGRAM" run -o log sh -c '(sleep 0.1; seq 50000) &' | { sleep 3; cat > live; }
 "$PROGRAM" raw log out | cmp - expected

@@ -35,7 +35,7 @@ for kind in [signal.SIGINT, signal.SIGTERM]:
     assert runner.wait(20) == -kind
     assert raw(HERE, "err") == b"ready\n"
 
-# A watcher that has stopped reading doesn't keep it from stopping.
+# A reader that has stopped reading doesn't keep it from stopping.
 runner = start_and_listen("echo ready >&2; exec yes", output=PIPE)
 time.sleep(0.5)
 runner.terminate()

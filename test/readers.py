@@ -47,7 +47,7 @@ def no_byte_is_lost(folder, choice):
 
 run_cases()
 
-# A slow watcher and a process that never stops writing can't keep the runner from being stopped.
+# A slow reader and a process that never stops writing can't keep the runner from being stopped.
 with piped(Path("."), "(sleep 0.1; exec yes 0123456789012345678901234567890123456789) &") as runner:
     runner.stdout.read(16_384)
     runner.terminate()
