@@ -1,9 +1,10 @@
-// Checks both forms of a summary against a plain model, which folds what `--by-step` prints for a
-// generated build.
+// Checks `--by-step` and both forms of a summary against the merged log of a generated build, which
+// doesn't gather diagnostics as they do. A plain model does the folding.
 import json
 import ./errors_view { ErrorsView }
 import ./layout { Layout }
 import ./log_format { Record }
+import ./merged_view { MergedView }
 import ./printed { ShownDiagnostic }
 import ./readings { Reading }
 import ./samples { err, out }
@@ -50,9 +51,30 @@ fn records_of(acts: [Act]) -> List<Record> {
 
 const with_times = Layout { shows_times: true }
 
-fn diagnostics_by_step(records: [Record]) -> List<ShownDiagnostic> {
-  printed.diagnostics_in(printed.rows_of(ErrorsView(with_times), records, shows_times: true))
-    .sorted_by(shown => copy shown.rows[0].margin[5..])
+// The merged log differs from the lists in having blank lines, and no heading before the first
+// step.
+fn diagnostics_of(records: [Record]) -> List<ShownDiagnostic> {
+  rows = printed.rows_of(MergedView(with_times), records, shows_times: true)
+  var all = printed.diagnostics_in(rows.filter(row => not row.text.is_blank()))
+  for edit shown in all {
+    if shown.heading.is_empty() { shown.heading = ["probably from before any step"] }
+  }
+
+  all
+}
+
+fn text_of(shown: ShownDiagnostic) -> List<Text> {
+  shown.heading + shown.rows.map(row => row.whole())
+}
+
+test "the list by step has the merged log's diagnostics, under the same headings" (
+  acts: List<Act>,
+) {
+  records = records_of(acts)
+  rows = printed.rows_of(ErrorsView(with_times), records, shows_times: true)
+  by_time = printed.diagnostics_in(rows).sorted_by(shown => copy shown.rows[0].margin[5..])
+  expect by_time.map(shown => text_of(shown))
+    == diagnostics_of(records).map(shown => text_of(shown))
 }
 
 // The message, and the lines after it that aren't in a chain.
@@ -86,7 +108,7 @@ test "the JSON counts each diagnostic once, in an entry that has all its steps" 
   records = records_of(acts)
   summed = json_of(records)
 
-  entries = entries_of(diagnostics_by_step(records))
+  entries = entries_of(diagnostics_of(records))
   for severity in Severity.all {
     expect summed.at("{severity.name}s").int()
       == entries.filter(repeats => severity_of(repeats) == severity).sum(repeats => repeats.size)
@@ -112,7 +134,7 @@ test "the text has each entry's first diagnostic, and then its other steps" (act
   summary_text.write(summary_of(records), piece => output.add(piece.utf8_lossy()))
 
   var rows = printed.rows_in(output, shows_times: true)[1..]
-  for repeats in entries_of(diagnostics_by_step(records)) {
+  for repeats in entries_of(diagnostics_of(records)) {
     times = if repeats.size == 1 { "once" } else { "{repeats.size} times" }
     notes = ["{severity_of(repeats).name}, {times}"] + repeats[0].heading
     first = notes.map(note => "---".pad_end(rows[0].margin.size) + note)
