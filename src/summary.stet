@@ -1,26 +1,24 @@
 // Sums up a log: its diagnostics, and how the build began and ended.
-import ./diagnostics { Grouper }
+import ./gathering { Gatherer }
 import ./layout { Layout }
 import ./log_format { End, Record, Start }
 import ./severities { SeverityRules }
-import ./steps { StepRules }
-import ./tally { Diagnostic, Tally }
-import ./timeline { Timeline }
+import ./steps { Steps }
+import ./tally { Tally }
 
 pub type Summary {
   pub readonly layout: Layout,
   pub readonly start: Start? = none,
   pub readonly end: End? = none,  // Only a whole log has one.
   pub readonly tally: Tally,
-  pub readonly timeline: Timeline = Timeline(StepRules {}),
-  grouper: Grouper = Grouper.new(),
-  // A diagnostic's blame can widen with each line, so it's only counted once the next one begins.
-  open: Diagnostic? = none,
+  gatherer: Gatherer,
 }
 
 pub fn Summary.new(layout: Layout, rules: SeverityRules) -> Summary {
-  Summary { layout, tally: Tally(rules) }
+  Summary { layout, tally: Tally(rules), gatherer: Gatherer(layout, keeps_lines: true) }
 }
+
+pub fn Summary.steps(self) -> read Steps { @gatherer.steps() }
 
 // Whether the log is whole, and the build exited with 0 within its limit.
 pub fn Summary.is_success(self) -> Bool {
@@ -30,43 +28,18 @@ pub fn Summary.is_success(self) -> Bool {
 pub fn Summary.add(edit self, record: Record) {
   claim @end == if record is :end(end) { end } else { old @end }
 
-  match record {
-    :start(start) => {
-      @timeline = Timeline(start.step_rules)
-      @start = start
-    }
-    :readings(batch) => {
-      @timeline.add(batch)
-      @collect_ready_lines()
-    }
-    :output_mode(_, _) => {}
-    :end(end) => {
-      @finish()
-      @end = end
-    }
-  }
+  @gatherer.add(record)
+  @count_diagnostics()
+  if record is :start(start) { @start = start }
+  if record is :end(end) { @end = end }
 }
 
 // Counts whatever was held back. It's called in place of the `end` of a log that has none.
 pub fn Summary.finish(edit self) {
-  @timeline.finish()
-  @collect_ready_lines()
-  @count_open_diagnostic()
+  @gatherer.finish()
+  @count_diagnostics()
 }
 
-fn Summary.collect_ready_lines(edit self) {
-  while @timeline.next() is some(entry) {
-    part = @grouper.add(entry, @timeline.steps) else continue
-    if part.is_first { @count_open_diagnostic() }
-    var diagnostic = @open.take() else Diagnostic { blame: part.blame }
-    diagnostic.blame = part.blame
-    diagnostic.lines.push(entry.merged.line.text())
-    @layout.add_line(edit diagnostic.printed, entry, part)
-    if entry.merged.is_uncertain { diagnostic.has_mark = true }
-    @open = diagnostic
-  }
-}
-
-fn Summary.count_open_diagnostic(edit self) {
-  if @open.take() is some(diagnostic) { @tally.add(diagnostic) }
+fn Summary.count_diagnostics(edit self) {
+  while @gatherer.next() is some(diagnostic) { @tally.add(diagnostic) }
 }

@@ -53,7 +53,7 @@ fn overview_of(summary: Summary) -> Overview {
   command = summary.start?.command else []
   Overview {
     command: command.map(word => system.raw_name_bytes(word).utf8_lossy()),
-    steps: summary.timeline.steps.titles,
+    steps: summary.steps().titles,
     complete: summary.end is not none,
     left_running: summary.end?.was_still_open == true,
     timed_out: summary.end?.exceeded_limit is not none,

@@ -32,7 +32,7 @@ fn text_of(entry: SummaryEntry, summary: Summary) -> Text {
   times = if entry.count == 1 { "once" } else { "{entry.count} times" }
   var text = ""
   layout.add_notes(edit text, ["{entry.severity.name}, {times}"])
-  layout.add_notes(edit text, blame_notes.describe(entry.first.blame, summary.timeline.steps))
+  layout.add_notes(edit text, blame_notes.describe(entry.first.blame, summary.steps()))
   text.add(entry.first.printed)
   further = entry.further_steps()
   if not further.is_empty() { layout.add_notes(edit text, [also_from(further)]) }

@@ -1,17 +1,10 @@
 // Counts diagnostics, and folds those that repeat into one entry.
 import ./diagnostics { Blame }
+import ./gathering { Diagnostic }
 import ./messages
 import ./severities { Severity, SeverityRules }
 import ./step_sets { StepSet }
 import ./steps { StepRange }
-
-// `lines` are its plain text, and `printed` is how a view shows them.
-pub data Diagnostic {
-  blame: Blame,
-  lines: List<Text> = [],
-  printed: Text = "",
-  has_mark: Bool = false,
-}
 
 pub type SummaryEntry {
   pub readonly first: Diagnostic,
