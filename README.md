@@ -1,15 +1,48 @@
 # apart
 
-Runs a build with its output and its errors on separate pseudo-terminals, so its tools use color and
-print at once, and you still know which lines were errors. Both streams go into one log. It's for
-Linux. `stet build` writes the program to tmp/main, which you can install as `apart`.
+`apart` runs a build and logs what it prints, and it remembers which lines were errors. It gives the
+build's output and its errors a pseudo-terminal each, so the build's tools still use color and print
+at once. It's meant for people who look after build farms, and it runs on Linux.
 
-    apart run -o build.log make -k     # runs the build, logs it and shows the merged log live
-    apart show build.log               # shows it again, with --times if you like
-    apart show build.log --only err    # just one stream
-    apart show build.log --by-step     # just the diagnostics, grouped by step
-    apart summary build.log            # errors first and repeats folded, or with --json
-    apart raw build.log err            # one stream's exact bytes
+## An example
+
+Run `stet build` in this project, and copy tmp/main to a folder on your PATH as `apart`. Then run this
+in an empty folder. A small script stands in for a build.
+
+    cat > build.sh << 'END'
+    echo '==> compile'; sleep 0.1
+    echo 'parse.c:2:7: warning: unused variable' >&2; sleep 0.1
+    echo '==> test'; sleep 0.1
+    echo '3 tests passed'; sleep 0.1
+    echo 'error: 1 test failed' >&2
+    exit 1
+    END
+    apart run -o build.log sh build.sh
+
+It writes build.log, and prints this as the build goes on. Your date and duration will differ.
+
+    ---         2027-01-08T06:33:28.609135Z: sh build.sh
+    out      1> ==> compile
+    ---         probably from step 1: ==> compile
+    err       * parse.c:2:7: warning: unused variable
+    out      2> ==> test
+    out       | 3 tests passed
+    ---         probably from step 2: ==> test
+    err       * error: 1 test failed
+    ---         exited with 1 after 0.408s
+
+That's the *merged log*, and while `run` prints it, it's called the *live view*. `--quiet` turns it off.
+For a real build, put its command in place of `sh build.sh`, as in `apart run -o build.log make -k`.
+
+The other commands read the log afterward.
+
+| Command | What it prints |
+|-|-|
+| `apart show build.log` | The merged log again. `--times` adds each line's time. |
+| `apart show build.log --only err` | Just one stream of it. |
+| `apart show build.log --by-step` | Just the diagnostics, grouped by step. |
+| `apart summary build.log` | The errors first, with repeats folded. `--json` is for scripts. |
+| `apart raw build.log err` | One stream's exact bytes. |
 
 ## Reading the merged log
 
@@ -26,7 +59,7 @@ command. A *diagnostic* is one message on standard error, with its excerpts and 
     err ?     * lint: 1 problem
     out ?    2> cc -c util.c
 
-- `out` and `err` are the stream, and `---` is the runner's own.
+- `out` or `err` says which stream a line came from, and `---` marks a line of `apart`'s own.
 - `2>` announces step 2, `*` begins a diagnostic, and `|` is any other line.
 - Lines are in the order that they began, and an interrupted line is put back together. A line that
   backspaces wholly erased, as a spinner's, begins anew with its next character.
@@ -37,8 +70,9 @@ command. A *diagnostic* is one message on standard error, with its excerpts and 
   names, as in a parallel build, that step comes first. A C++ template's error is about the file
   that it was "required from here" in. The merged log names the step at the line that reveals it.
 - The error or warning that comes right after an include chain (`In file included from ...`), with
-  any scope such as `In function` between, is in the chain's diagnostic. If the chain has a step, that
-  comes first, even if another compiled or made the error's file.
+  any scope such as `In function` between, is in the chain's diagnostic. If a step names one of the
+  chain's files, it comes first, even if another compiled or made the error's file. Only a "required
+  from here" outranks it.
 - A chain that leads to a note stays with the diagnostic above it, unless that has ended or they're
   about files of different steps. The live view waits up to 0.5 s for the note. GCC's form of chain
   and Clang's both count.
@@ -94,8 +128,8 @@ first is printed. Colors never count.
    repeated, and matches as `--step` does.
 2. It has a word that ends in `error:`, `exception:` or `fatal:` (an error) or `warning:` (a warning),
    in any case, ignoring a `[code]` before the colon. The first such word decides.
-3. It has `: *** ` or `undefined reference to`: an error.
-4. Otherwise it's an other.
+3. It has `: *** ` or `undefined reference to`, which makes it an error.
+4. Otherwise it's neither, and is counted as an "other".
 
 A tool's own tally counts too, so rustc's `warning: 1 warning emitted` is one more warning. To leave
 that out, and count Go's errors, which have no label:
@@ -139,77 +173,106 @@ If that's 0, it has still failed, so `run` exits with 124. The closing line says
 
 ## What's proved
 
-The proofs are mostly about the work between the reads and the printing. The terminals, the files,
-passing on signals, what becomes of the processes that a build leaves behind, and the command line are
-only tested. "The merged log" means both `show` and the live view.
+`stet prove` proves the rules below for every input. They're mostly about the work between reading the
+terminals and printing. Each rests on some work that's only tested, which the next section lists under
+the same heading. Here, "the merged log" means both `show` and the live view.
 
-- **Bytes.** A record decodes to what was encoded. `raw` takes from each record exactly what was read
-  of its stream, unless that's in doubt because its terminal was changed. Noticing such a change,
-  undoing it and reporting it are only tested. So is reading all that the build wrote.
-- **Lines.** The merged log prints each stream's finished lines once, in their order and under that
-  stream's name, wherever the reads ended and whatever the other stream wrote. None is lost while it
-  waits, behind an include chain or anything else, and none is left at the end. A run of text is
-  proved to be what was written if it's ASCII, and is otherwise only tested. Text that the stream
-  itself erased or wrote over, as after a carriage return, isn't part of a line. A carriage return
-  just before a colon or a straight quote keeps the line's text and adds `^M`, unless both are inside
-  a window title or a link's address, which is dropped.
-- **Colors.** Each run of text in the merged log has the style that its own stream's earlier bytes
-  set. It has no escape character or line feed, and is printed either plain or with a reset right
-  after it. What each color's code means, when it's read or written, is only tested.
-- **Order.** In the merged log, a line with no `?` is in its true place among the other stream's
-  lines, apart from those that say `[begun above]`. This assumes that a read never finds a terminal
-  empty while a written byte is waiting. A line holds no place while it has no text, as after a
-  spinner. That a line is placed by its first character, and not by a later one, is only tested. So is
-  that no line gets a `?` without cause.
-- **Boundaries.** In `show`, an error line at a boundary gets the steps on both sides, even if one is
-  announced after it. In the live view that's only proved of the steps found so far. A line that's
-  away from every boundary gets just one step. That it's the right one is only tested, and so is
-  telling that a line came before any step.
-- **Naming steps.** Every error line with any text, apart from a step's own, is in a diagnostic, which
-  keeps all the steps of its lines. In the merged log, the latest `---` lines above it give those
-  steps by number or in a range, unless it came before any step. Recognizing a step, giving its title,
-  and printing `---` lines that aren't ASCII are only tested.
-- **Templates.** Once a step is found for the file of a "required from here", that step comes first,
-  and no other kind of line in the diagnostic displaces it. An error that comes next, after any excerpt
-  and within 1 s, joins it, unless that's in another step's source file. That the template's later
-  errors get that step too is only tested. The search for a file's step finds the latest that names
-  the very same path. Giving it the right steps to search, and matching by part of a path or by an
-  object file, are only tested.
-- **Include chains.** An error that follows a chain and any scopes, each within 1 s, joins it. If the
-  chain's files gave it a step, only that of a "required from here" displaces it. If a chain is found
-  to lead to a note, both join the diagnostic above, unless that has ended or they're about another
-  step's file. Keeping a chain open across `inlined from` or a backtrace is only tested, and so is
-  finding what each chain leads to, as a whole. So is telling from a line's text what kind it is and
-  which file it's about, for templates and headers too.
-- **Headers.** An earlier chain never changes the steps that timing gives, or displaces one that a
-  diagnostic's own files gave it. An error with no lead-in and no such step gets the one that's
-  remembered for its file. What's remembered and forgotten, and errors with a lead-in, are only tested.
-- **Failures.** `run` never exits with 0 if the end that it logged says that the build failed or timed
-  out. The JSON is given an `exit` of 0 exactly if the log has an end that says neither. Reading a log
-  only succeeds if it comes to the log's end. Collecting the outcome, and the other exit codes, are
-  only tested. `summary` only exits with 0 if it read the log's end, and that says that the build
-  exited with 0 and didn't time out. Which code it gives otherwise, and when, is only tested.
-- **Time limits.** The limit only signals a build, or marks it as timed out, after a check finds it
-  still running. SIGKILL only follows SIGTERM and a second such check, and always does if both checks
-  find it running. Nothing is proved about time. That the checks are made, at the limit and 2 s later,
-  whatever the build and the live view's reader do, is only tested. So are getting the signals to the
-  build's processes, telling that a build has ended, and getting the mark into the log and the views.
-- **Folding.** Each diagnostic that `summary` has gathered is counted once, in one entry, and the
-  three totals add up to their number. The entry keeps every step that the diagnostic may be from.
-  The lists for `likely` and `possible` have just the entry's steps between them, with none in both,
-  and the one for `also from` has just those that its first diagnostic can't be from. Gathering the
-  same diagnostics as `show`, telling which are repeats, their severities, files and lines, which
-  steps are likely, and printing the text and the JSON are only tested.
+**Bytes**
+- A record of the log decodes to what was encoded.
+- `raw` takes from each record exactly what was read of its stream, unless the build changed that
+  terminal's modes.
 
-A log's checksums, and the order of its times, are checked each time that it's read. When a build
-ends, `run` checks that the log is still the same file, with the size that was written.
+**Lines**
+- The merged log prints each stream's finished lines once, in their order and under that stream's name.
+  It doesn't matter where the reads ended, or what the other stream wrote.
+- No line is lost while it waits, and none is left unprinted at the end.
+- ASCII text is printed as it was written, apart from what the stream itself erased or wrote over.
+- A carriage return just before a colon or a straight quote keeps the line's text and adds `^M`. The
+  exception is inside a window title or a link's address, which is dropped.
 
-Everything else is tested, including how `--by-step` gathers and prints its list. Generated builds
-check the lines, the marks, the colors and the boundaries against models. They also check that every
-view shows each error line once, names both steps at a boundary, and keeps a C++ error with its notes
-under its own step, even in a header whose chain was shortened or left out. Both forms of `summary`
-are compared with a model that folds what `--by-step` prints. The scripts in test/ use real terminals,
-signals and compilers, and check the marks against the true order.
+**Colors**
+- Each run of text in the merged log has the style that its own stream's earlier bytes set.
+- It has no escape character or line feed in it, and is printed either plain or with a reset after it.
+
+**Order**
+- A line of the merged log that has no `?` is in its true place among the other stream's lines, apart
+  from those that say `[begun above]`. This assumes that a read never finds a terminal empty while a
+  written byte is waiting.
+- A line holds no place while it has no text, as after a spinner.
+
+**Steps**
+- In `show`, an error line at a boundary gets the steps on both sides, even if one is announced after
+  it. In the live view, it gets those that have been found so far.
+- An error line that's away from every boundary gets just one step by its timing.
+- Every error line that has text, apart from a step's own, is in a diagnostic, which keeps the steps of
+  all its lines.
+- In the merged log, the latest `---` lines above an error line give those steps, by number or in a
+  range, unless it came before any step.
+
+**Templates, include chains and headers**
+- Once a step is found for the file of a "required from here", that step comes first, and no other kind
+  of line in the diagnostic displaces it.
+- An error that comes next, after any excerpt and within 1 s, joins that diagnostic, unless it's in
+  another step's source file.
+- The search for a file's step finds the latest one that names the very same path.
+- An error that follows a chain and any scopes, each within 1 s, joins the chain. If the chain's files
+  gave it a step, only a "required from here" displaces that.
+- If a chain is found to lead to a note, both join the diagnostic above, unless that has ended or
+  they're about another step's file.
+- An earlier chain never changes the steps that timing gives, or displaces one that a diagnostic's own
+  files gave it. An error with no lead-in and no such step gets the one that's remembered for its file.
+
+**Failures**
+- `run` never exits with 0 if the end that it logged says that the build failed or timed out.
+- The JSON is given an `exit` of 0 exactly if the log has an end that says neither, and `summary` only
+  exits with 0 if it read such an end.
+- Reading a log only succeeds if it comes to the log's end.
+
+**Time limits**
+- The limit only signals a build, or marks it as timed out, after a check finds it still running.
+- SIGKILL only follows SIGTERM and a second such check. It always does if both find the build running.
+
+**Folding**
+- Each diagnostic that `summary` has gathered is counted once, in one entry, and the three totals add
+  up to their number.
+- The entry keeps every step that the diagnostic may be from.
+- The lists for `likely` and `possible` have just the entry's steps between them, with none in both. The
+  one for `also from` has just those that the entry's first diagnostic can't be from.
+
+Two more things are checked on every use. A log's checksums and the order of its times are checked when
+it's read. When a build ends, `run` checks that the log is still the same file, with the size that was
+written.
+
+## What's only tested
+
+Everything else is only tested. That includes the terminals, the files, the command line, passing on
+signals, what becomes of the processes that a build leaves behind, and how `--by-step` gathers and
+prints its list. It also includes this work, which the proved rules rest on or leave out:
+
+- **Bytes.** Reading all that the build wrote. Noticing that a terminal's modes were changed, undoing
+  that and reporting it.
+- **Lines.** Text that isn't ASCII.
+- **Colors.** What each color's code means, when it's read or written.
+- **Order.** That a line is placed by its first character, and that none gets a `?` without cause.
+- **Steps.** Recognizing a step and giving its title. That a line away from any boundary gets the right
+  step, and telling that one came before any step. Printing `---` lines that aren't ASCII.
+- **Templates, include chains and headers.** Telling from a line's text what kind it is, and which file
+  it's about. Giving the search the right steps, and matching by part of a path or by an object file.
+  Giving a template's later errors its step. Keeping a chain open across `inlined from` or a backtrace,
+  and finding what each chain leads to. What's remembered and forgotten of chains, and using that for
+  an error that has a lead-in.
+- **Failures.** Collecting the build's outcome, and choosing among the exit codes other than 0.
+- **Time limits.** Everything about time, such as that the checks are made at the limit and 2 s later,
+  whatever the build and the live view's reader do. Telling that a build has ended, getting the signals
+  to its processes, and getting the mark into the log and the views.
+- **Folding.** Gathering the same diagnostics as `show`, and telling which are repeats. Their
+  severities, files and lines, and which steps are likely. Printing the text and the JSON.
+
+`stet test --scripts` runs the tests. Generated builds check the lines, the marks, the colors and the
+boundaries against models. They also check that every view shows each error line once, names both steps
+at a boundary, and keeps a C++ error with its notes under its own step, even in a header whose chain was
+shortened or left out. `--by-step` and both forms of `summary` are compared with the merged log. The
+scripts in test/ use real terminals, signals and compilers, and check the marks against the true order.
 
 ## Limits
 
