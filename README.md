@@ -186,7 +186,8 @@ the same heading. Here, "the merged log" means both `show` and the live view.
 - The merged log prints each stream's finished lines once, in their order and under that stream's name.
   It doesn't matter where the reads ended, or what the other stream wrote.
 - No line is lost while it waits, and none is left unprinted at the end.
-- ASCII text is printed as it was written, apart from what the stream itself erased or wrote over.
+- A run of text that's all ASCII is what was written. Text that the stream itself erased or wrote over,
+  as after a carriage return, isn't part of a line.
 - A carriage return just before a colon or a straight quote keeps the line's text and adds `^M`. The
   exception is inside a window title or a link's address, which is dropped.
 
@@ -251,7 +252,7 @@ prints its list. It also includes this work, which the proved rules rest on or l
 
 - **Bytes.** Reading all that the build wrote. Noticing that a terminal's modes were changed, undoing
   that and reporting it.
-- **Lines.** Text that isn't ASCII.
+- **Lines.** That a run of text is what was written, if any of it isn't ASCII.
 - **Colors.** What each color's code means, when it's read or written.
 - **Order.** That a line is placed by its first character, and that none gets a `?` without cause.
 - **Steps.** Recognizing a step and giving its title. That a line away from any boundary gets the right
